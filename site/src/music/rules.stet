@@ -1,0 +1,70 @@
+// What the owner can ask of the bell, and what it means for a tune to obey. The definitions here
+// never run. They are what the composer is proved against.
+import ./notes { Note, Pitch, Tune }
+
+pub const longest_opening = 4
+pub const fewest_notes = 8
+pub const most_notes = 16
+
+// Every pair of neighbors is itself a quotation, so no limit below two could be met. The loosest
+// limit is below the shortest tune, so that no tune is one long quotation.
+pub const tightest_limit = 2
+pub const loosest_limit = 7
+
+pub type QuoteLimit = Int where tightest_limit <= it <= loosest_limit
+pub type NoteCount = Int where fewest_notes <= it <= most_notes
+
+// A pin fixes a pitch, and leaves its duration to the bell.
+pub data Pins { opening: List<Pitch> = [], high_point: Pitch? = none, last: Pitch? = none }
+  where opening.size <= longest_opening
+
+pub data Wishes { note_count: NoteCount, quote_limit: QuoteLimit, pins: Pins = Pins {} }
+
+pub spec fn occurs_at(run: [Note], lesson: [Note], start: Int) -> Bool {
+  0 <= start <= lesson.size - run.size and lesson[start..start + run.size] == run
+}
+
+// A lesson is a teaching tune. A run is copied if a lesson has just those notes, in a row.
+pub spec fn is_copied(lessons: [Tune], run: [Note]) -> Bool {
+  any lesson in 0..lessons.size {
+    any start in 0..=lessons[lesson].size { occurs_at(run, lessons[lesson], start) }
+  }
+}
+
+pub spec fn has_taught_pairs(lessons: [Tune], tune: [Note]) -> Bool {
+  every end in 2..=tune.size { is_copied(lessons, tune[end - 2..end]) }
+}
+
+pub spec fn quotes_at_most(lessons: [Tune], limit: Int, tune: [Note]) -> Bool {
+  every end in 0..=tune.size {
+    every start in 0..end {
+      if is_copied(lessons, tune[start..end]) { end - start <= limit }
+    }
+  }
+}
+
+pub spec fn honors(pins: Pins, tune: [Note]) -> Bool {
+  opens = every at, pitch in pins.opening { at < tune.size and tune[at].pitch == pitch }
+  closes = if pins.last is some(last) { tune.size > 0 and tune[tune.size - 1].pitch == last }
+  peaks = if pins.high_point is some(top) {
+    (any note in tune { note.pitch == top }) and (every note in tune { note.pitch <= top })
+  }
+
+  opens and peaks and closes
+}
+
+pub spec fn qualifies(lessons: [Tune], wishes: Wishes, tune: [Note]) -> Bool {
+  tune.size == wishes.note_count
+    and has_taught_pairs(lessons, tune)
+    and quotes_at_most(lessons, wishes.quote_limit, tune)
+    and honors(wishes.pins, tune)
+}
+
+// The harm that the owner wants to escape is hearing the same old jingle again.
+pub proof fn is_never_a_lesson(lessons: [Tune], wishes: Wishes, lesson: Size) {
+  require lesson < lessons.size
+  claim not qualifies(lessons, wishes, lessons[lesson])
+
+  tune = lessons[lesson]
+  prove occurs_at(tune[0..tune.size], tune, 0)
+}
