@@ -1,0 +1,96 @@
+// A tune's echo is the longest run at its end that's copied from a lesson. It is all that the bell
+// has to remember: two tunes with the same echo can go on in just the same ways.
+import ./notes { Note, Tune }
+import ./quotes { find_source }
+import ./rules { QuoteLimit, has_taught_pairs, is_copied, occurs_at, quotes_at_most }
+
+pub spec fn is_echo(lessons: [Tune], tune: [Note], echo: [Note]) -> Bool {
+  echo.size <= tune.size and tune[tune.size - echo.size..] == echo and every start in 0..tune.size {
+    is_copied(lessons, tune[start..]) == (tune.size - start <= echo.size)
+  }
+}
+
+// Whether a tune, which may be unfinished, keeps the rules that aren't about pins.
+pub spec fn is_in_style(lessons: [Tune], limit: Int, tune: [Note]) -> Bool {
+  has_taught_pairs(lessons, tune)
+    and quotes_at_most(lessons, limit, tune)
+    and (tune.is_empty() or is_copied(lessons, tune[tune.size - 1..]))
+}
+
+// Whether a note may be played, given the size of the echo before it and after it. If the new echo
+// is too short then the pair was never taught, and if it's too long then it quotes too much.
+pub fn is_allowed(limit: QuoteLimit, before: Size, after: Size) -> Bool {
+  (if before == 0 { 1 } else { 2 }) <= after <= limit
+}
+
+pub fn echo_after(lessons: [Tune], echo: [Note], note: Note) -> Tune {
+  claim is_echo(lessons, echo + [note], result)
+
+  tune = echo + [note]
+  for start in 0..tune.size {
+    if find_source(lessons, tune[start..]) is not none {
+      prove every later in start..tune.size { is_copied(lessons, tune[later..]) } by {
+        part_is_copied(lessons, tune[start..], later - start, tune.size - start)
+      }
+
+      return tune[start..]
+    }
+  }
+
+  []
+}
+
+pub proof fn part_is_copied(lessons: [Tune], run: [Note], from: Int, to: Int) {
+  require 0 <= from <= to <= run.size
+  claim if is_copied(lessons, run) { is_copied(lessons, run[from..to]) }
+
+  prove every lesson in 0..lessons.size {
+    every start in 0..=lessons[lesson].size {
+      if occurs_at(run, lessons[lesson], start) {
+        occurs_at(run[from..to], lessons[lesson], start + from)
+      }
+    }
+  }
+}
+
+// The next echo can be worked out from the last one, without the rest of the tune.
+pub proof fn echo_is_enough(lessons: [Tune], tune: [Note], echo: [Note], note: Note, next: [Note]) {
+  require is_echo(lessons, tune, echo) and is_echo(lessons, echo + [note], next)
+  claim is_echo(lessons, tune + [note], next)
+
+  longer = tune + [note]
+  cut = tune.size - echo.size
+  prove every start in 0..cut { not is_copied(lessons, longer[start..]) } by {
+    part_is_copied(lessons, longer[start..], 0, tune.size - start)
+    prove longer[start..][0..tune.size - start] == tune[start..]
+  }
+
+  prove every start in cut..longer.size {
+    is_copied(lessons, longer[start..]) == (longer.size - start <= next.size)
+  } by {
+    prove longer[start..] == (echo + [note])[start - cut..]
+  }
+}
+
+// `is_allowed` says just whether a note keeps a tune in style.
+pub proof fn echoes_decide(
+  lessons: [Tune],
+  limit: QuoteLimit,
+  tune: [Note],
+  echo: Tune,
+  note: Note,
+  next: Tune,
+) {
+  require is_in_style(lessons, limit, tune)
+  require is_echo(lessons, tune, echo) and is_echo(lessons, tune + [note], next)
+  claim is_in_style(lessons, limit, tune + [note]) == is_allowed(limit, echo.size, next.size)
+}
+
+test "an echo grows while it follows a lesson, and shrinks where it leaves one" {
+  lessons = [notes.spelled("C2 D2 E2 F2"), notes.spelled("E2 G1")]
+  echo = notes.spelled("C2 D2 E2")
+  [f, g, a] = notes.spelled("F2 G1 A2") else panic("three notes")
+  expect echo_after(lessons, echo, f) == notes.spelled("C2 D2 E2 F2")
+  expect echo_after(lessons, echo, g) == notes.spelled("E2 G1")
+  expect echo_after(lessons, echo, a).is_empty()
+}
