@@ -19,25 +19,38 @@ pub spec fn is_in_style(lessons: [Tune], limit: Int, tune: [Note]) -> Bool {
 
 // Whether a note may be played, given the size of the echo before it and after it. If the new echo
 // is too short then the pair was never taught, and if it's too long then it quotes too much.
-pub fn is_allowed(limit: QuoteLimit, before: Size, after: Size) -> Bool {
+pub fn is_allowed(limit: QuoteLimit, before: Int, after: Int) -> Bool {
   (if before == 0 { 1 } else { 2 }) <= after <= limit
 }
 
+pub spec fn echo_of(lessons: [Tune], tune: [Note]) -> [Note] {
+  if tune.is_empty() or is_copied(lessons, tune) { tune } else { echo_of(lessons, tune[1..]) }
+}
+
 pub fn echo_after(lessons: [Tune], echo: [Note], note: Note) -> Tune {
-  claim is_echo(lessons, echo + [note], result)
+  claim result == echo_of(lessons, echo + [note])
 
   tune = echo + [note]
   for start in 0..tune.size {
-    if find_source(lessons, tune[start..]) is not none {
-      prove every later in start..tune.size { is_copied(lessons, tune[later..]) } by {
-        part_is_copied(lessons, tune[start..], later - start, tune.size - start)
-      }
+    invariant echo_of(lessons, tune[start..]) == echo_of(lessons, tune)
 
-      return tune[start..]
-    }
+    if find_source(lessons, tune[start..]) is not none { return tune[start..] }
   }
 
   []
+}
+
+pub proof fn finds_the_echo(lessons: [Tune], tune: [Note]) {
+  claim is_echo(lessons, tune, echo_of(lessons, tune))
+
+  if is_copied(lessons, tune) {
+    prove every start in 0..tune.size { is_copied(lessons, tune[start..]) } by {
+      part_is_copied(lessons, tune, start, tune.size)
+    }
+  } else if tune.size > 0 {
+    finds_the_echo(lessons, tune[1..])
+    prove every start in 1..tune.size { tune[start..] == tune[1..][start - 1..] }
+  }
 }
 
 pub proof fn part_is_copied(lessons: [Tune], run: [Note], from: Int, to: Int) {
@@ -77,9 +90,9 @@ pub proof fn echoes_decide(
   lessons: [Tune],
   limit: QuoteLimit,
   tune: [Note],
-  echo: Tune,
+  echo: [Note],
   note: Note,
-  next: Tune,
+  next: [Note],
 ) {
   require is_in_style(lessons, limit, tune)
   require is_echo(lessons, tune, echo) and is_echo(lessons, tune + [note], next)

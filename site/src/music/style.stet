@@ -1,6 +1,6 @@
 // What the bell has learned: a graph with a state for each echo, and a move for each note that may
 // follow it. The walks from the first state are just the tunes that are in style.
-import ./echo { echo_after, is_allowed }
+import ./echo { echo_after, echo_of, is_allowed }
 import ./notes { Note, Tune }
 import ./rules { QuoteLimit }
 
@@ -28,7 +28,7 @@ pub spec fn are_the_moves(
 ) -> Bool {
   (every move in moves {
     move.to < echoes.size
-      and echoes[move.to] == echo_after(lessons, from, move.note)
+      and echoes[move.to] == echo_of(lessons, from + [move.note])
       and is_allowed(limit, from.size, echoes[move.to].size)
   }) and every note: Note { is_offered(lessons, limit, from, moves, note) }
 }
@@ -40,7 +40,7 @@ spec fn is_offered(
   moves: [Move],
   note: Note,
 ) -> Bool {
-  if is_allowed(limit, from.size, echo_after(lessons, from, note).size) {
+  if is_allowed(limit, from.size, echo_of(lessons, from + [note]).size) {
     any move in moves { move.note == note }
   }
 }
