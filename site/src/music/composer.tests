@@ -1,0 +1,57 @@
+import ./model
+import ./notes { spelled }
+import ./rules { Pins }
+
+// After C comes D or E, and after either of those comes C. That makes 32 tunes of eight notes.
+const seesaws: List<Tune> = [spelled("C2 D2 C2"), spelled("C2 E2 C2")]
+const plain = Wishes { note_count: 8, quote_limit: 3 }
+
+fn parade(style: Style, wishes: Wishes, take heard: List<Tune>, visitors: Int) -> List<Tune> {
+  for seed in 0..visitors {
+    heard.push(compose(style, wishes, heard, seed) else panic("a tune qualifies"))
+  }
+
+  heard
+}
+
+test "the bell writes one of the slow model's tunes, whenever it has any" (seed: u32) {
+  (lessons, wishes) = model.small_case(seed)
+  expected = model.all_tunes(lessons, wishes)
+  match compose(Style.learn(lessons, wishes.quote_limit), wishes, [], seed) {
+    some(tune) => expect expected.has(tune)
+    none => expect expected.is_empty()
+  }
+}
+
+test "no tune comes again until all have been rung, and then the oldest does" {
+  heard = parade(Style.learn(seesaws, 3), plain, [], 70)
+  expect Set.of(heard[..32]).size == 32
+  expect heard[32..] == heard[..38]
+}
+
+test "tunes that were rung under other pins don't crowd out the ones that are left" {
+  learned = Style.learn(seesaws, 3)
+  low = Wishes { ..plain, pins: Pins { high_point: 4 } }
+  before: List<Tune> = [spelled("C2 D2 C2 D2 C2 D2 C2 D2"), spelled("D2 C2 D2 C2 D2 C2 E2 C2")]
+  expect compose(learned, low, before, each(0..5)) == spelled("D2 C2 D2 C2 D2 C2 D2 C2")
+}
+
+test "the only tune that qualifies is rung every time" {
+  only = Wishes { ..plain, pins: Pins { high_point: 4, last: 3 } }
+  expect Set.of(parade(Style.learn(seesaws, 3), only, [], 3)).size == 1
+}
+
+test "a pair that was taught three times as often is played about three times as often" {
+  learned = Style.learn([seesaws[0], seesaws[0], seesaws[0], seesaws[1]], 3)
+  var ds = 0
+  for seed in 0..100 {
+    tune = compose(learned, plain, [], seed) else panic("a tune qualifies")
+    ds += tune.count(note => note.pitch == 4)
+  }
+
+  expect 270 <= ds <= 330  // There are 400 notes that could be D or E.
+}
+
+expect awkwardness(spelled("C1 D1 E2 C4")) == 0
+expect awkwardness(spelled("C1 E2 C4")) == 2
+expect awkwardness(spelled("C2 E2 C1")) == 6
