@@ -1,0 +1,59 @@
+// A piece is a new tune as the page shows it, with the credit for each of its fragments.
+import ./composer
+import ./notes { Tune }
+import ./quotes
+import ./rules { occurs_at, qualifies }
+import ./setup { Ink, Jingle, Setup }
+import ./style { Style }
+
+// The piece's `size` notes from `start` are the jingle's notes from `source_start`.
+pub data Quote { start: Size, size: Size, jingle: Jingle, source_start: Size }
+
+pub data Piece { notes: Tune, quotes: List<Quote> }
+
+// Learning takes longer than composing, so the caller keeps the style from one piece to the next.
+pub fn compose(setup: Setup, style: Style, heard: [Tune], seed: Int) -> Piece? {
+  require style.lessons == setup.lessons() and style.limit == setup.wishes.quote_limit
+  claim if result is some(piece) {
+    qualifies(setup.lessons(), setup.wishes, piece.notes) and is_fully_credited(piece, setup)
+  }
+
+  claim if result is none {
+    every tune: Tune { not qualifies(setup.lessons(), setup.wishes, tune) }
+  }
+
+  tune = try composer.compose(style, setup.wishes, heard, seed)
+  teachers = setup.teachers()
+  credits = quotes.trace_fragments(style.lessons, tune).map(fragment => Quote {
+    start: fragment.start,
+    size: fragment.end - fragment.start,
+    jingle: teachers[fragment.source.lesson],
+    source_start: fragment.source.start,
+  })
+
+  Piece { notes: tune, quotes: credits }
+}
+
+// The quotes are true, and run from the first note to the last, each sharing a note with the next.
+spec fn is_fully_credited(piece: Piece, setup: Setup) -> Bool {
+  all = piece.quotes
+  all.first() is some(first)
+    and first.start == 0
+    and all.last() is some(last)
+    and last.start + last.size == piece.notes.size
+    and (every at in 1..all.size { all[at].start == all[at - 1].start + all[at - 1].size - 1 })
+    and every quote in all { is_true(quote, piece, setup) }
+}
+
+spec fn is_true(quote: Quote, piece: Piece, setup: Setup) -> Bool {
+  end = quote.start + quote.size
+  setup.jingles.has(quote.jingle)
+    and quote.jingle.is_taught
+    and end <= piece.notes.size
+    and occurs_at(piece.notes[quote.start..end], quote.jingle.notes, quote.source_start)
+}
+
+// The quotes that a note is in. There are two where the bell crosses from one to the next.
+pub fn Piece.quotes_at(self, position: Int) -> List<Quote> {
+  @quotes.filter(quote => quote.start <= position < quote.start + quote.size)
+}

@@ -1,0 +1,27 @@
+// Everything that the owner has told the bell.
+import ./notes { Tune }
+import ./rules { Wishes }
+
+// Each jingle has a color of its own, which also identifies it. So there can be six.
+pub type Ink = amber | coral | mint | sky | lilac | lime
+
+pub const longest_jingle = 16
+
+pub data Jingle { key ink: Ink, name: Text, notes: Tune = [], is_taught: Bool = true }
+  where notes.size <= longest_jingle
+
+pub fn Jingle.title(self) -> Text {
+  if @name.is_blank() { "Untitled" } else { @name.trim() }
+}
+
+pub data Setup { jingles: List<Jingle>, wishes: Wishes } where has_distinct_inks(jingles)
+
+fn has_distinct_inks(jingles: [Jingle]) -> Bool {
+  jingles.all(jingle => jingles.count(other => other.ink == jingle.ink) == 1)
+}
+
+pub fn Setup.jingle(self, ink: Ink) -> Jingle? { @jingles.first_where(it => it.ink == ink) }
+
+pub fn Setup.teachers(self) -> List<Jingle> { @jingles.filter(jingle => jingle.is_taught) }
+
+pub fn Setup.lessons(self) -> List<Tune> { @teachers().map(jingle => jingle.notes) }
