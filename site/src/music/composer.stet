@@ -9,7 +9,7 @@ import ./progress {
 import ./rules { Wishes, qualifies }
 import ./style { Move, Style }
 
-// The bell writes this many tunes, which all qualify, and keeps the one that sits best on the beat.
+// The bell writes this many tunes, which all qualify, and keeps the least awkward.
 const draft_count = 8
 
 // A note that opens no lesson can still open a tune, though not so often as one that does.
@@ -97,13 +97,16 @@ fn could_write(style: Style, wishes: Wishes, ways: Endings, tune: [Note]) -> Boo
   true
 }
 
-// A tune limps if its long notes fall between beats, and sounds cut off if its last note is short.
+// A tune limps if its long notes fall between beats, dithers if it plays the same pair again, and
+// sounds cut off if its last note is short.
 fn awkwardness(tune: [Note]) -> Int {
-  var elapsed = 0, limps = 0
-  for note in tune {
+  var elapsed = 0, limps = 0, pairs = Set<(Note, Note)>()
+  for at, note in tune {
     if note.eighths > 1 and elapsed % 2 == 1 { limps += 1 }
+    if at > 0 { pairs.add((tune[at - 1], note)) }
     elapsed += note.eighths
   }
 
-  limps + 2 * (4 - tune[tune.size - 1].eighths)
+  dithers = tune.size - 1 - pairs.size
+  limps + dithers + 2 * (4 - tune[tune.size - 1].eighths)
 }

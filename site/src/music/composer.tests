@@ -41,11 +41,12 @@ test "the only tune that qualifies is rung every time" {
   expect Set.of(parade(Style.learn(seesaws, 3), only, [], 3)).size == 1
 }
 
-test "a pair that was taught three times as often is played about three times as often" {
+test "a pair that was taught three times as often is drafted about three times as often" {
   learned = Style.learn([seesaws[0], seesaws[0], seesaws[0], seesaws[1]], 3)
-  var ds = 0
-  for seed in 0..100 {
-    tune = compose(learned, plain, [], seed) else panic("a tune qualifies")
+  ways = Endings(learned, plain)
+  var ds = 0, rng = random.new(1)
+  for _ in 0..100 {
+    tune = draft(learned, plain, ways, [], edit rng)
     ds += tune.count(note => note.pitch == 4)
   }
 
@@ -54,4 +55,5 @@ test "a pair that was taught three times as often is played about three times as
 
 expect awkwardness(spelled("C1 D1 E2 C4")) == 0
 expect awkwardness(spelled("C1 E2 C4")) == 2
+expect awkwardness(spelled("C2 E2 C2 E2 C4")) == 1
 expect awkwardness(spelled("C2 E2 C1")) == 6
