@@ -1,4 +1,5 @@
 // Everything that the owner has told the bell.
+import json { Json }
 import ./notes { Tune }
 import ./rules { Wishes }
 
@@ -15,6 +16,8 @@ pub fn Jingle.title(self) -> Text {
 }
 
 pub data Setup { jingles: List<Jingle>, wishes: Wishes } where has_distinct_inks(jingles)
+
+pub Setup is Json
 
 fn has_distinct_inks(jingles: [Jingle]) -> Bool {
   jingles.all(jingle => jingles.count(other => other.ink == jingle.ink) == 1)

@@ -1,0 +1,34 @@
+// A small setup whose answers can be worked out by hand, and ways to read the page.
+import json
+import test_tabs { BrowserTab, css, open_blank_tab }
+import ./music/notes { spelled }
+import ./music/rules { NoteCount, Pins, QuoteLimit, Wishes }
+import ./music/setup { Jingle, Setup }
+
+// These join up in just one long way, which is C D E F G C' B E C. So one tune has nine notes, and
+// lasts twenty eighths, and two tunes have eight.
+pub fn hill(note_count: NoteCount = 9, quote_limit: QuoteLimit = 5, pins: Pins = Pins {}) -> Setup {
+  Setup {
+    jingles: [
+      Jingle { ink: :amber, name: "Up", notes: spelled("C2 D1 E1 F2 G2") },
+      Jingle { ink: :coral, name: "Over", notes: spelled("A1 G2 C'2 B2") },
+      Jingle { ink: :mint, name: "Down", notes: spelled("D'1 B2 E4 C4") },
+    ],
+    wishes: Wishes { note_count, quote_limit, pins },
+  }
+}
+
+pub fn open_with(saved: Setup) -> BrowserTab {
+  tab = open_blank_tab()
+  tab.store(:local, "doorbell", json.encode(saved))
+  tab.visit("/")
+  tab
+}
+
+pub fn letters(tab: BrowserTab, selector: Str) -> Text { tab.texts(css(selector)).join("") }
+
+pub fn tune_shown(tab: BrowserTab) -> Text { letters(tab, ".score .bar") }
+
+pub fn style_of(tab: BrowserTab, selector: Str) -> Text {
+  (tab.attribute(css(selector), "style") else "").replace(" ", "")
+}

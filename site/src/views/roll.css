@@ -1,0 +1,54 @@
+.paper {
+  position: relative;
+  display: grid;
+  grid-template-rows: repeat(12, minmax(0, 1fr));
+  height: var(--paper-height, 13.5rem);
+  margin-left: 1.1rem;
+}
+
+.rule { position: relative; }
+.rule::after { content: ""; position: absolute; inset: 50% 0 auto; border-top: 1px solid #ffffff0f; }
+.rule.home::after { border-color: #ffffff30; }
+
+.rule span {
+  position: absolute;
+  top: 50%;
+  left: -1.1rem;
+  translate: 0 -50%;
+  color: var(--muted-foreground);
+  font-size: 0.65rem;
+}
+
+.bar {
+  position: absolute;
+  bottom: calc(var(--pitch) * 100% / 12);
+  height: calc(100% / 12);
+  container-type: size;
+  transition: 0.3s ease;
+  transition-property: left, width, bottom, opacity;
+}
+
+/* A note where two fragments meet has half of each one's color. */
+.bar b {
+  position: absolute;
+  inset: -1px 1px;
+  display: grid;
+  place-content: center;
+  border-radius: 1rem;
+  background: linear-gradient(105deg, var(--ink) 50%, var(--next-ink, var(--ink)) 50%);
+  color: var(--night);
+  font-size: 0.75rem;
+  transition: 0.5s ease-out;
+  transition-property: scale, box-shadow, filter;
+}
+
+.bar.lit b {
+  scale: 1.06 1.3;
+  filter: brightness(1.25);
+  box-shadow: 0 0 0 2px #fff, 0 0 1.2rem 0.2rem var(--ink);
+  transition-duration: 0.04s;
+}
+
+@container (height < 12px) or (width < 11px) {
+  .bar b { font-size: 0; }
+}

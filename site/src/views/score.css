@@ -1,0 +1,22 @@
+.underlines { position: relative; height: 3.5rem; margin: 0.6rem 0 0 1.1rem; padding: 0; list-style: none; }
+
+/* Neighboring fragments share a note, so they take turns between two lanes. */
+.underlines li { position: absolute; top: 0; padding: 0 2px; margin: 0; transition: left 0.3s, width 0.3s; }
+.underlines li:nth-child(even) { top: 1.8rem; }
+.underlines li::before { content: ""; display: block; height: 5px; border-radius: 3px; background: var(--ink); }
+
+.credit {
+  display: flex;
+  justify-content: center;
+  align-items: baseline;
+  gap: 0.3em;
+  width: 100%;
+  min-height: 0;
+  padding: 0.1rem 0;
+  color: var(--ink);
+  font-size: 0.78rem;
+  white-space: nowrap;
+}
+
+.credit span { overflow: hidden; text-overflow: ellipsis; }
+.credit small { color: var(--muted-foreground); font-size: 0.7rem; }

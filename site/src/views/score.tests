@@ -1,0 +1,32 @@
+import test_tabs { css, open_tab }
+import ../fixtures { hill, letters, open_with, style_of, tune_shown }
+
+with test_tabs
+
+test "a first visit shows four jingles and a tune that ends on C" {
+  tab = open_tab("/")
+  expect tab.texts(css(".jingle h3")) == ["Westminster", "Hopscotch", "Fanfare", "Lullaby"]
+  expect letters(tab, ".jingle.ink-amber .bar") == "ECDGGDEC"
+  expect tune_shown(tab).size == 12 and tune_shown(tab).ends_with("C")
+}
+
+test "each note has its place, and the color of its jingle" {
+  tab = open_with(hill())
+  expect tune_shown(tab) == "CDEFGCBEC"
+  expect letters(tab, ".score .bar.ink-amber") == "CDEFG"
+  expect letters(tab, ".score .bar.then-mint") == "BEC"
+  expect style_of(tab, ".score .ink-amber.then-coral") == "left:30%;width:10%;--pitch:7;"
+}
+
+test "each underline spans its fragment, and names its jingle" {
+  tab = open_with(hill())
+  expect tab.texts(css(".underlines li")) == ["Up 5", "Over 3", "Down 3"]
+  expect style_of(tab, ".underlines .ink-amber") == "left:0%;width:40%;"
+  expect style_of(tab, ".underlines .ink-coral") == "left:30%;width:30%;"
+  expect style_of(tab, ".underlines .ink-mint") == "left:50%;width:50%;"
+}
+
+test "when no tune qualifies, the bell says so and shows none" {
+  tab = open_with(hill(quote_limit: 4))
+  expect tab.is_visible("No tune qualifies") and tune_shown(tab) == ""
+}
