@@ -1,0 +1,40 @@
+import ../music/notes { spelled }
+
+// The white keys from G4 to D6, from a table of piano frequencies.
+const piano = [392.0, 440.0, 493.9, 523.3, 587.3, 659.3, 698.5, 784.0, 880.0, 987.8, 1046.5, 1174.7]
+
+fn strength(samples: [F32], hertz: F64) -> F64 {
+  var across = 0.0, up = 0.0
+  for at, sample in samples {
+    angle = tau * hertz * F64(at) / 32_000.0
+    across += F64(sample) * angle.cos()
+    up += F64(sample) * angle.sin()
+  }
+
+  across * across + up * up
+}
+
+// The key that's loudest in the tenth of a second after `ms`.
+fn loudest(samples: [F32], ms: Int, octave: F64 = 1.0) -> Int? {
+  strengths = piano.map(hertz => strength(samples[ms * 32..ms * 32 + 3200], hertz * octave))
+  strengths.find_where(mine => strengths.all(other => other <= mine))
+}
+
+test "every chime of every voice is in tune" {
+  (voice, octave) = each((Voice.chimes, 1.0), (Voice.music_box, 2.0), (Voice.marimba, 0.5))
+  for pitch in 0..12 {
+    expect loudest(render([Note { pitch, eighths: 1 }], Sound { voice }), 0, octave) == pitch
+  }
+}
+
+test "each note is struck when the ones before it are over" {
+  samples = render(spelled("C2 G4 E1"), Sound { tempo: 120 })
+  expect [0, 400, 500, 1400, 1500].map(ms => loudest(samples, ms)) == [3, 3, 7, 7, 5]
+}
+
+test "the sound starts and ends in silence, and doesn't clip when notes pile up" {
+  hammered = List.filled(16, Note { pitch: each(0..12), eighths: 1 })
+  samples = render(hammered, Sound { tempo: fastest })
+  expect samples.first() == 0.0 and samples.last() == 0.0
+  expect samples.all(sample => sample.abs() < 1.0) and samples.any(sample => sample > 0.2)
+}
