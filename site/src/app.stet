@@ -1,7 +1,10 @@
 // The Composing Doorbell. Its rules are in music/, what it remembers is in state/, and what it
 // shows is in views/.
+import ./audio/speaker { Speaker, WebAudio }
 import ./views/shelf { Shelf }
 import ./views/stage { Stage }
+
+with Speaker = WebAudio {}
 
 view Page() {
   <div class="page dark">

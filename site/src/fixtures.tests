@@ -1,7 +1,9 @@
 // A small setup whose answers can be worked out by hand, and ways to read the page.
 import json
 import test_tabs { BrowserTab, css, open_blank_tab }
-import ./music/notes { spelled }
+import ./audio/speaker { Speaker }
+import ./audio/synth { Sound }
+import ./music/notes { Note, Tune, spelled }
 import ./music/rules { NoteCount, Pins, QuoteLimit, Wishes }
 import ./music/setup { Jingle, Setup }
 
@@ -17,6 +19,15 @@ pub fn hill(note_count: NoteCount = 9, quote_limit: QuoteLimit = 5, pins: Pins =
     wishes: Wishes { note_count, quote_limit, pins },
   }
 }
+
+pub data Ear {}
+
+pub Ear is Speaker {
+  fn play(self, _tune: [Note], _sound: Sound) {}
+  fn hush(self) {}
+}
+
+pub fn played() -> List<Tune> { Speaker.play.calls.map(call => call.args.tune) }
 
 pub fn open_with(saved: Setup) -> BrowserTab {
   tab = open_blank_tab()

@@ -1,6 +1,8 @@
 // The bell's tune, with an underline for each fragment in the color of the jingle that taught it.
 import ../music/notes { total_eighths }
 import ../music/piece { Piece, Quote }
+import ../state/player
+import ../state/spotlight
 import ./roll { Bar, Paper, span }
 
 pub view Score(shown: Piece) {
@@ -8,7 +10,7 @@ pub view Score(shown: Piece) {
 
   <div class="score">
     <Paper role="img" aria-label={shown.notes.map(note => note.name()).join("; ")}>
-      <ColoredNotes shown={shown}/>
+      <ColoredNotes shown={shown} lit={spotlight.position_in_tune}/>
     </Paper>
     <ol class="underlines" aria-label="Where each fragment was learned">
       for at, quote in shown.quotes key at {
@@ -18,24 +20,40 @@ pub view Score(shown: Piece) {
           style.left="{place.left}%"
           style.width="{place.width}%"
         >
-          <Credit quote={quote}/>
+          <Credit quote={quote} underline={at}/>
         </li>
       }
     </ol>
   </div>
 }
 
-pub view ColoredNotes(shown: Piece) {
+pub view ColoredNotes(shown: Piece, lit: Size?) {
   for at, note in shown.notes key at {
     inks = shown.quotes_at(at).map(quote => quote.jingle.ink)
     <Bar
       pitch={note.pitch}
       place={span(shown.notes, at, 1, total_eighths(shown.notes))}
+      is_lit={lit == at}
       class="ink-{inks[0].name} then-{inks[inks.size - 1].name}"
     />
   }
 }
 
-view Credit(quote: Quote) {
-  <span class="credit"><span>{quote.jingle.title()}</span>" "<small>{quote.size}</small></span>
+view Credit(quote: Quote, underline: Size) {
+  fn play() {
+    from = quote.source_start
+    player.play(:jingle(quote.jingle.ink), quote.jingle.notes[from..from + quote.size], first: from)
+  }
+
+  <button
+    class="plain credit"
+    aria-label="Hear {quote.size} notes from {quote.jingle.title()}"
+    on.click={play()}
+    on.pointerenter={spotlight.point_at(underline)}
+    on.focus={spotlight.point_at(underline)}
+    on.pointerleave={spotlight.point_at(none)}
+    on.blur={spotlight.point_at(none)}
+  >
+    <span>{quote.jingle.title()}</span>" "<small>{quote.size}</small>
+  </button>
 }

@@ -2,3 +2,4 @@
 .jingle header { flex-wrap: nowrap; gap: 0; margin-bottom: 0.25rem; }
 .jingle h3 { overflow: hidden; color: var(--ink); font-size: 1rem; text-overflow: ellipsis; white-space: nowrap; }
 .jingle.resting { --ink: #8b89a6; }
+.dimmed { opacity: 0.18; }

@@ -1,14 +1,77 @@
 // The panel that shows the bell's tune, or says that there is none.
+import icons { Icon }
+import ../audio/synth { Sound, Voice }
 import ../state/bell
+import ../state/door
+import ../state/owner
+import ../state/player
 import ./score { Score }
 
 pub view Stage() {
   <section class="panel stage" aria-label="The bell's tune">
+    <header>
+      if bell.current is none {
+        <h2 role="alert">"No tune qualifies"</h2>
+      } else {
+        <hgroup><h2>"A new tune"</h2><p class="tally">{tally()}</p></hgroup>
+      }
+      <RingButtons/>
+    </header>
     if bell.current is some(shown) {
-      <header><h2>"A new tune"</h2></header>
       <Score shown={shown}/>
-    } else {
-      <h2 role="alert">"No tune qualifies"</h2>
+      <footer>
+        <button class="ghost small" on.click={player.play(:replay, shown.notes)}>
+          <Icon name={icons.play}/>"Listen"
+        </button>
+        <SoundControls/>
+      </footer>
     }
   </section>
+}
+
+fn tally() -> Text {
+  count = bell.tune_count.with_commas()
+  if bell.tune_count == 1 { return "This is the only tune that qualifies." }
+  if bell.is_repeating {
+    return "All {count} tunes that qualify have been rung, so they're coming round again."
+  }
+
+  "One of {count} that qualify."
+}
+
+view RingButtons() {
+  <div class="row">
+    <button class="primary" disabled={bell.current is none} on.click={door.ring()}>
+      <Icon name={icons.bell_ring}/>"Ring the bell"
+    </button>
+    <button
+      class="parade"
+      disabled={bell.current is none and not door.is_parading}
+      on.click={door.toggle_parade()}
+    >
+      <Icon name={if door.is_parading { icons.square } else { icons.footprints }}/>
+      if door.is_parading { "Stop the parade" } else { "Start the parade" }
+    </button>
+  </div>
+}
+
+view SoundControls() {
+  <label class="end">
+    "Tempo"
+    <input
+      type="range"
+      min={synth.slowest}
+      max={synth.fastest}
+      step="10"
+      value={owner.sound.tempo}
+      on.input={owner.set_sound(Sound { ..owner.sound, tempo: value })}
+    />
+  </label>
+  <select
+    aria-label="Voice"
+    value={owner.sound.voice}
+    on.change={owner.set_sound(Sound { ..owner.sound, voice: value })}
+  >
+    for voice in Voice.all { <option value={voice.name}>{voice.title}</option> }
+  </select>
 }

@@ -1,0 +1,25 @@
+// The visitors, who come one at a time or in a parade.
+import ./bell
+import ./player
+
+const pause_between_visitors = 2s
+
+pub var is_parading = false
+
+pub fn ring() {
+  piece = bell.next_piece() else return
+  player.play(:ring, piece.notes)
+}
+
+pub fn toggle_parade() {
+  @is_parading = not @is_parading
+  if not @is_parading { player.stop() } else if player.position_in(:ring) is none { ring() }
+}
+
+// The parade waits for silence, and for there to be a tune.
+task send_the_next_visitor {
+  run while @is_parading and player.sounding is none and bell.current is not none
+
+  await sleep(pause_between_visitors)
+  ring()
+}

@@ -1,0 +1,80 @@
+import test_tabs { css, open_tab, wait }
+import ../audio/speaker { Speaker }
+import ../audio/synth { Sound }
+import ../fixtures { Ear, hill, letters, open_with, played, tune_shown }
+import ../music/model
+import ../music/notes { letter, spelled }
+import ../music/songbooks { Songbook }
+
+with test_tabs, Speaker = Ear {}
+
+test "the page is silent until it's rung, and then plays the tune that it showed" {
+  tab = open_tab("/")
+  wait(10s)
+  shown = tune_shown(tab)
+  expect played().is_empty()
+  tab.click("Ring the bell")
+  expect played().map(tune => tune.map(note => letter(note.pitch)).join("")) == [shown]
+  expect tune_shown(tab) == shown
+}
+
+test "each note lights up in time, both in the tune and where it was learned" {
+  tab = open_with(hill())
+  tab.click("Ring the bell")
+  wait(500ms)
+  expect letters(tab, ".score .bar.lit") == "D" and letters(tab, ".jingle.ink-amber .lit") == "D"
+
+  // G is where the tune crosses from one jingle to the next.
+  wait(900ms)
+  expect letters(tab, ".score .bar.lit") == "G" and letters(tab, ".jingle .lit") == "GG"
+  wait(2700ms)
+  expect letters(tab, ".bar.lit") == ""
+}
+
+test "the parade rings a new and lawful tune for each visitor, until it's stopped" {
+  tab = open_tab("/")
+  tab.click("Start the parade")
+  wait(2m)
+  tab.click("Stop the parade")
+  (rung, book) = (played(), Songbook.front_porch.setup())
+  expect rung.size > 12 and Set.of(rung).size == rung.size
+  expect rung.all(tune => model.obeys(book.lessons(), book.wishes, tune))
+  wait(1m)
+  expect played() == rung and letters(tab, ".bar.lit") == ""
+}
+
+test "starting the parade twice doesn't make two parades" {
+  tab = open_with(hill())
+  for label in ["Start the parade", "Stop the parade", "Start the parade"] { tab.click(label) }
+  wait(13s)  // A tune takes four seconds, and the pause takes two.
+  expect played().size == 4
+}
+
+test "the bell owns up when it has run out of new tunes" {
+  tab = open_with(hill(note_count: 8))
+  for _ in 0..2 { tab.click("Ring the bell") }
+  expect tab.is_visible("One of 2 that qualify.")
+  tab.click("Ring the bell")
+  expect tab.is_visible("All 2 tunes that qualify have been rung, so they're coming round again.")
+  expect played()[0] != played()[1] and played()[2] == played()[0]
+}
+
+test "listening again repeats the tune, in the voice and tempo that were chosen" {
+  tab = open_tab("/")
+  tab.click("Ring the bell")
+  tab.type("Voice", "Marimba")
+  tab.type("Tempo", "90")
+  tab.click("Listen")
+  expect played()[1] == played()[0]
+  expect Speaker.play.calls[1].args.sound == Sound { voice: :marimba, tempo: 90 }
+}
+
+test "an underline picks out its notes in the jingle, and plays them" {
+  tab = open_with(hill())
+  tab.hover("Hear 3 notes from Over")
+  expect letters(tab, ".jingle .bar:not(.dimmed)") == "GCB"
+  tab.click("Hear 3 notes from Over")
+  expect played() == [spelled("G2 C'2 B2")] and letters(tab, ".jingle.ink-coral .lit") == "G"
+  tab.click("Play Down")
+  expect played()[1] == spelled("D'1 B2 E4 C4") and tab.count(css(".dimmed")) == 0
+}
