@@ -6,13 +6,26 @@
 :root {
   --night: #14132b;
   --panel: #1e1d3d;
+  --raised: #35335f;
+  --haze: #b1afd0;
   --edge: #ffffff1a;
   --brass: #f2c063;
   --radius: 10px;
   --font-heading: "Iowan Old Style", "Palatino Linotype", Palatino, Georgia, "Liberation Serif", serif;
 }
 
-body { background: var(--night); }
+/* The look's grays are tinted to match the night. */
+:root, .dark {
+  --background: var(--night);
+  --card: var(--panel);
+  --popover: var(--panel);
+  --muted: var(--raised);
+  --secondary: var(--raised);
+  --accent: var(--raised);
+  --border: var(--edge);
+  --muted-foreground: var(--haze);
+}
+
 h1, h2, h3 { margin: 0; font-family: var(--font-heading); }
 h2 { font-size: 1.3rem; }
 

@@ -3,6 +3,7 @@
 import ./audio/speaker { Speaker, WebAudio }
 import ./views/shelf { Shelf }
 import ./views/stage { Stage }
+import ./views/wishes { WishesPanel }
 
 with Speaker = WebAudio {}
 
@@ -16,6 +17,7 @@ view Page() {
     </header>
     <main>
       <Stage/>
+      <WishesPanel/>
       <Shelf/>
     </main>
   </div>

@@ -1,6 +1,6 @@
 // Plays one tune at a time, and keeps track of the note that's sounding so that views can light it.
 import ../audio/speaker { Speaker }
-import ../music/notes { Pitch, Tune }
+import ../music/notes { Note, Pitch, Tune }
 import ../music/setup { Ink }
 import ./owner
 
@@ -31,6 +31,12 @@ pub action play(part: Part, tune: Tune, first: Size = 0) {
   }
 
   @sounding = none
+}
+
+// Strikes one chime, as when a key is pressed. Earlier taps go on ringing.
+pub fn tap(pitch: Pitch) {
+  stop()
+  Speaker.play([Note { pitch, eighths: 1 }], owner.sound)
 }
 
 pub fn stop() {

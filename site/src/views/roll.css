@@ -39,15 +39,18 @@
   color: var(--night);
   font-size: 0.75rem;
   transition: 0.5s ease-out;
-  transition-property: scale, box-shadow, filter;
+  transition-property: scale, box-shadow;
 }
 
+.bar.lit { z-index: 1; }
+
 .bar.lit b {
-  scale: 1.06 1.3;
-  filter: brightness(1.25);
+  scale: 1.1;
   box-shadow: 0 0 0 2px #fff, 0 0 1.2rem 0.2rem var(--ink);
   transition-duration: 0.04s;
 }
+
+.pin { position: absolute; bottom: 100%; left: 50%; translate: -50% -1px; color: #fff; fill: #fff; }
 
 @container (height < 12px) or (width < 11px) {
   .bar b { font-size: 0; }

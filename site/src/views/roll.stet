@@ -1,5 +1,6 @@
 // A piano roll, where time runs across and pitch runs up. It's laid out in percentages, so that it
 // fills any box without stretching its letters.
+import icons { Icon }
 import ../music/notes { Note, Pitch, letter, pitch_count, total_eighths }
 
 pub data Span { left: F64, width: F64 }
@@ -24,7 +25,7 @@ pub view Paper(children: view(), ...div) {
   </div>
 }
 
-pub view Bar(pitch: Pitch, place: Span, is_lit: Bool = false, ...span) {
+pub view Bar(pitch: Pitch, place: Span, is_lit: Bool = false, is_pinned: Bool = false, ...span) {
   <span
     class="bar"
     class.lit={is_lit}
@@ -34,5 +35,6 @@ pub view Bar(pitch: Pitch, place: Span, is_lit: Bool = false, ...span) {
     ...
   >
     <b>{letter(pitch)}</b>
+    if is_pinned { <Icon class="pin" name={icons.pin}/> }
   </span>
 }

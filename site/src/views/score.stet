@@ -1,6 +1,9 @@
 // The bell's tune, with an underline for each fragment in the color of the jingle that taught it.
 import ../music/notes { total_eighths }
 import ../music/piece { Piece, Quote }
+import ../music/pinning
+import ../music/rules { Pins }
+import ../state/owner
 import ../state/player
 import ../state/spotlight
 import ./roll { Bar, Paper, span }
@@ -10,7 +13,7 @@ pub view Score(shown: Piece) {
 
   <div class="score">
     <Paper role="img" aria-label={shown.notes.map(note => note.name()).join("; ")}>
-      <ColoredNotes shown={shown} lit={spotlight.position_in_tune}/>
+      <ColoredNotes shown={shown} pins={owner.wishes.pins} lit={spotlight.position_in_tune}/>
     </Paper>
     <ol class="underlines" aria-label="Where each fragment was learned">
       for at, quote in shown.quotes key at {
@@ -27,13 +30,14 @@ pub view Score(shown: Piece) {
   </div>
 }
 
-pub view ColoredNotes(shown: Piece, lit: Size?) {
+pub view ColoredNotes(shown: Piece, pins: Pins = Pins {}, lit: Size?) {
   for at, note in shown.notes key at {
     inks = shown.quotes_at(at).map(quote => quote.jingle.ink)
     <Bar
       pitch={note.pitch}
       place={span(shown.notes, at, 1, total_eighths(shown.notes))}
       is_lit={lit == at}
+      is_pinned={pinning.is_pinned(pins, shown.notes, at)}
       class="ink-{inks[0].name} then-{inks[inks.size - 1].name}"
     />
   }

@@ -1,0 +1,21 @@
+.keyboard { display: grid; grid-template-columns: repeat(12, minmax(0, 1fr)); align-items: center; gap: 3px; }
+
+button {
+  --color: var(--ink, var(--brass));
+  display: grid;
+  place-content: center;
+  min-width: 0;
+  min-height: 0;
+  height: calc(var(--key-height, 2.3rem) * (1 - var(--pitch) * 0.026));
+  padding: 0;
+  border-radius: 6px;
+  background: #45437a;
+  font-size: 0.8rem;
+  font-weight: 600;
+  transition: background 0.15s;
+}
+
+button.dead-end { background: none; box-shadow: inset 0 0 0 1px var(--edge); color: #8886ab; font-weight: 400; }
+button:hover:enabled { box-shadow: inset 0 0 0 2px var(--color); }
+button.chosen, button:active:enabled { background: var(--color); color: var(--night); }
+button:disabled { opacity: 0.45; }

@@ -1,0 +1,70 @@
+import test_tabs { css, open_tab, wait }
+import ../audio/speaker { Speaker }
+import ../fixtures { Ear, hill, letters, open_with, played, tune_shown }
+
+with test_tabs, Speaker = Ear {}
+
+test "every tune of a parade honors all three pins" {
+  tab = open_tab("/")
+  for key in ["Opening: C", "Opening: D", "High point: A", "Last note: low G"] { tab.click(key) }
+  expect tab.texts(css(".pinned")) == ["C, D", "A", "low G"]
+  expect letters(tab, ".score .bar:has(.pin)") == "CDAG"
+  tab.click("Start the parade")
+  wait(1m)
+
+  // The first four sounds were the keys.
+  expect played().size > 10
+  for tune in played()[4..] {
+    pitches = tune.map(note => note.pitch)
+    expect pitches.starts_with([3, 4]) and pitches.max() == 8 and pitches.last() == 0
+  }
+}
+
+test "a key is hollow just when it would leave no tune" {
+  tab = open_with(hill(note_count: 8))
+  expect letters(tab, ".keyboard-opening :not(.dead-end)") == "CD"
+  expect letters(tab, ".keyboard-high_point :not(.dead-end)") == "C"
+  expect letters(tab, ".keyboard-last :not(.dead-end)") == "CE"
+  tab.click("Last note: E")
+  expect letters(tab, ".keyboard-opening :not(.dead-end)") == "C" and tune_shown(tab) == "CDEFGCBE"
+  tab.click("Opening: D")
+  expect tab.is_visible("No tune qualifies") and tab.is_disabled("Ring the bell")
+  tab.click("Unpin: Last note")
+  expect tune_shown(tab) == "DEFGCBEC" and tab.is_visible("This is the only tune that qualifies.")
+}
+
+test "an opening stops at four notes" {
+  tab = open_with(hill())
+  for key in ["C", "D", "E", "F"] { tab.click("Opening: {key}") }
+  expect tab.is_disabled("Opening: G")
+  tab.click("Unpin: Opening")
+  expect tab.is_enabled("Opening: G")
+}
+
+test "the sliders set the length and the limit, which are kept after a reload" {
+  tab = open_tab("/")
+  tab.type("Tune length", "15")
+  tab.type("Quote at most", "2")
+  tab.reload()
+  expect tab.texts(css(".limits .set")) == ["2 notes", "15 notes"]
+  expect tune_shown(tab).size == 15 and letters(tab, ".credit small") == "2".repeat(14)
+}
+
+test "a new pin cuts short the tune that's playing, and the parade waits while there's none" {
+  tab = open_with(hill())
+  tab.click("Start the parade")
+  tab.type("Quote at most", "4")
+  expect Speaker.hush.calls.size == 2 and letters(tab, ".bar.lit") == ""
+  wait(30s)
+  expect played().size == 1
+  tab.type("Quote at most", "5")
+  wait(3s)
+  expect played().size == 2
+}
+
+test "the arrows move along a row of keys" {
+  tab = open_tab("/")
+  tab.press_in("High point: G", "right")
+  tab.press("enter")
+  expect tab.texts(css(".pinned"))[1] == "A"
+}
