@@ -1,4 +1,4 @@
-.stage { display: flex; flex-direction: column; }
+.stage { display: flex; flex-direction: column; outline: none; }
 .tally { margin: 0; color: var(--muted-foreground); font-size: 0.85rem; }
 .parade { min-width: 10rem; }
 

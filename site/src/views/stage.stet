@@ -6,9 +6,10 @@ import ../state/door
 import ../state/owner
 import ../state/player
 import ./score { Score }
+import ./stumped { Stumped }
 
 pub view Stage() {
-  <section class="panel stage" aria-label="The bell's tune">
+  <section class="panel stage" aria-label="The bell's tune" tabindex="-1">
     <header>
       if bell.current is none {
         <h2 role="alert">"No tune qualifies"</h2>
@@ -25,6 +26,8 @@ pub view Stage() {
         </button>
         <SoundControls/>
       </footer>
+    } else {
+      <Stumped/>
     }
   </section>
 }

@@ -1,0 +1,7 @@
+/* It's as tall as the score and its footer, so that the controls below it stay where they are. */
+.stumped { display: grid; flex: 1; place-content: center; justify-items: center; gap: 1rem; min-height: 20.1rem; }
+.stumped p { max-width: 30rem; margin: 0; font-size: 1rem; text-align: center; }
+
+.offers { display: grid; gap: 0.5rem; }
+.offers button { justify-content: space-between; gap: 2rem; }
+.offers small { color: var(--brass); }

@@ -1,0 +1,31 @@
+import test_tabs { css }
+import ../fixtures { hill, open_with, tune_shown }
+import ../music/rules { Pins }
+
+with test_tabs
+
+test "the bell offers each single change that would give it a tune" {
+  tab = open_with(hill(quote_limit: 4))
+  expect tab.texts(css(".offers button"))
+    == ["Quote up to 5 notes 1 tune", "Make it 8 notes long 1 tune"]
+  tab.click("Make it 8 notes long 1 tune")
+  expect tune_shown(tab) == "DEFGCBEC" and tab.value("Tune length") == "8"
+}
+
+test "only the pin that's in the way is blamed" {
+  tab = open_with(hill(pins: Pins { opening: [3], high_point: 7, last: 3 }))
+  expect tab.texts(css(".offers button")) == ["Unpin the high point 1 tune"]
+}
+
+test "if no single change is enough, the bell offers to loosen everything" {
+  tab = open_with(hill(note_count: 16, quote_limit: 2, pins: Pins { last: 0 }))
+  expect tab.texts(css(".offers button")) == ["Loosen everything 2 tunes"]
+}
+
+test "if the jingles are at fault, the bell says that instead" {
+  var broken = hill()
+  broken.jingles[1].is_taught = false
+  expect open_with(broken).has_text(css(".stumped"), "don't join up")
+  broken.jingles = []
+  expect open_with(broken).has_text(css(".stumped"), "nothing to learn from")
+}
