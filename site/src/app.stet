@@ -3,6 +3,7 @@
 import ./audio/speaker { Speaker, WebAudio }
 import ./views/shelf { Shelf }
 import ./views/stage { Stage }
+import ./views/street { Street }
 import ./views/wishes { WishesPanel }
 
 with Speaker = WebAudio {}
@@ -14,6 +15,7 @@ view Page() {
         <h1>"The Composing Doorbell"</h1>
         <p>"Teach it a few jingles, and it rings a new one for every visitor."</p>
       </hgroup>
+      <Street/>
     </header>
     <main>
       <Stage/>

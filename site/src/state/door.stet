@@ -5,15 +5,22 @@ import ./player
 const pause_between_visitors = 2s
 
 pub var is_parading = false
+pub var ring_count: Size = 0
+
+pub live is_ringing = player.position_in(:ring) is not none
+
+// The number of the visitor at the head of the queue, who goes in as soon as the tune ends.
+pub live at_the_bell: Size = if @is_ringing { @ring_count - 1 } else { @ring_count }
 
 pub fn ring() {
   piece = bell.next_piece() else return
+  @ring_count += 1
   player.play(:ring, piece.notes)
 }
 
 pub fn toggle_parade() {
   @is_parading = not @is_parading
-  if not @is_parading { player.stop() } else if player.position_in(:ring) is none { ring() }
+  if not @is_parading { player.stop() } else if not @is_ringing { ring() }
 }
 
 // The parade waits for silence, and for there to be a tune.

@@ -20,6 +20,14 @@ live traced: Quote? = if @pointed_at is some(at) { bell.current?.quotes.get(at) 
 
 pub live position_in_tune = player.position_in(:ring) else player.position_in(:replay)
 
+// The color of the jingle that taught the note that's sounding.
+pub live sounding_ink = find_sounding_ink() else Ink.amber
+
+fn find_sounding_ink() -> Ink? {
+  if (try player.sounding).part is :jingle(ink) { return ink }
+  (try bell.current).quotes_at(try @position_in_tune).last()?.jingle.ink
+}
+
 pub fn is_lit(ink: Ink, position: Size) -> Bool {
   if player.position_in(:jingle(ink)) == position { return true }
   piece = bell.current else return false

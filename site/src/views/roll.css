@@ -2,7 +2,7 @@
   position: relative;
   display: grid;
   grid-template-rows: repeat(12, minmax(0, 1fr));
-  height: var(--paper-height, 13.5rem);
+  height: var(--paper-height, 12.25rem);
   margin-left: 1.1rem;
 }
 

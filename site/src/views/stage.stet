@@ -5,6 +5,7 @@ import ../state/bell
 import ../state/door
 import ../state/owner
 import ../state/player
+import ../state/visitors { visitor }
 import ./score { Score }
 import ./stumped { Stumped }
 
@@ -14,7 +15,7 @@ pub view Stage() {
       if bell.current is none {
         <h2 role="alert">"No tune qualifies"</h2>
       } else {
-        <hgroup><h2>"A new tune"</h2><p class="tally">{tally()}</p></hgroup>
+        <hgroup><h2>{heading()}</h2><p class="tally">{tally()}</p></hgroup>
       }
       <RingButtons/>
     </header>
@@ -30,6 +31,12 @@ pub view Stage() {
       <Stumped/>
     }
   </section>
+}
+
+fn heading() -> Text {
+  if not bell.has_rung_current { return "Ready for {visitor(door.ring_count).title}" }
+  who = visitor(door.ring_count - 1).title
+  if door.is_ringing { "Ringing for {who}" } else { "Rung for {who}" }
 }
 
 fn tally() -> Text {

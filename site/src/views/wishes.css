@@ -1,4 +1,4 @@
-.wishes { display: flex; flex-direction: column; justify-content: space-between; gap: 0.6rem; }
+.wishes { display: flex; flex-direction: column; justify-content: space-between; gap: 0.3rem; }
 .wishes header { align-items: baseline; margin: 0; }
 .wishes header small { font-size: 0.75rem; }
 
