@@ -1,15 +1,18 @@
 // The Composing Doorbell. Its rules are in music/, what it remembers is in state/, and what it
 // shows is in views/.
+import widgets/dialog
+import widgets/tooltips
 import ./audio/speaker { Speaker, WebAudio }
 import ./views/shelf { Shelf }
 import ./views/stage { Stage }
 import ./views/street { Street }
+import ./views/undoing
 import ./views/wishes { WishesPanel }
 
 with Speaker = WebAudio {}
 
 view Page() {
-  <div class="page dark">
+  <div class="dark" on.keydown={undoing.hear_key(event)}>
     <header class="masthead">
       <hgroup>
         <h1>"The Composing Doorbell"</h1>
@@ -22,5 +25,7 @@ view Page() {
       <WishesPanel/>
       <Shelf/>
     </main>
+    <dialog.ConfirmDialog/>
+    <tooltips.Tooltips/>
   </div>
 }

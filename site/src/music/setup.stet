@@ -28,3 +28,15 @@ pub fn Setup.jingle(self, ink: Ink) -> Jingle? { @jingles.first_where(it => it.i
 pub fn Setup.teachers(self) -> List<Jingle> { @jingles.filter(jingle => jingle.is_taught) }
 
 pub fn Setup.lessons(self) -> List<Tune> { @teachers().map(jingle => jingle.notes) }
+
+pub fn Setup.free_ink(self) -> Ink? { Ink.all.first_where(ink => @jingle(ink) is none) }
+
+// Replaces the jingle that has the same ink, or else adds this one.
+pub fn Setup.put(edit self, jingle: Jingle) {
+  match @jingles.find_where(other => other.ink == jingle.ink) {
+    some(at) => @jingles[at] = jingle
+    none => @jingles.push(jingle)
+  }
+}
+
+pub fn Setup.remove(edit self, ink: Ink) { @jingles.retain(jingle => jingle.ink != ink) }

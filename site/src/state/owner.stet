@@ -1,16 +1,60 @@
-// The owner's jingles and wishes, which are kept in the browser.
+// The owner's jingles and wishes. They're kept in the browser, and every change can be undone.
 import storage
+import extra/undo { History }
 import ../audio/synth { Sound }
 import ../music/rules { Wishes }
+import ../music/setup { Ink, Jingle, Setup }
 import ../music/songbooks { Songbook }
 
-live saved = storage.slot("doorbell", Songbook.front_porch.setup())
+// A run of changes of one of these kinds is undone in one step.
+pub type Burst = naming(Ink) | quote_limit | note_count
+
+var history = History<Setup>.new()
+var last_burst: Burst? = none
+
+live saved =
+  storage.slot("doorbell", Songbook.front_porch.setup(), on.outside_change: forget_history())
+
 live saved_sound = storage.slot("sound", Sound {})
 
 pub live setup = @saved.value
 pub live wishes = @setup.wishes
 pub live sound = @saved_sound.value
+pub live can_undo = @history.can_undo()
+pub live can_redo = @history.can_redo()
 
-pub fn set_wishes(chosen: Wishes) { @saved.change(it => it.wishes = chosen) }
+pub fn set_wishes(chosen: Wishes, burst: Burst? = none) { change(it => it.wishes = chosen, burst) }
+
+pub fn put_jingle(jingle: Jingle, burst: Burst? = none) { change(it => it.put(jingle), burst) }
+
+pub fn remove_jingle(ink: Ink) { change(it => it.remove(ink)) }
+
+pub fn open_songbook(book: Songbook) { change(it => it = book.setup()) }
 
 pub fn set_sound(chosen: Sound) { @saved_sound.set(chosen) }
+
+pub fn step_back() {
+  var restored = copy @setup
+  if @history.undo(edit restored) { @saved.set(restored) }
+  @last_burst = none
+}
+
+pub fn step_forward() {
+  var restored = copy @setup
+  if @history.redo(edit restored) { @saved.set(restored) }
+  @last_burst = none
+}
+
+fn change(make_change: pure fn(edit Setup), burst: Burst? = none) {
+  before = copy @setup
+  @saved.change(make_change)
+  if @setup == before { return }
+  if burst is none or burst != @last_burst { @history.record(before) }
+  @last_burst = burst
+}
+
+// Once another tab has made a change, an undo here would erase it.
+fn forget_history() {
+  @history.clear()
+  @last_burst = none
+}

@@ -1,32 +1,87 @@
 // The jingles that teach the bell, with a card for each.
 import icons { Icon }
+import widgets/dialog
+import widgets/menus
 import ../music/notes { total_eighths }
 import ../music/setup { Jingle }
+import ../music/songbooks { Songbook }
 import ../state/owner
 import ../state/player
 import ../state/spotlight
 import ./roll { Bar, span }
+import ./undoing { UndoButtons }
 
 pub view Shelf() {
   <section class="shelf" aria-labelledby="shelf-title">
-    <header><h2 id="shelf-title">"Jingles that teach it"</h2></header>
+    <header>
+      <h2 id="shelf-title">"Jingles that teach it"</h2>
+      <div class="row">
+        <UndoButtons/>
+        <SongbookMenu/>
+      </div>
+    </header>
     <ul class="tiles">
       for jingle in owner.setup.jingles { <Card jingle={jingle}/> }
     </ul>
   </section>
 }
 
+view SongbookMenu() {
+  <menus.Menu class="ghost small">
+    view label() { <Icon name={icons.library}/>"Songbooks" }
+    for book in Songbook.all {
+      <menus.MenuItem on.click={open_songbook(book)}>{book.title}</menus.MenuItem>
+    }
+  </menus.Menu>
+}
+
+// Undo doesn't outlast a reload, so this asks before it replaces anything that the owner wrote.
+action open_songbook(book: Songbook) {
+  skip if running
+
+  jingles = owner.setup.jingles
+  if not jingles.is_empty() and Songbook.all.all(other => other.setup().jingles != jingles) {
+    detail = "The songbook's jingles, pins and limits will take the place of yours."
+    if not await dialog.confirm(
+      "Replace your jingles?",
+      detail,
+      accept: "Replace",
+      decline: "Keep mine",
+    ) {
+      return
+    }
+  }
+
+  owner.open_songbook(book)
+}
+
 view Card(jingle: Jingle) {
   <li class="panel jingle ink-{jingle.ink.name}" class.resting={not jingle.is_taught}>
     <header>
+      <input
+        type="checkbox"
+        aria-label="Teach {jingle.title()}"
+        data-tip="Let the bell learn from this"
+        checked={jingle.is_taught}
+        on.change={owner.put_jingle(Jingle { ..jingle, is_taught: checked })}
+      />
       <h3>{jingle.title()}</h3>
       <button
         class="ghost icon small"
         aria-label="Play {jingle.title()}"
+        data-tip="Play"
         disabled={jingle.notes.is_empty()}
         on.click={player.play(:jingle(jingle.ink), jingle.notes)}
       >
         <Icon name={icons.play}/>
+      </button>
+      <button
+        class="ghost icon small"
+        aria-label="Delete {jingle.title()}"
+        data-tip="Delete"
+        on.click={owner.remove_jingle(jingle.ink)}
+      >
+        <Icon name={icons.trash_2}/>
       </button>
     </header>
     <div class="miniature" aria-hidden="true">

@@ -66,7 +66,7 @@ view Limits() {
       min={rules.tightest_limit}
       max={rules.loosest_limit}
       value={@wishes.quote_limit}
-      on.input={owner.set_wishes(Wishes { ..@wishes, quote_limit: value })}
+      on.input={owner.set_wishes(Wishes { ..@wishes, quote_limit: value }, burst: :quote_limit)}
     />
     <span class="set">"{@wishes.quote_limit} notes"</span>
     <label for="note-count">"Tune length"</label>
@@ -76,7 +76,7 @@ view Limits() {
       min={rules.fewest_notes}
       max={rules.most_notes}
       value={@wishes.note_count}
-      on.input={owner.set_wishes(Wishes { ..@wishes, note_count: value })}
+      on.input={owner.set_wishes(Wishes { ..@wishes, note_count: value }, burst: :note_count)}
     />
     <span class="set">"{@wishes.note_count} notes"</span>
   </div>

@@ -1,0 +1,60 @@
+import test_tabs { BrowserTab, css, open_tab }
+import ../fixtures { hill, open_with, tune_shown }
+
+with test_tabs
+
+fn names(tab: BrowserTab) -> List<Text> { tab.texts(css(".jingle h3")) }
+
+test "a jingle that's switched off stays on the shelf, but teaches nothing" {
+  tab = open_with(hill())
+  tab.click("Teach Over")
+  expect names(tab) == ["Up", "Over", "Down"] and tab.is_visible("No tune qualifies")
+  tab.click("Teach Over")
+  expect tune_shown(tab) == "CDEFGCBEC"
+}
+
+test "deleting a jingle can be undone and redone" {
+  tab = open_with(hill())
+  expect tab.is_disabled("Undo")
+  tab.click("Delete Over")
+  expect names(tab) == ["Up", "Down"]
+  tab.press("ctrl+z")
+  expect names(tab) == ["Up", "Over", "Down"]
+  tab.click("Redo")
+  tab.reload()
+  expect names(tab) == ["Up", "Down"]
+}
+
+test "a songbook asks before it replaces the owner's jingles, but not another songbook's" {
+  tab = open_with(hill())
+  for label in ["Songbooks", "Fairground", "Keep mine"] { tab.click(label) }
+  expect names(tab) == ["Up", "Over", "Down"]
+  for label in ["Songbooks", "Fairground", "Replace"] { tab.click(label) }
+  expect names(tab) == ["Carousel", "Toffee Apple", "Helter-Skelter"]
+  for label in ["Songbooks", "Haunted house"] { tab.click(label) }
+  expect names(tab)[0] == "Creaky Stair" and tune_shown(tab).ends_with("A")
+}
+
+test "sliding a slider is one step to undo" {
+  tab = open_tab("/")
+  for length in ["13", "14", "15"] { tab.type("Tune length", length) }
+  tab.click("Undo")
+  expect tab.value("Tune length") == "12" and tab.is_disabled("Undo")
+}
+
+test "two tabs keep each other's changes, and neither can undo the other's" {
+  first = open_with(hill())
+  second = open_tab("/")
+  first.click("Delete Up")
+  second.click("Delete Down")
+  expect names(first) == ["Over"] and names(second) == ["Over"] and first.is_disabled("Undo")
+}
+
+test "a saved setup that breaks the limits is set aside" {
+  tab = open_with(hill())
+  (good, bad) =
+    each((`"quote_limit":5`, `"quote_limit":99`), ("coral", "amber"), (`"pitch":3`, `"pitch":12`))
+  tab.store(:local, "doorbell", (tab.stored(:local, "doorbell") else "").replace(good, bad))
+  tab.reload()
+  expect names(tab)[0] == "Westminster"
+}
