@@ -57,6 +57,7 @@ main header > :first-child { min-width: 0; margin-right: auto; }
   gap: 0.75rem;
   margin: 0;
   padding: 0;
+  outline: none;
   list-style: none;
 }
 

@@ -3,6 +3,8 @@
 import widgets/dialog
 import widgets/tooltips
 import ./audio/speaker { Speaker, WebAudio }
+import ./state/desk
+import ./views/editor { Editor }
 import ./views/shelf { Shelf }
 import ./views/stage { Stage }
 import ./views/street { Street }
@@ -25,6 +27,7 @@ view Page() {
       <WishesPanel/>
       <Shelf/>
     </main>
+    if desk.jingle is some(jingle) { <Editor jingle={jingle}/> }
     <dialog.ConfirmDialog/>
     <tooltips.Tooltips/>
   </div>

@@ -1,5 +1,6 @@
 // The visitors, who come one at a time or in a parade.
 import ./bell
+import ./desk
 import ./player
 
 const pause_between_visitors = 2s
@@ -23,9 +24,10 @@ pub fn toggle_parade() {
   if not @is_parading { player.stop() } else if not @is_ringing { ring() }
 }
 
-// The parade waits for silence, and for there to be a tune.
+live is_ready = player.sounding is none and bell.current is not none and desk.jingle is none
+
 task send_the_next_visitor {
-  run while @is_parading and player.sounding is none and bell.current is not none
+  run while @is_parading and @is_ready
 
   await sleep(pause_between_visitors)
   ring()

@@ -5,22 +5,35 @@ import widgets/menus
 import ../music/notes { total_eighths }
 import ../music/setup { Jingle }
 import ../music/songbooks { Songbook }
+import ../state/desk
 import ../state/owner
 import ../state/player
 import ../state/spotlight
+import ./icon_button { IconButton }
 import ./roll { Bar, span }
 import ./undoing { UndoButtons }
 
 pub view Shelf() {
+  live is_full = owner.setup.free_ink() is none
+
   <section class="shelf" aria-labelledby="shelf-title">
     <header>
       <h2 id="shelf-title">"Jingles that teach it"</h2>
       <div class="row">
+        if @is_full {
+          <small class="muted">"The bell is full, at six jingles."</small>
+        }
         <UndoButtons/>
         <SongbookMenu/>
+        <button class="small" disabled={@is_full} on.click={desk.open_new()}>
+          <Icon name={icons.plus}/>"Write a jingle"
+        </button>
       </div>
     </header>
-    <ul class="tiles">
+    if owner.setup.jingles.is_empty() {
+      <p class="panel muted">"There are no jingles. Write one, or open a songbook."</p>
+    }
+    <ul class="tiles" tabindex="-1">
       for jingle in owner.setup.jingles { <Card jingle={jingle}/> }
     </ul>
   </section>
@@ -66,23 +79,25 @@ view Card(jingle: Jingle) {
         on.change={owner.put_jingle(Jingle { ..jingle, is_taught: checked })}
       />
       <h3>{jingle.title()}</h3>
-      <button
-        class="ghost icon small"
-        aria-label="Play {jingle.title()}"
-        data-tip="Play"
+      <IconButton
+        icon={icons.play}
+        verb="Play"
+        object={jingle.title()}
         disabled={jingle.notes.is_empty()}
         on.click={player.play(:jingle(jingle.ink), jingle.notes)}
-      >
-        <Icon name={icons.play}/>
-      </button>
-      <button
-        class="ghost icon small"
-        aria-label="Delete {jingle.title()}"
-        data-tip="Delete"
+      />
+      <IconButton
+        icon={icons.pencil}
+        verb="Edit"
+        object={jingle.title()}
+        on.click={desk.open(jingle.ink)}
+      />
+      <IconButton
+        icon={icons.trash_2}
+        verb="Delete"
+        object={jingle.title()}
         on.click={owner.remove_jingle(jingle.ink)}
-      >
-        <Icon name={icons.trash_2}/>
-      </button>
+      />
     </header>
     <div class="miniature" aria-hidden="true">
       for at, note in jingle.notes key at {

@@ -1,7 +1,8 @@
 // Undo and Redo, as buttons and as keys.
-import icons { Icon }
+import icons
 import widgets/shortcuts { Command }
 import ../state/owner
+import ./icon_button { IconButton }
 
 type Step = back | forward
 
@@ -21,22 +22,16 @@ pub fn hear_key(key: KeyEvent) {
 }
 
 pub view UndoButtons() {
-  <button
-    class="ghost icon small"
-    aria-label="Undo"
-    data-tip="Undo"
+  <IconButton
+    icon={icons.undo_2}
+    verb="Undo"
     disabled={not owner.can_undo}
     on.click={owner.step_back()}
-  >
-    <Icon name={icons.undo_2}/>
-  </button>
-  <button
-    class="ghost icon small"
-    aria-label="Redo"
-    data-tip="Redo"
+  />
+  <IconButton
+    icon={icons.redo_2}
+    verb="Redo"
     disabled={not owner.can_redo}
     on.click={owner.step_forward()}
-  >
-    <Icon name={icons.redo_2}/>
-  </button>
+  />
 }

@@ -1,0 +1,93 @@
+import test_tabs { BrowserTab, css, open_tab, role, wait }
+import ../audio/speaker { Speaker }
+import ../fixtures { Ear, hill, letters, open_with, played, tune_shown }
+import ../music/notes { spelled }
+
+with test_tabs, Speaker = Ear {}
+
+test "a jingle that's written into the bell turns up in its tunes" {
+  var gapped = hill()
+  gapped.remove(:coral)
+  tab = open_with(gapped)
+  tab.click("Write a jingle")
+  tab.type("Name", "Bridge")
+  expect tab.is_visible("The bell has 0 tunes to ring.")
+  for label in ["Write: G", "½ beat", "Write: high D", "1 beat", "Write: B"] { tab.click(label) }
+  expect tab.is_visible("The bell has 1 tune to ring.")
+  expect letters(tab, ".written.then-amber") == "G" and letters(tab, ".written.then-mint") == "DB"
+  tab.click("Done")
+  expect tune_shown(tab) == "CDEFGDBEC"
+  expect tab.texts(css(".underlines li")) == ["Up 5", "Bridge 3", "Down 3"]
+}
+
+test "a jingle can be typed, and Escape keeps what was written" {
+  tab = open_with(hill())
+  tab.click("Write a jingle")
+  for key in "c 1 e g backspace f left up 4 escape".words() { tab.press(key) }
+  tab.reload()
+  tab.click("Play My sky jingle")
+  expect played().last() == spelled("C2 E1 G4")
+}
+
+test "the buttons alone can change a note in the middle" {
+  tab = open_with(hill())
+  tab.click("Edit Over")
+  for label in [
+    "Previous note", "Previous note", "Repeat", "Write: F", "Next note", "Erase", "Play",
+  ] {
+    tab.click(label)
+  }
+
+  expect played().last() == spelled("A1 G2 C'2 F2")
+}
+
+test "typing a name writes no notes, and is one step to undo" {
+  tab = open_with(hill())
+  tab.click("Edit Up")
+  tab.type("Name", "cabbage 12")
+  expect letters(tab, ".written") == "CDEFG"
+  tab.press_in("Notes", "ctrl+z")
+  expect tab.value("Name") == "Up"
+  tab.type("Name", " ")
+  tab.click("Done")
+  expect tab.texts(css(".underlines li"))[0] == "Untitled 5"
+}
+
+test "a jingle that's left with no notes is dropped" {
+  tab = open_with(hill())
+  tab.click("Write a jingle")
+  tab.click("Done")
+  expect tab.count(css(".jingle")) == 3
+}
+
+test "undoing a new jingle closes its editor for good" {
+  tab = open_with(hill())
+  tab.click("Write a jingle")
+  expect tab.is_visible(role(:dialog))
+  tab.press("ctrl+z")
+  tab.click("Redo")
+  expect not tab.is_visible(role(:dialog))
+}
+
+test "a jingle holds sixteen notes, and the bell holds six jingles" {
+  tab = open_tab("/")
+  for _ in 0..2 {
+    tab.click("Write a jingle")
+    for _ in 0..17 { tab.press("e") }
+    expect tab.count(css(".written")) == 16 and tab.is_visible("Full, at 16 notes")
+    tab.click("Done")
+  }
+
+  expect tab.is_disabled("Write a jingle") and tab.is_visible("The bell is full, at six jingles.")
+}
+
+test "the parade waits while a jingle is being written" {
+  tab = open_with(hill())
+  tab.click("Start the parade")
+  tab.click("Edit Up")
+  wait(30s)
+  expect played().size == 1
+  tab.click("Done")
+  wait(3s)
+  expect played().size == 2
+}
