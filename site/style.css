@@ -49,7 +49,7 @@ main header { display: flex; flex-wrap: wrap; align-items: center; gap: 0.5rem; 
 main header > :first-child { min-width: 0; margin-right: auto; }
 
 .panel { padding: 1rem 1.25rem; border: 1px solid var(--edge); border-radius: 14px; background: var(--panel); }
-.shelf { grid-column: 1 / -1; }
+.shelf, .guest-book { grid-column: 1 / -1; }
 
 .tiles {
   display: grid;

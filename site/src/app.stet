@@ -5,6 +5,7 @@ import widgets/tooltips
 import ./audio/speaker { Speaker, WebAudio }
 import ./state/desk
 import ./views/editor { Editor }
+import ./views/guest_book { GuestBook }
 import ./views/shelf { Shelf }
 import ./views/stage { Stage }
 import ./views/street { Street }
@@ -26,6 +27,7 @@ view Page() {
       <Stage/>
       <WishesPanel/>
       <Shelf/>
+      <GuestBook/>
     </main>
     if desk.jingle is some(jingle) { <Editor jingle={jingle}/> }
     <dialog.ConfirmDialog/>

@@ -1,12 +1,17 @@
 // The visitors, who come one at a time or in a parade.
+import ../music/piece { Piece }
 import ./bell
 import ./desk
 import ./player
 
 const pause_between_visitors = 2s
+pub const visits_kept = 8
+
+pub data Visit { key number: Size, piece: Piece }
 
 pub var is_parading = false
 pub var ring_count: Size = 0
+pub var visits: List<Visit> = []
 
 pub live is_ringing = player.position_in(:ring) is not none
 
@@ -14,9 +19,11 @@ pub live is_ringing = player.position_in(:ring) is not none
 pub live at_the_bell: Size = if @is_ringing { @ring_count - 1 } else { @ring_count }
 
 pub fn ring() {
-  piece = bell.next_piece() else return
+  rung = bell.next_piece() else return
+  @visits.insert(0, Visit { number: @ring_count, piece: rung })
+  @visits.truncate(visits_kept)
   @ring_count += 1
-  player.play(:ring, piece.notes)
+  player.play(:ring, rung.notes)
 }
 
 pub fn toggle_parade() {

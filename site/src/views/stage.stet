@@ -6,6 +6,7 @@ import ../state/door
 import ../state/owner
 import ../state/player
 import ../state/visitors { visitor }
+import ./guest_book { save_sound }
 import ./score { Score }
 import ./stumped { Stumped }
 
@@ -24,6 +25,9 @@ pub view Stage() {
       <footer>
         <button class="ghost small" on.click={player.play(:replay, shown.notes)}>
           <Icon name={icons.play}/>"Listen"
+        </button>
+        <button class="ghost small" on.click={save_sound(shown.notes)}>
+          <Icon name={icons.download}/>"Save sound"
         </button>
         <SoundControls/>
       </footer>

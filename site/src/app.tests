@@ -1,0 +1,35 @@
+import random
+import test_tabs { css, open_tab, wait }
+import ./fixtures { open_with, tune_shown }
+import ./music/notes { Note }
+import ./music/rules { Wishes }
+import ./music/setup { Ink, Jingle, Setup }
+
+with test_tabs
+
+// Six full jingles with long names, and so many notes in common that the tunes run into billions.
+fn largest() -> Setup {
+  var rng = random.new(1)
+  jingles = Ink.all.map(ink => Jingle {
+    ink,
+    name: "W".repeat(24),
+    notes: List.filled_by(16, _ => Note { pitch: rng.below(12), eighths: 1 }),
+  })
+
+  Setup { jingles, wishes: Wishes { note_count: 16, quote_limit: 7 } }
+}
+
+test "the largest setup rings, and fits a phone" {
+  tab = open_with(largest())
+  tab.resize(360, 740)
+  tab.click("Ring the bell")
+  wait(1s)
+  expect tune_shown(tab).size == 16 and not tab.overflows_horizontally(css("html"))
+  tab.click(css(".jingle.ink-sky [data-tip=Edit]"))
+  expect not tab.overflows_horizontally(css("dialog"))
+}
+
+test "random use breaks nothing" {
+  set_time_limit(120s)
+  open_tab("/").run_random_steps(80)
+}

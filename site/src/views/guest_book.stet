@@ -1,0 +1,59 @@
+// The latest visitors' tunes, to hear again or to keep.
+import browser
+import icons
+import ../audio/synth
+import ../audio/wav
+import ../music/notes { Note }
+import ../state/door { Visit }
+import ../state/owner
+import ../state/player
+import ../state/visitors { visitor }
+import ./figures { Figure }
+import ./icon_button { IconButton }
+import ./score { ColoredNotes }
+
+pub view GuestBook() {
+  <section class="guest-book" aria-labelledby="guest-book-title">
+    <header><h2 id="guest-book-title">"Guest book"</h2></header>
+    if door.visits.is_empty() {
+      <p class="panel muted">
+        "Nobody has rung yet. The last {door.visits_kept} tunes will be here, to hear again or save."
+      </p>
+    }
+    <ul class="tiles" tabindex="-1">
+      for visit in door.visits { <Entry visit={visit}/> }
+    </ul>
+  </section>
+}
+
+view Entry(visit: Visit) {
+  live who = visitor(visit.number)
+  live name = "tune {visit.number + 1}"
+
+  <li class="panel visit">
+    <svg viewBox="-36 -118 74 122" aria-hidden="true"><Figure who={@who}/></svg>
+    <header>
+      <span class="who"><b>"#{visit.number + 1}"</b>" for {@who.title}"</span>
+      <IconButton
+        icon={icons.play}
+        verb="Play"
+        object={@name}
+        on.click={player.play(:visit(visit.number), visit.piece.notes)}
+      />
+      <IconButton
+        icon={icons.download}
+        verb="Save"
+        object={@name}
+        on.click={save_sound(visit.piece.notes)}
+      />
+    </header>
+    <div class="miniature" aria-hidden="true">
+      <ColoredNotes shown={visit.piece} lit={player.position_in(:visit(visit.number))}/>
+    </div>
+  </li>
+}
+
+pub fn save_sound(tune: [Note]) {
+  bytes = wav.encode(synth.render(tune, owner.sound), synth.sample_rate)
+  Files.download(File([Uint8Array(bytes)], "doorbell.wav", type: "audio/wav"))
+}

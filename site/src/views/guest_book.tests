@@ -1,0 +1,32 @@
+import test_tabs { css, open_tab }
+import ../audio/speaker { Speaker }
+import ../fixtures { Ear, hill, letters, open_with, played, tune_shown }
+
+with test_tabs, Speaker = Ear {}
+
+test "the guest book has the last eight tunes, newest first" {
+  tab = open_tab("/")
+  for _ in 0..10 { tab.click("Ring the bell") }
+  entries = tab.texts(css(".who"))
+  expect entries.size == 8 and entries[0] == "#10 for the postie" and entries[7] == "#3 for a goose"
+  expect letters(tab, ".visit:first-child .bar") == tune_shown(tab)
+  tab.click("Play tune 3")
+  expect played()[10] == played()[2]
+}
+
+test "a tune stays as it was rung, even when its jingles are gone" {
+  tab = open_with(hill())
+  tab.click("Ring the bell")
+  tab.click("Delete Up")
+  expect letters(tab, ".visit .bar.ink-amber") == "CDEFG"
+}
+
+test "a tune is saved as a sound file" {
+  tab = open_with(hill())
+  tab.click("Ring the bell")
+  tab.click(each("Save tune 1", "Save sound"))
+  [file] = tab.downloads() else panic("one file was saved")
+
+  // The tune takes four seconds, and two more to die away.
+  expect file.name == "doorbell.wav" and file.body.size == 44 + 6 * 32_000 * 2
+}
