@@ -26,7 +26,7 @@
   --muted-foreground: var(--haze);
 }
 
-h1, h2, h3 { margin: 0; font-family: var(--font-heading); }
+:where(h1, h2, h3) { margin: 0; font-family: var(--font-heading); }
 h2 { font-size: 1.3rem; }
 
 .ink-amber { --ink: #ffc75f; } .then-amber { --next-ink: #ffc75f; }
@@ -45,11 +45,11 @@ main {
   padding: 0.75rem 1.5rem 3rem;
 }
 
-main header { display: flex; flex-wrap: wrap; align-items: center; gap: 0.5rem; margin-bottom: 0.6rem; }
-main header > :first-child { min-width: 0; margin-right: auto; }
+:where(main header) { display: flex; flex-wrap: wrap; align-items: center; gap: 0.5rem; margin-bottom: 0.6rem; }
+:where(main header > :first-child) { min-width: 0; margin-right: auto; }
 
 .panel { padding: 1rem 1.25rem; border: 1px solid var(--edge); border-radius: 14px; background: var(--panel); }
-.shelf, .guest-book { grid-column: 1 / -1; }
+main > :not(.stage, .wishes) { grid-column: 1 / -1; }
 
 .tiles {
   display: grid;

@@ -7,7 +7,9 @@
 
 hgroup { position: relative; z-index: 1; max-width: 80rem; margin: 0 auto; padding: 1.4rem 1.5rem 0; pointer-events: none; }
 h1 { color: #fff3d9; font-size: clamp(1.7rem, 4vw, 2.5rem); line-height: 1.1; }
-p { color: #d9d4f5; font-size: 1rem; }
+hgroup p { color: #d9d4f5; font-size: 1rem; }
+
+.house-rules { max-width: 48rem; margin: 1rem auto 0; color: var(--haze); text-align: center; }
 
 @media (max-width: 60rem) {
   .masthead { height: 16.5rem; }

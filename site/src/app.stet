@@ -4,6 +4,7 @@ import widgets/dialog
 import widgets/tooltips
 import ./audio/speaker { Speaker, WebAudio }
 import ./state/desk
+import ./state/owner
 import ./views/editor { Editor }
 import ./views/guest_book { GuestBook }
 import ./views/shelf { Shelf }
@@ -24,13 +25,29 @@ view Page() {
       <Street/>
     </header>
     <main>
+      if owner.is_unreadable {
+        <p class="alert warning">
+          "Your saved jingles couldn't be read, so the bell has its first ones again."
+        </p>
+      }
       <Stage/>
       <WishesPanel/>
       <Shelf/>
       <GuestBook/>
+      <HouseRules/>
     </main>
     if desk.jingle is some(jingle) { <Editor jingle={jingle}/> }
     <dialog.ConfirmDialog/>
     <tooltips.Tooltips/>
   </div>
+}
+
+view HouseRules() {
+  <p class="house-rules">
+    <b>"House rules. "</b>
+    "Every two neighboring notes are neighbors in one of your jingles, in both pitch and duration. "
+    "No more than {owner.wishes.quote_limit} notes in a row are copied, and every pin is honored. "
+    "Each underline names the jingle that taught it and counts its notes. "
+    "Point at one to see where it came from, or click to hear it."
+  </p>
 }

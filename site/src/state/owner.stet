@@ -18,6 +18,7 @@ live saved =
 live saved_sound = storage.slot("sound", Sound {})
 
 pub live setup = @saved.value
+pub live is_unreadable = @saved.is_unreadable
 pub live wishes = @setup.wishes
 pub live sound = @saved_sound.value
 pub live can_undo = @history.can_undo()

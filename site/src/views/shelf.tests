@@ -56,5 +56,5 @@ test "a saved setup that breaks the limits is set aside" {
     each((`"quote_limit":5`, `"quote_limit":99`), ("coral", "amber"), (`"pitch":3`, `"pitch":12`))
   tab.store(:local, "doorbell", (tab.stored(:local, "doorbell") else "").replace(good, bad))
   tab.reload()
-  expect names(tab)[0] == "Westminster"
+  expect names(tab)[0] == "Westminster" and tab.has_text(css(".alert"), "couldn't be read")
 }
