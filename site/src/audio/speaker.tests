@@ -1,4 +1,4 @@
-import test_tabs { css, open_tab, role, wait }
+import test_tabs { css, open_tab, wait }
 
 test "the browser's own audio takes a tune, and another that cuts it short" with test_tabs {
   tab = open_tab("/")

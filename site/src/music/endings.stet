@@ -1,6 +1,5 @@
 // Counts the ways to finish a tune from every point, by working back from its last note. With this
 // table the composer never walks into a dead end, and knows for certain when no tune qualifies.
-import ./notes { Tune }
 import ./progress { Progress, beginning, can_finish, fits }
 import ./rules { Wishes }
 import ./style { Move, Style }

@@ -1,5 +1,5 @@
 import ./model
-import ./notes { spelled }
+import ./notes { Tune, spelled }
 import ./rules { Pins }
 
 // After C comes D or E, and after either of those comes C.

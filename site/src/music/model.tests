@@ -1,7 +1,7 @@
 // A slow and obvious doorbell to compare the real one with. It shares no code with the composer.
 import random
-import ./notes { Note, Pitch, Tune }
-import ./rules { Pins, QuoteLimit, Wishes }
+import ./notes { Note, Tune }
+import ./rules { Pins, Wishes }
 
 fn is_taught(lessons: [Tune], run: [Note]) -> Bool {
   for lesson in lessons {

@@ -5,6 +5,8 @@ pub const pitch_count = 12
 // A chime, counted from the lowest.
 pub type Pitch = Int where 0 <= it < pitch_count
 
+pub const all_pitches: List<Pitch> = List.filled_by(pitch_count, at => Pitch(at))
+
 // How long a note lasts, in eighth notes. Two of them make a beat.
 pub type Eighths = Int where 1 <= it <= 4
 

@@ -1,6 +1,6 @@
 // Putting pins in and taking them out.
 import ./endings { count_tunes }
-import ./notes { Note, Pitch, pitch_count }
+import ./notes { Note, Pitch, all_pitches }
 import ./rules { Pins, Wishes, longest_opening }
 import ./style { Style }
 
@@ -47,12 +47,7 @@ pub fn Pin.pull(self, take wishes: Wishes) -> Wishes {
 
 // The pitches that would leave no tune, if this pin were put on them.
 pub fn Pin.dead_ends(self, style: Style, wishes: Wishes) -> List<Pitch> {
-  var found = List<Pitch>()
-  for pitch in 0..pitch_count {
-    if count_tunes(style, @put(wishes, pitch)) == 0 { found.push(pitch) }
-  }
-
-  found
+  all_pitches.filter(pitch => count_tunes(style, @put(copy wishes, pitch)) == 0)
 }
 
 // Whether a note of a tune that honors the pins is one that a pin asked for.

@@ -10,7 +10,7 @@ pub data Remedy { key advice: Text, wishes: Wishes, tune_count: Int }
 // This is empty only if no wishes at all would do, so that it's the jingles that have to change.
 pub fn find(lessons: [Tune], wishes: Wishes) -> List<Remedy> {
   var found = Pin.all.filter_map(pin => {
-    attempt(lessons, pin.pull(wishes), "Unpin the {pin.title.lower_ascii()}")
+    attempt(lessons, pin.pull(copy wishes), "Unpin the {pin.title.lower_ascii()}")
   })
 
   if looser_limit(lessons, wishes) is some(remedy) { found.push(remedy) }

@@ -1,5 +1,5 @@
 // Writing a jingle, one stroke at a time.
-import ./notes { Eighths, Note, Pitch, Tune, letter, pitch_count }
+import ./notes { Eighths, Note, Pitch, Tune, all_pitches, letter }
 import ./setup { longest_jingle }
 
 // The cursor is on a note, or else just past the last one, where new notes go.
@@ -60,12 +60,7 @@ fn Sheet.write(edit self, pitch: Pitch) -> Pitch? {
 // Most letters name two chimes. This takes the one that's nearer to the note before.
 fn Sheet.nearest(self, name: Str) -> Pitch? {
   before = @notes.get(@cursor - 1)?.pitch else middle_pitch
-  var named = List<Pitch>()
-  for pitch in 0..pitch_count {
-    if letter(pitch) == name { named.push(pitch) }
-  }
-
-  named.min_by(pitch => (pitch - before).abs())
+  all_pitches.filter(pitch => letter(pitch) == name).min_by(pitch => (pitch - before).abs())
 }
 
 fn Sheet.set_duration(edit self, eighths: Eighths) {

@@ -15,7 +15,7 @@ pub view House() {
   <Chimes/>
 
   // The panel below has the same button, for the keyboard and for screen readers.
-  <g class="push" class.pressed={door.is_ringing} on.click={door.ring()}>
+  <g class="push" role="presentation" class.pressed={door.is_ringing} on.click={door.ring()}>
     <circle class="halo" cx="986" cy="162" r="20"/>
     <rect x="978" y="149" width="16" height="26" rx="7" fill="#f2c063"/>
     <circle cx="986" cy="162" r="4.5" fill="#fffaf0" stroke="#9a6b1f"/>

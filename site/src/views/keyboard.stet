@@ -1,6 +1,6 @@
 // A row of twelve keys, shaped like a xylophone, for choosing a pitch.
 import widgets/list_keys
-import ../music/notes { Pitch, letter, pitch_count, pitch_name }
+import ../music/notes { Pitch, all_pitches, letter, pitch_count, pitch_name }
 
 // Tab stops at just one of the keys, and the arrows move along them.
 pub view Keyboard(
@@ -27,7 +27,7 @@ pub view Keyboard(
     aria-label={label}
     on.keydown={move_along(event)}
   >
-    for pitch in 0..pitch_count {
+    for pitch in all_pitches {
       <button
         class="plain"
         class.chosen={chosen.has(pitch)}
