@@ -26,6 +26,8 @@ fn find_run(lesson: [Note], run: [Note]) -> Size? {
   }
 
   for start in 0..=lesson.size - run.size {
+    // Most places fail on this one note, which is much quicker to compare than a slice.
+    if run.size > 0 and lesson[start + run.size - 1].pitch != run[run.size - 1].pitch { continue }
     if lesson[start..start + run.size] == run { return start }
   }
 

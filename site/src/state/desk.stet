@@ -47,8 +47,10 @@ pub fn write(stroke: Stroke) {
   struck = changed.apply(stroke)
   @selected = if changed.selected() is none { none } else { changed.cursor }
   @next_eighths = changed.next_eighths
-  owner.put_jingle(Jingle { ..before, notes: changed.notes })
+
+  // The note sounds first, so that it doesn't have to wait while the bell learns.
   if struck is some(pitch) { player.tap(pitch) }
+  owner.put_jingle(Jingle { ..before, notes: changed.notes })
 }
 
 pub fn rename(name: Str) {

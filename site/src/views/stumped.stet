@@ -1,10 +1,11 @@
 // What the bell has to say when no tune qualifies.
 import ../music/remedies
+import ../state/bell
 import ../state/owner
 
 pub view Stumped() {
   live lessons = owner.setup.lessons()
-  live offers = remedies.find(@lessons, owner.wishes)
+  live offers = remedies.find(bell.learned, owner.wishes)
 
   <div class="stumped">
     if @lessons.all(lesson => lesson.size < 2) {

@@ -48,8 +48,8 @@ view PinRow(pin: Pin) {
       dead_ends={@dead_ends}
       is_disabled={pin.is_full(owner.wishes.pins)}
       on.press={
-        owner.set_wishes(pin.put(owner.wishes, value))
         player.tap(value)
+        owner.set_wishes(pin.put(owner.wishes, value))
       }
     />
   </div>
