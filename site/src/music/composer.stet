@@ -3,8 +3,7 @@ import random { Rng }
 import ./endings { Endings }
 import ./notes { Note, Tune }
 import ./progress {
-  Progress, beginning, can_finish, fitting_honors_the_pins, has_reached, move_breaks_no_rule,
-  no_tune_is_missed,
+  Progress, beginning, can_finish, has_reached, move_breaks_no_rule, no_tune_is_missed,
 }
 import ./rules { Wishes, qualifies }
 import ./style { Move, Style }
@@ -63,7 +62,6 @@ fn draft(style: Style, wishes: Wishes, ways: Endings, avoided: [Tune], edit rng:
     at = at.after(wishes, chosen)
   }
 
-  proof fitting_honors_the_pins(wishes, tune)
   tune
 }
 

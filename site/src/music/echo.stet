@@ -49,7 +49,6 @@ pub proof fn finds_the_echo(lessons: [Tune], tune: [Note]) {
     }
   } else if tune.size > 0 {
     finds_the_echo(lessons, tune[1..])
-    prove every start in 1..tune.size { tune[start..] == tune[1..][start - 1..] }
   }
 }
 
@@ -73,6 +72,8 @@ pub proof fn echo_is_enough(lessons: [Tune], tune: [Note], echo: [Note], note: N
 
   longer = tune + [note]
   cut = tune.size - echo.size
+
+  // A copied run can't start before the old echo did, or that echo would have been longer.
   prove every start in 0..cut { not is_copied(lessons, longer[start..]) } by {
     part_is_copied(lessons, longer[start..], 0, tune.size - start)
     prove longer[start..][0..tune.size - start] == tune[start..]

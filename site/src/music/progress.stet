@@ -75,7 +75,7 @@ pub proof fn move_breaks_no_rule(
   echoes_decide(style.lessons, style.limit, tune, before, move.note, after)
 }
 
-pub proof fn fitting_honors_the_pins(wishes: Wishes, tune: [Note]) {
+proof fn fitting_honors_the_pins(wishes: Wishes, tune: [Note]) {
   require tune.size == wishes.note_count
   claim honors(wishes.pins, tune) == (all_fit(wishes, tune) and has_peak(wishes, tune))
 }
@@ -87,13 +87,12 @@ pub proof fn no_tune_is_missed(style: Style, wishes: Wishes, tune: [Note], progr
   decreases tune.size - progress.written
   claim can_finish(style, wishes, progress)
 
+  // The pins are stated of a whole tune, but the walk checks them a note at a time.
   fitting_honors_the_pins(wishes, tune)
   at = progress.written
   if at < tune.size {
     next_note_has_a_move(style, tune, at, progress.state)
     if style.moves[progress.state].first_where(move => move.note == tune[at]) is some(move) {
-      move_breaks_no_rule(style, wishes, tune[..at], progress, move)
-      prove tune[..at] + [move.note] == tune[..at + 1]
       no_tune_is_missed(style, wishes, tune, progress.after(wishes, move))
     }
   }
@@ -116,6 +115,5 @@ proof fn next_note_has_a_move(style: Style, tune: [Note], at: Size, state: Size)
   // The note is in a lesson, because it's half of a pair that is.
   pair = max(at - 1, 0)
   echo.part_is_copied(lessons, tune[pair..pair + 2], at - pair, at - pair + 1)
-  prove so_far + [note] == tune[..at + 1]
   prove is_in_style(lessons, style.limit, tune[..at + 1])
 }

@@ -64,7 +64,4 @@ pub spec fn qualifies(lessons: [Tune], wishes: Wishes, tune: [Note]) -> Bool {
 pub proof fn is_never_a_lesson(lessons: [Tune], wishes: Wishes, lesson: Size) {
   require lesson < lessons.size
   claim not qualifies(lessons, wishes, lessons[lesson])
-
-  tune = lessons[lesson]
-  prove occurs_at(tune[0..tune.size], tune, 0)
 }

@@ -51,11 +51,6 @@ pub fn Style.learn(lessons: [Tune], limit: QuoteLimit) -> Style {
   var echoes: List<Tune> = [[]]
   var moves = List<List<Move>>()
   while moves.size < echoes.size {
-    invariant moves.size <= echoes.size and echoes.size > 0 and echoes[0].is_empty()
-    invariant every state in 0..moves.size {
-      are_the_moves(lessons, limit, echoes, echoes[state], moves[state])
-    }
-
     from = copy echoes[moves.size]
     moves.push(explore(lessons, limit, edit echoes, from))
   }
@@ -96,9 +91,7 @@ fn state_for(edit echoes: List<Tune>, wanted: Tune) -> Size {
 fn every_note() -> List<Note> {
   claim every note: Note { result.has(note) }
 
-  all = List.filled_by(notes.pitch_count * 4, at => Note { pitch: at / 4, eighths: at % 4 + 1 })
-  prove every note: Note { all[note.pitch * 4 + note.eighths - 1] == note }
-  all
+  List.filled_by(notes.pitch_count * 4, at => Note { pitch: at / 4, eighths: at % 4 + 1 })
 }
 
 // With no note before it, this counts the lessons that open with the note.
