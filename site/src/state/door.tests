@@ -18,6 +18,15 @@ test "the page is silent until it's rung, and then plays the tune that it showed
   expect tune_shown(tab) == shown
 }
 
+test "after a change of pins, the next visitor gets the tune that's on show" {
+  tab = open_tab("/")
+  tab.click("Ring the bell")
+  tab.click("Last note: E")
+  tab.click("Listen")
+  tab.click("Ring the bell")
+  expect played().size == 4 and played()[3] == played()[2]
+}
+
 test "each note lights up in time, both in the tune and where it was learned" {
   tab = open_with(hill())
   tab.click("Ring the bell")

@@ -21,12 +21,13 @@ test "a tune stays as it was rung, even when its jingles are gone" {
   expect letters(tab, ".visit .bar.ink-amber") == "CDEFG"
 }
 
-test "a tune is saved as a sound file" {
+test "a tune is saved as a sound file, at the tempo that's chosen" {
   tab = open_with(hill())
   tab.click("Ring the bell")
+  tab.type("Tempo", "60")
   tab.click(each("Save tune 1", "Save sound"))
   [file] = tab.downloads() else panic("one file was saved")
 
-  // The tune takes four seconds, and two more to die away.
-  expect file.name == "doorbell.wav" and file.body.size == 44 + 6 * 32_000 * 2
+  // The tune takes ten seconds, and two more to die away.
+  expect file.name == "doorbell.wav" and file.body.size == 44 + 12 * 32_000 * 2
 }

@@ -12,6 +12,11 @@ test "the bell offers each single change that would give it a tune" {
   expect tune_shown(tab) == "DEFGCBEC" and tab.value("Tune length") == "8"
 }
 
+test "the length that's offered is the nearest that works" {
+  expect open_with(hill(note_count: 12)).texts(css(".offers button"))
+    == ["Make it 9 notes long 1 tune"]
+}
+
 test "only the pin that's in the way is blamed" {
   tab = open_with(hill(pins: Pins { opening: [3], high_point: 7, last: 3 }))
   expect tab.texts(css(".offers button")) == ["Unpin the high point 1 tune"]
