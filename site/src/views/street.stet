@@ -32,7 +32,7 @@ view Sky() {
       opacity="0.45"
     />
   }
-  <path d="M742 26a23 23 0 1 0 22 33a19 19 0 0 1-22-33z" fill="#ffe9b8"/>
+  <path d="M796 26a23 23 0 1 0 22 33a19 19 0 0 1-22-33z" fill="#ffe9b8"/>
 }
 
 view Town() {
