@@ -1,5 +1,6 @@
 import test_tabs { css, open_tab }
 import ../audio/speaker { Speaker }
+import ../audio/synth { Sound }
 import ../fixtures { Ear, hill, letters, open_with, played, tune_shown }
 
 with test_tabs, Speaker = Ear {}
@@ -30,4 +31,21 @@ test "a tune is saved as a sound file, at the tempo that's chosen" {
 
   // The tune takes ten seconds, and two more to die away.
   expect file.name == "doorbell.wav" and file.body.size == 44 + 12 * 32_000 * 2
+}
+
+test "each Save button saves the tune that it stands beside, in the voice that's chosen" {
+  tab = open_tab("/")
+  for _ in 0..3 { tab.click("Ring the bell") }
+  tab.type("Voice", "Marimba")
+  tab.type("Tempo", "200")
+
+  // The tune on show is now one that nobody has rung.
+  tab.type("Tune length", "8")
+  tab.click("Listen")
+  expect Set.of(played()).size == 4
+
+  for label in ["Save tune 1", "Save tune 2", "Save tune 3", "Save sound"] { tab.click(label) }
+  sound = Sound { voice: :marimba, tempo: 200 }
+  recordings = played().map(tune => wav.encode(synth.render(tune, sound), 32_000))
+  expect tab.downloads().map(file => recordings.find(file.body)) == [0, 1, 2, 3]
 }
