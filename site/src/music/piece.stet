@@ -11,20 +11,30 @@ pub data Quote { start: Size, size: Size, jingle: Jingle, source_start: Size }
 
 pub data Piece { notes: Tune, quotes: List<Quote> }
 
+// A piece has to keep every rule, and there may be none only if no tune at all would.
+pub spec fn is_right_for(setup: Setup, answer: Piece?) -> Bool {
+  match answer {
+    some(piece) => {
+      qualifies(setup.lessons(), setup.wishes, piece.notes) and is_fully_credited(piece, setup)
+    }
+    none => every tune: Tune { not qualifies(setup.lessons(), setup.wishes, tune) }
+  }
+}
+
 // Learning takes longer than composing, so the caller keeps the style from one piece to the next.
 pub fn compose(setup: Setup, style: Style, heard: [Tune], seed: Int) -> Piece? {
   require style.lessons == setup.lessons() and style.limit == setup.wishes.quote_limit
-  claim if result is some(piece) {
-    qualifies(setup.lessons(), setup.wishes, piece.notes) and is_fully_credited(piece, setup)
-  }
+  claim is_right_for(setup, result)
 
-  claim if result is none {
-    every tune: Tune { not qualifies(setup.lessons(), setup.wishes, tune) }
-  }
+  with_credits(setup, try composer.compose(style, setup.wishes, heard, seed))
+}
 
-  tune = try composer.compose(style, setup.wishes, heard, seed)
+pub fn with_credits(setup: Setup, tune: Tune) -> Piece {
+  proved require qualifies(setup.lessons(), setup.wishes, tune)
+  claim result.notes == tune and is_fully_credited(result, setup)
+
   teachers = setup.teachers()
-  credits = quotes.trace_fragments(style.lessons, tune).map(fragment => Quote {
+  credits = quotes.trace_fragments(setup.lessons(), tune).map(fragment => Quote {
     start: fragment.start,
     size: fragment.end - fragment.start,
     jingle: teachers[fragment.source.lesson],

@@ -3,10 +3,13 @@ import ../audio/speaker { Speaker }
 import ../audio/synth { Sound }
 import ../fixtures { Ear, hill, letters, open_with, played, tune_shown }
 import ../music/model
-import ../music/notes { letter, spelled }
+import ../music/notes { Tune, letter, spelled }
+import ../music/rules { Pins }
 import ../music/songbooks { Songbook }
 
 with test_tabs, Speaker = Ear {}
+
+fn spelling(tune: Tune) -> Text { tune.map(note => letter(note.pitch)).join("") }
 
 test "the page is silent until it's rung, and then plays the tune that it showed" {
   tab = open_tab("/")
@@ -14,7 +17,7 @@ test "the page is silent until it's rung, and then plays the tune that it showed
   shown = tune_shown(tab)
   expect played().is_empty()
   tab.click("Ring the bell")
-  expect played().map(tune => tune.map(note => letter(note.pitch)).join("")) == [shown]
+  expect played().map(spelling) == [shown]
   expect tune_shown(tab) == shown
 }
 
@@ -25,6 +28,39 @@ test "after a change of pins, the next visitor gets the tune that's on show" {
   tab.click("Listen")
   tab.click("Ring the bell")
   expect played().size == 4 and played()[3] == played()[2]
+}
+
+// Five tunes qualify, which differ only in their last note. The one that was just rung is the
+// likeliest, and avoiding it once changed the next tune between its showing and its ringing.
+test "the next visitor gets the tune on show, even if the last one's tune still qualifies" {
+  var forked = hill(note_count: 8, pins: Pins { opening: [3] })
+  forked.jingles[2].notes = spelled("B2 G1 B2 G1 B2 G1 B2 D4 B2 E4 B2 F4 B2 A4")
+  tab = open_with(forked)
+  for _ in 0..8 {
+    for label in ["Last note: G", "Ring the bell", "Unpin: Last note"] { tab.click(label) }
+    promised = tune_shown(tab)
+    expect tab.is_visible("Ready for Grandma") and tab.is_visible("One of 5 that qualify.")
+    tab.click("Ring the bell")
+    expect played().last().map(spelling) == promised and tune_shown(tab) == promised
+    tab.reload()
+  }
+}
+
+test "the tune that was rung stays on show when a jingle is renamed, and takes the new name" {
+  tab = open_with(hill(note_count: 8))
+  for label in ["Ring the bell", "Edit Over"] { tab.click(label) }
+  tab.type("Name", "Across")
+  tab.click("Done")
+  expect tab.is_visible("Rung for the postie") and tune_shown(tab) == spelling(played()[0])
+  expect tab.texts(css(".underlines li"))[1] == "Across 3"
+}
+
+test "going back to earlier wishes doesn't bring back the tune that was rung under them" {
+  tab = open_with(hill(note_count: 8))
+  tab.click("Ring the bell")
+  tab.type("Tune length", "9")
+  for label in ["Ring the bell", "Undo", "Ring the bell"] { tab.click(label) }
+  expect played().map(spelling).sorted() == ["CDEFGCBE", "CDEFGCBEC", "DEFGCBEC"]
 }
 
 test "each note lights up in time, both in the tune and where it was learned" {
