@@ -1,10 +1,9 @@
 // Writes a new tune.
 import random { Rng }
+import ./counting { no_tune_is_missed, ways_to_finish }
 import ./endings { Endings }
 import ./notes { Note, Tune }
-import ./progress {
-  Progress, beginning, can_finish, has_reached, move_breaks_no_rule, no_tune_is_missed,
-}
+import ./progress { Progress, beginning, has_reached, move_breaks_no_rule }
 import ./rules { Wishes, qualifies }
 import ./style { Move, Style }
 
@@ -27,7 +26,7 @@ pub fn compose(style: Style, wishes: Wishes, heard: [Tune], seed: Int) -> Tune? 
   if ways.from(beginning(wishes)) == 0 {
     prove every tune: Tune { not qualifies(style.lessons, wishes, tune) } by {
       if qualifies(style.lessons, wishes, tune) {
-        no_tune_is_missed(style, wishes, tune, beginning(wishes))
+        no_tune_is_missed(style, wishes, [tune], [], beginning(wishes))
       }
     }
 
@@ -47,12 +46,12 @@ pub fn compose(style: Style, wishes: Wishes, heard: [Tune], seed: Int) -> Tune? 
 
 fn draft(style: Style, wishes: Wishes, ways: Endings, avoided: [Tune], edit rng: Rng) -> Tune {
   proved require style.limit == wishes.quote_limit and ways.are_for(style, wishes)
-  proved require can_finish(style, wishes, beginning(wishes))
+  proved require ways_to_finish(style, wishes, beginning(wishes)) > 0
   claim qualifies(style.lessons, wishes, result)
 
   var tune = List<Note>(), at = beginning(wishes)
   while tune.size < wishes.note_count {
-    invariant has_reached(style, wishes, tune, at) and can_finish(style, wishes, at)
+    invariant has_reached(style, wishes, tune, at) and ways_to_finish(style, wishes, at) > 0
 
     open = style.moves[at.state].filter(move => ways.through(wishes, at, move) > 0)
     weights = open.map(move => weight(tune, move, ways.through(wishes, at, move), avoided))

@@ -1,6 +1,7 @@
 // Counts the ways to finish a tune from every point, by working back from its last note. With this
 // table the composer never walks into a dead end, and knows for certain when no tune qualifies.
-import ./progress { Progress, beginning, can_finish, fits }
+import ./counting { ways_through, ways_to_finish }
+import ./progress { Progress, beginning, fits }
 import ./rules { Wishes }
 import ./style { Move, Style }
 
@@ -14,22 +15,12 @@ fn look_up(row: [Counts], progress: Progress) -> Int {
   if progress.has_peaked { counts.after_peak } else { counts.before_peak }
 }
 
-spec fn tells_if_possible(count: Int, style: Style, wishes: Wishes, progress: Progress) -> Bool {
-  count >= 0 and (count > 0) == can_finish(style, wishes, progress)
-}
-
 spec fn is_row(row: [Counts], style: Style, wishes: Wishes, written: Size) -> Bool {
   row.size == style.moves.size and every state in 0..row.size {
-    tells_if_possible(row[state].before_peak, style, wishes, Progress {
-      written,
-      state,
-      has_peaked: false,
-    })
-      and tells_if_possible(row[state].after_peak, style, wishes, Progress {
-        written,
-        state,
-        has_peaked: true,
-      })
+    row[state].before_peak
+        == ways_to_finish(style, wishes, Progress { written, state, has_peaked: false })
+      and row[state].after_peak
+        == ways_to_finish(style, wishes, Progress { written, state, has_peaked: true })
   }
 }
 
@@ -62,16 +53,14 @@ fn row_before(next: [Counts], style: Style, wishes: Wishes, written: Size) -> Li
 
 fn add_up(next: [Counts], style: Style, wishes: Wishes, from: Progress) -> Int {
   proved require from.written < wishes.note_count and is_row(next, style, wishes, from.written + 1)
-  claim tells_if_possible(result, style, wishes, from)
+  proved require from.state < style.moves.size
+  claim result == ways_to_finish(style, wishes, from)
 
+  proof counting.ways_add_up(style, wishes, from)
   var total = 0
   moves = style.moves[from.state]
   for tried, move in moves {
-    invariant total >= 0
-    invariant (total > 0) == any earlier in moves[..tried] {
-      fits(wishes, from.written, earlier.note.pitch)
-        and can_finish(style, wishes, from.after(wishes, earlier))
-    }
+    invariant total == moves[..tried].sum(earlier => ways_through(style, wishes, from, earlier))
 
     if fits(wishes, from.written, move.note.pitch) {
       total += look_up(next, from.after(wishes, move))
@@ -96,7 +85,7 @@ pub fn Endings.through(self, wishes: Wishes, progress: Progress, move: Move) -> 
 }
 
 pub fn count_tunes(style: Style, wishes: Wishes) -> Int {
-  claim tells_if_possible(result, style, wishes, beginning(wishes))
+  claim result == ways_to_finish(style, wishes, beginning(wishes))
 
   Endings(style, wishes).from(beginning(wishes))
 }

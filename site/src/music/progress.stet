@@ -1,8 +1,8 @@
 // Writing a tune is a walk through a style's graph, one move for each note. The lemmas here show
-// that the walks that can be finished are just the tunes that qualify.
+// that a move never breaks a rule, and that each note of a tune that qualifies has a move.
 import ./echo { echo_is_enough, echo_of, echoes_decide, is_echo, is_in_style }
 import ./notes { Note, Pitch }
-import ./rules { Wishes, honors, qualifies }
+import ./rules { Wishes, honors }
 import ./style { Move, Style }
 
 // All that matters about the notes that have been written so far.
@@ -13,6 +13,9 @@ pub fn beginning(wishes: Wishes) -> Progress {
 }
 
 pub fn Progress.after(self, wishes: Wishes, move: Move) -> Progress {
+  require @written < wishes.note_count
+  claim never panics
+
   has_peaked = @has_peaked or wishes.pins.high_point == move.note.pitch
   Progress { written: @written + 1, state: move.to, has_peaked }
 }
@@ -24,16 +27,6 @@ pub fn fits(wishes: Wishes, position: Size, pitch: Pitch) -> Bool {
   if pins.high_point is some(top) and pitch > top { return false }
   if pins.last is some(last) and position == wishes.note_count - 1 { return pitch == last }
   true
-}
-
-pub spec fn can_finish(style: Style, wishes: Wishes, progress: Progress) -> Bool {
-  decreases max(wishes.note_count - progress.written, 0)
-
-  if progress.written >= wishes.note_count { return progress.has_peaked }
-  progress.state < style.moves.size and any move in style.moves[progress.state] {
-    fits(wishes, progress.written, move.note.pitch)
-      and can_finish(style, wishes, progress.after(wishes, move))
-  }
 }
 
 // Whether a tune has broken no rule so far, and has come to this point.
@@ -75,30 +68,13 @@ pub proof fn move_breaks_no_rule(
   echoes_decide(style.lessons, style.limit, tune, before, move.note, after)
 }
 
-proof fn fitting_honors_the_pins(wishes: Wishes, tune: [Note]) {
+// The pins are stated of a whole tune, but the walk checks them a note at a time.
+pub proof fn fitting_honors_the_pins(wishes: Wishes, tune: [Note]) {
   require tune.size == wishes.note_count
   claim honors(wishes.pins, tune) == (all_fit(wishes, tune) and has_peak(wishes, tune))
 }
 
-// A tune that qualifies can be followed to its end, from any point along it.
-pub proof fn no_tune_is_missed(style: Style, wishes: Wishes, tune: [Note], progress: Progress) {
-  require qualifies(style.lessons, wishes, tune) and progress.written <= tune.size
-  require has_reached(style, wishes, tune[..progress.written], progress)
-  decreases tune.size - progress.written
-  claim can_finish(style, wishes, progress)
-
-  // The pins are stated of a whole tune, but the walk checks them a note at a time.
-  fitting_honors_the_pins(wishes, tune)
-  at = progress.written
-  if at < tune.size {
-    next_note_has_a_move(style, tune, at, progress.state)
-    if style.moves[progress.state].first_where(move => move.note == tune[at]) is some(move) {
-      no_tune_is_missed(style, wishes, tune, progress.after(wishes, move))
-    }
-  }
-}
-
-proof fn next_note_has_a_move(style: Style, tune: [Note], at: Size, state: Size) {
+pub proof fn next_note_has_a_move(style: Style, tune: [Note], at: Size, state: Size) {
   require at < tune.size and 2 <= tune.size <= rules.most_notes
   require rules.has_taught_pairs(style.lessons, tune)
   require rules.quotes_at_most(style.lessons, style.limit, tune)

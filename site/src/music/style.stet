@@ -18,7 +18,7 @@ pub type Style {
     are_the_moves(@lessons, @limit, @echoes, @echoes[state], @moves[state])
   }
 
-// Each move is allowed and leads to the right echo, and each note that's allowed has a move.
+// Each move is allowed and leads to the right echo, and each note that's allowed has one move.
 pub spec fn are_the_moves(
   lessons: [Tune],
   limit: QuoteLimit,
@@ -30,7 +30,9 @@ pub spec fn are_the_moves(
     move.to < echoes.size
       and echoes[move.to] == echo_of(lessons, from + [move.note])
       and is_allowed(limit, from.size, echoes[move.to].size)
-  }) and every note: Note { is_offered(lessons, limit, from, moves, note) }
+  })
+    and moves.all_distinct(move => move.note)
+    and every note: Note { is_offered(lessons, limit, from, moves, note) }
 }
 
 spec fn is_offered(
@@ -66,6 +68,8 @@ fn explore(lessons: [Tune], limit: QuoteLimit, edit echoes: List<Tune>, from: Tu
   var moves = List<Move>()
   candidates = every_note()
   for tried, note in candidates {
+    invariant moves.all_distinct(move => move.note)
+    invariant every move in moves { candidates[..tried].has(move.note) }
     invariant every earlier in candidates[..tried] {
       is_offered(lessons, limit, from, moves, earlier)
     }
@@ -90,6 +94,7 @@ fn state_for(edit echoes: List<Tune>, wanted: Tune) -> Size {
 
 fn every_note() -> List<Note> {
   claim every note: Note { result.has(note) }
+  claim result.all_distinct(note => note)
 
   List.filled_by(notes.pitch_count * 4, at => Note { pitch: at / 4, eighths: at % 4 + 1 })
 }

@@ -1,0 +1,152 @@
+// What the numbers in the table of endings mean. Nothing here runs.
+import ./notes { Note, Tune }
+import ./progress { Progress, fits, has_reached }
+import ./rules { Wishes, qualifies }
+import ./style { Move, Style }
+
+pub spec fn ways_to_finish(style: Style, wishes: Wishes, from: Progress) -> Int {
+  decreases (max(wishes.note_count - from.written, 0), 1, 0)
+  claim result >= 0
+
+  if from.written >= wishes.note_count { return Int(from.has_peaked) }
+  if from.state >= style.moves.size { return 0 }
+  ways_among(style, wishes, from, style.moves[from.state])
+}
+
+// This is a sum, which is written out because a recursion can't go through a closure.
+spec fn ways_among(style: Style, wishes: Wishes, from: Progress, moves: [Move]) -> Int {
+  require from.written < wishes.note_count
+  decreases (max(wishes.note_count - from.written, 0), 0, moves.size)
+  claim result >= 0
+
+  move = moves.last() else return 0
+  others = ways_among(style, wishes, from, moves[..moves.size - 1])
+  if not fits(wishes, from.written, move.note.pitch) { return others }
+  others + ways_to_finish(style, wishes, from.after(wishes, move))
+}
+
+pub spec fn ways_through(style: Style, wishes: Wishes, from: Progress, move: Move) -> Int {
+  if from.written < wishes.note_count and fits(wishes, from.written, move.note.pitch) {
+    ways_to_finish(style, wishes, from.after(wishes, move))
+  } else {
+    0
+  }
+}
+
+pub proof fn ways_add_up(style: Style, wishes: Wishes, from: Progress) {
+  require from.written < wishes.note_count and from.state < style.moves.size
+  claim ways_to_finish(style, wishes, from)
+    == style.moves[from.state].sum(move => ways_through(style, wishes, from, move))
+
+  is_a_sum(style, wishes, from, style.moves[from.state])
+}
+
+proof fn is_a_sum(style: Style, wishes: Wishes, from: Progress, moves: [Move]) {
+  require from.written < wishes.note_count
+  claim ways_among(style, wishes, from, moves)
+    == moves.sum(move => ways_through(style, wishes, from, move))
+
+  if moves.size > 0 { is_a_sum(style, wishes, from, moves[..moves.size - 1]) }
+}
+
+pub spec fn opens_with(tune: [Note], opening: [Note]) -> Bool {
+  opening.size <= tune.size and tune[..opening.size] == opening
+}
+
+pub spec fn count_starting(tunes: [Tune], opening: [Note]) -> Int {
+  tunes.count(tune => opens_with(tune, opening))
+}
+
+// A tune goes on by at most one of the moves, so sorting tunes by their moves counts none twice.
+pub proof fn moves_divide_tunes(tunes: [Tune], opening: [Note], moves: [Move]) {
+  require moves.all_distinct(move => move.note)
+
+  spec sorted = moves.sum(move => count_starting(tunes, opening + [move.note]))
+  claim sorted <= count_starting(tunes, opening)
+  claim if every tune in tunes {
+    if opens_with(tune, opening) {
+      any move in moves { opens_with(tune, opening + [move.note]) }
+    }
+  } {
+    sorted == count_starting(tunes, opening)
+  }
+
+  if tunes.last() is some(last) {
+    others = tunes[..tunes.size - 1]
+    moves_divide_tunes(others, opening, moves)
+    one_more_tune(others, last, opening, moves)
+    prove others + [last] == tunes
+  }
+}
+
+proof fn one_more_tune(tunes: [Tune], tune: Tune, opening: [Note], moves: [Move]) {
+  require moves.all_distinct(move => move.note)
+  claim moves.sum(move => count_starting(tunes + [tune], opening + [move.note]))
+    == moves.sum(move => count_starting(tunes, opening + [move.note]))
+      + Int(any move in moves { opens_with(tune, opening + [move.note]) })
+
+  if moves.size > 0 { one_more_tune(tunes, tune, opening, moves[..moves.size - 1]) }
+}
+
+pub spec fn are_different_and_qualify(lessons: [Tune], wishes: Wishes, tunes: [Tune]) -> Bool {
+  tunes.all_distinct(tune => tune) and every tune in tunes { qualifies(lessons, wishes, tune) }
+}
+
+// Each tune that qualifies is one of the ways to finish, from any point along it.
+pub proof fn no_tune_is_missed(
+  style: Style,
+  wishes: Wishes,
+  tunes: [Tune],
+  so_far: [Note],
+  at: Progress,
+) {
+  require are_different_and_qualify(style.lessons, wishes, tunes)
+  require has_reached(style, wishes, so_far, at)
+  decreases wishes.note_count - at.written
+  claim count_starting(tunes, so_far) <= ways_to_finish(style, wishes, at)
+
+  if at.written == wishes.note_count {
+    progress.fitting_honors_the_pins(wishes, so_far)
+    whole_tune_is_there_once(tunes, so_far)
+    return
+  }
+
+  moves = style.moves[at.state]
+  prove every tune in tunes {
+    if opens_with(tune, so_far) {
+      fits(wishes, at.written, tune[at.written].pitch)
+        and any move in moves { opens_with(tune, so_far + [move.note]) }
+    }
+  } by {
+    progress.fitting_honors_the_pins(wishes, tune)
+    prove tune[..at.written] == so_far
+    progress.next_note_has_a_move(style, tune, at.written, at.state)
+  }
+
+  moves_divide_tunes(tunes, so_far, moves)
+
+  prove every move in moves {
+    count_starting(tunes, so_far + [move.note]) <= ways_through(style, wishes, at, move)
+  } by {
+    if fits(wishes, at.written, move.note.pitch) {
+      progress.move_breaks_no_rule(style, wishes, so_far, at, move)
+      no_tune_is_missed(style, wishes, tunes, so_far + [move.note], at.after(wishes, move))
+    } else {
+      prove every tune in tunes { not opens_with(tune, so_far + [move.note]) }
+    }
+  }
+
+  ways_add_up(style, wishes, at)
+  sum_le(
+    moves,
+    move => count_starting(tunes, so_far + [move.note]),
+    move => ways_through(style, wishes, at, move),
+  )
+}
+
+proof fn whole_tune_is_there_once(tunes: [Tune], whole: [Note]) {
+  require tunes.all_distinct(tune => tune) and every tune in tunes { tune.size == whole.size }
+  claim count_starting(tunes, whole) == Int(any tune in tunes { tune == whole })
+
+  if tunes.size > 0 { whole_tune_is_there_once(tunes[..tunes.size - 1], whole) }
+}
