@@ -24,6 +24,8 @@ pub fn is_allowed(limit: QuoteLimit, before: Int, after: Int) -> Bool {
 }
 
 pub spec fn echo_of(lessons: [Tune], tune: [Note]) -> [Note] {
+  claim result.is_empty() or is_copied(lessons, result)
+
   if tune.is_empty() or is_copied(lessons, tune) { tune } else { echo_of(lessons, tune[1..]) }
 }
 

@@ -6,7 +6,12 @@ import ./rules { Wishes }
 // Each jingle has a color of its own, which also identifies it. So there can be six.
 pub type Ink = amber | coral | mint | sky | lilac | lime
 
+pub const most_jingles = 6
 pub const longest_jingle = 16
+
+pub fn fit_in_the_bell(lessons: [Tune]) -> Bool {
+  lessons.size <= most_jingles and lessons.all(lesson => lesson.size <= longest_jingle)
+}
 
 pub data Jingle { key ink: Ink, name: Text, notes: Tune = [], is_taught: Bool = true }
   where notes.size <= longest_jingle
@@ -27,7 +32,25 @@ pub fn Setup.jingle(self, ink: Ink) -> Jingle? { @jingles.first_where(it => it.i
 
 pub fn Setup.teachers(self) -> List<Jingle> { @jingles.filter(jingle => jingle.is_taught) }
 
-pub fn Setup.lessons(self) -> List<Tune> { @teachers().map(jingle => jingle.notes) }
+pub fn Setup.lessons(self) -> List<Tune> {
+  claim fit_in_the_bell(result)
+
+  proof inks_limit_the_jingles(@jingles)
+  @teachers().map(jingle => jingle.notes)
+}
+
+proof fn inks_limit_the_jingles(jingles: List<Jingle>) {
+  require jingles.size <= Size.max_items() and has_distinct_inks(jingles)
+  claim jingles.size <= most_jingles
+
+  prove every later in 0..jingles.size {
+    every earlier in 0..later { jingles[earlier].ink != jingles[later].ink }
+  } by {
+    count_join(jingles[..later], jingles[later..], other => other.ink == jingles[later].ink)
+  }
+
+  pigeonhole_in_range(jingles, jingle => Int(jingle.ink), 0, most_jingles)
+}
 
 pub fn Setup.free_ink(self) -> Ink? { Ink.all.first_where(ink => @jingle(ink) is none) }
 

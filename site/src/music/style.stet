@@ -2,10 +2,14 @@
 // follow it. The walks from the first state are just the tunes that are in style.
 import ./echo { echo_after, echo_of, is_allowed }
 import ./notes { Note, Tune }
-import ./rules { QuoteLimit }
+import ./quotes
+import ./rules { QuoteLimit, is_copied }
+import ./setup { fit_in_the_bell, longest_jingle, most_jingles }
 
 // `times_heard` counts the places where the lessons play this note after the one before it.
-pub data Move { note: Note, to: Size, times_heard: Int }
+pub data Move { note: Note, to: Size, times_heard: Times }
+
+pub type Times = Int where 0 <= it <= most_jingles * longest_jingle
 
 pub type Style {
   pub readonly lessons: List<Tune>,
@@ -13,6 +17,7 @@ pub type Style {
   pub readonly echoes: List<Tune>,
   pub readonly moves: List<List<Move>>,
 }
+  claim fit_in_the_bell(@lessons)
   claim @moves.size == @echoes.size and @echoes.size > 0 and @echoes[0].is_empty()
   claim every state in 0..@moves.size {
     are_the_moves(@lessons, @limit, @echoes, @echoes[state], @moves[state])
@@ -48,11 +53,18 @@ spec fn is_offered(
 }
 
 pub fn Style.learn(lessons: [Tune], limit: QuoteLimit) -> Style {
+  require fit_in_the_bell(lessons)
   claim result.lessons == lessons and result.limit == limit
+  claim never panics
+  claim terminates
 
   var echoes: List<Tune> = [[]]
   var moves = List<List<Move>>()
   while moves.size < echoes.size {
+    invariant are_different_runs(lessons, echoes)
+    decreases max(most_echoes - moves.size, 0)
+
+    proof echoes_run_out(lessons, echoes)
     from = copy echoes[moves.size]
     moves.push(explore(lessons, limit, edit echoes, from))
   }
@@ -60,10 +72,34 @@ pub fn Style.learn(lessons: [Tune], limit: QuoteLimit) -> Style {
   Style { lessons, limit, echoes, moves }
 }
 
+spec fn are_different_runs(lessons: [Tune], echoes: [Tune]) -> Bool {
+  echoes.all_distinct(run => run)
+    and every run in echoes { run.is_empty() or is_copied(lessons, run) }
+}
+
+// An echo is known by its lesson, and by its start and its size, which each have this many values.
+const places = longest_jingle + 1
+const most_echoes = most_jingles * places * places
+
+spec fn echo_number(lessons: [Tune], run: [Note]) -> Int {
+  if run.is_empty() { return 0 }
+  source = quotes.find_source(lessons, run) else return 0
+  (source.lesson * places + source.start) * places + run.size
+}
+
+proof fn echoes_run_out(lessons: [Tune], echoes: [Tune]) {
+  require fit_in_the_bell(lessons) and are_different_runs(lessons, echoes)
+  claim echoes.size <= most_echoes
+
+  pigeonhole_in_range(echoes, run => echo_number(lessons, run), 0, most_echoes)
+}
+
 // Finds the moves from one echo, and adds any new echoes that they lead to.
 fn explore(lessons: [Tune], limit: QuoteLimit, edit echoes: List<Tune>, from: Tune) -> List<Move> {
+  proved require fit_in_the_bell(lessons)
   claim are_the_moves(lessons, limit, echoes, from, result)
   claim echoes.starts_with(old echoes)
+  claim if are_different_runs(lessons, old echoes) { are_different_runs(lessons, echoes) }
 
   var moves = List<Move>()
   candidates = every_note()
@@ -100,10 +136,17 @@ fn every_note() -> List<Note> {
 }
 
 // With no note before it, this counts the lessons that open with the note.
-fn times_heard(lessons: [Tune], before: Note?, note: Note) -> Int {
+fn times_heard(lessons: [Tune], before: Note?, note: Note) -> Times {
+  proved require fit_in_the_bell(lessons)
+  claim never panics
+
   var times = 0
-  for lesson in lessons {
+  for done, lesson in lessons {
+    invariant 0 <= times <= done * longest_jingle
+
     for at, heard in lesson {
+      invariant 0 <= times <= done * longest_jingle + at
+
       if heard == note and lesson.get(at - 1) == before { times += 1 }
     }
   }
