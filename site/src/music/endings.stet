@@ -1,5 +1,6 @@
 // Counts the ways to finish a tune from every point, by working back from its last note. With this
 // table the composer never walks into a dead end, and knows for certain when no tune qualifies.
+import ./ceiling
 import ./counting { ways_through, ways_to_finish }
 import ./progress { Progress, beginning, fits }
 import ./rules { Wishes }
@@ -55,8 +56,10 @@ fn add_up(next: [Counts], style: Style, wishes: Wishes, from: Progress) -> Int {
   proved require from.written < wishes.note_count and is_row(next, style, wishes, from.written + 1)
   proved require from.state < style.moves.size
   claim result == ways_to_finish(style, wishes, from)
+  claim never panics
 
   proof counting.ways_add_up(style, wishes, from)
+  proof ceiling.count_fits_in_an_int(style, wishes, from)
   var total = 0
   moves = style.moves[from.state]
   for tried, move in moves {
@@ -86,6 +89,8 @@ pub fn Endings.through(self, wishes: Wishes, progress: Progress, move: Move) -> 
 
 pub fn count_tunes(style: Style, wishes: Wishes) -> Int {
   claim result == ways_to_finish(style, wishes, beginning(wishes))
+  claim never panics
+  claim terminates
 
   Endings(style, wishes).from(beginning(wishes))
 }
