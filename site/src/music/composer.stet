@@ -1,17 +1,19 @@
 // Writes a new tune.
 import random { Rng }
-import ./counting { no_tune_is_missed, ways_to_finish }
+import ./counting {
+  are_different_and_qualify, count_starting, no_tune_is_missed, ways_through, ways_to_finish,
+}
 import ./endings { Endings }
 import ./notes { Note, Tune }
-import ./progress { Progress, beginning, has_reached, move_breaks_no_rule }
-import ./rules { Wishes, qualifies }
+import ./progress { beginning, fits, has_reached, move_breaks_no_rule }
+import ./rules { Wishes, is_new_if_possible, qualifies }
 import ./style { Move, Style }
 
 // The bell writes this many tunes, which all qualify, and keeps the least awkward.
 const draft_count = 8
 
-// A note that opens no lesson can still open a tune, though not so often as one that does.
-const least_weight = 0.2
+// A note that opens no lesson can still open a tune, with a weight of 1.
+const weight_per_hearing = 5
 
 // `heard` has the tunes that were rung before, oldest first. The result is none of those while
 // another qualifies, and otherwise is the one that was heard longest ago.
@@ -22,8 +24,13 @@ pub fn compose(style: Style, wishes: Wishes, heard: [Tune], seed: Int) -> Tune? 
     every tune: Tune { not qualifies(style.lessons, wishes, tune) }
   }
 
+  claim if result is some(tune) { is_new_if_possible(style.lessons, wishes, heard, tune) }
+  claim never panics
+  claim terminates
+
   ways = Endings(style, wishes)
-  if ways.from(beginning(wishes)) == 0 {
+  tune_count = ways.from(beginning(wishes))
+  if tune_count == 0 {
     prove every tune: Tune { not qualifies(style.lessons, wishes, tune) } by {
       if qualifies(style.lessons, wishes, tune) {
         no_tune_is_missed(style, wishes, [tune], [], beginning(wishes))
@@ -33,7 +40,7 @@ pub fn compose(style: Style, wishes: Wishes, heard: [Tune], seed: Int) -> Tune? 
     return none
   }
 
-  avoided = tunes_to_avoid(style, wishes, ways, heard)
+  avoided = tunes_to_avoid(style, wishes, tune_count, heard)
   var rng = random.new(seed)
   var best = draft(style, wishes, ways, avoided, edit rng)
   for _ in 1..draft_count {
@@ -41,21 +48,28 @@ pub fn compose(style: Style, wishes: Wishes, heard: [Tune], seed: Int) -> Tune? 
     if awkwardness(rival) < awkwardness(best) { best = rival }
   }
 
+  // An old tune is left open only when the avoided ones and it make up the whole count.
+  proof if heard.has(best) { counting.count_is_exact(style, wishes, avoided + [best]) }
   best
 }
 
 fn draft(style: Style, wishes: Wishes, ways: Endings, avoided: [Tune], edit rng: Rng) -> Tune {
   proved require style.limit == wishes.quote_limit and ways.are_for(style, wishes)
-  proved require ways_to_finish(style, wishes, beginning(wishes)) > 0
-  claim qualifies(style.lessons, wishes, result)
+  proved require avoided.size < ways_to_finish(style, wishes, beginning(wishes))
+  claim qualifies(style.lessons, wishes, result) and not avoided.has(result)
+  claim never panics
 
   var tune = List<Note>(), at = beginning(wishes)
   while tune.size < wishes.note_count {
-    invariant has_reached(style, wishes, tune, at) and ways_to_finish(style, wishes, at) > 0
+    invariant has_reached(style, wishes, tune, at)
+    invariant count_starting(avoided, tune) < ways_to_finish(style, wishes, at)
 
-    open = style.moves[at.state].filter(move => ways.through(wishes, at, move) > 0)
-    weights = open.map(move => weight(tune, move, ways.through(wishes, at, move), avoided))
-    chosen = open[rng.weighted(weights) else panic("some ending hasn't been heard")]
+    proof counting.some_move_is_open(style, wishes, avoided, tune, at)
+    open = style.moves[at.state].filter(move => {
+      is_open(tune, move, ways.through(wishes, at, move), avoided)
+    })
+
+    chosen = choose(open, edit rng)
     proof move_breaks_no_rule(style, wishes, tune, at, chosen)
     tune.push(chosen.note)
     at = at.after(wishes, chosen)
@@ -64,34 +78,83 @@ fn draft(style: Style, wishes: Wishes, ways: Endings, avoided: [Tune], edit rng:
   tune
 }
 
-// A move is as likely as the lessons make it, unless every tune that it leads to is avoided.
-fn weight(so_far: [Note], move: Move, ending_count: Int, avoided: [Tune]) -> F64 {
+// Whether a move leads to any tune that isn't avoided.
+fn is_open(so_far: [Note], move: Move, ending_count: Int, avoided: [Tune]) -> Bool {
+  require so_far.size < rules.most_notes
+  claim result == (count_starting(avoided, so_far + [move.note]) < ending_count)
+  claim never panics
+
+  if ending_count == 0 { return false }
   opening = so_far + [move.note]
-  if avoided.count(tune => tune.starts_with(opening)) == ending_count { return 0.0 }
-  max(F64(move.times_heard), least_weight)
+  avoided.count(tune => tune.starts_with(opening)) < ending_count
 }
 
+// A move is as likely as the lessons make it.
+fn choose(moves: [Move], edit rng: Rng) -> Move {
+  proved require not moves.is_empty()
+  claim moves.has(result)
+  claim never panics
+
+  var ticket = rng.below(moves.sum(weight))
+  for passed, move in moves {
+    invariant 0 <= ticket < moves.sum(weight) - moves[..passed].sum(weight)
+
+    if ticket < weight(move) { return move }
+    ticket -= weight(move)
+  }
+
+  panic("some move holds the ticket")
+}
+
+fn weight(move: Move) -> Int { max(move.times_heard * weight_per_hearing, 1) }
+
 // The latest tunes that still qualify, each once, and never so many that none is left to play.
-fn tunes_to_avoid(style: Style, wishes: Wishes, ways: Endings, heard: [Tune]) -> List<Tune> {
+fn tunes_to_avoid(style: Style, wishes: Wishes, tune_count: Int, heard: [Tune]) -> List<Tune> {
+  proved require style.limit == wishes.quote_limit and tune_count > 0
+  claim are_different_and_qualify(style.lessons, wishes, result) and result.size < tune_count
+  claim every tune in result { heard.has(tune) }
+  claim result.size == tune_count - 1 or every tune in heard {
+    if qualifies(style.lessons, wishes, tune) { result.has(tune) }
+  }
+
   var avoided = List<Tune>()
-  for tune in reverse heard {
-    if avoided.size == ways.from(beginning(wishes)) - 1 { break }
-    if could_write(style, wishes, ways, tune) and not avoided.has(tune) { avoided.push(tune) }
+  for at, tune in reverse heard {
+    invariant are_different_and_qualify(style.lessons, wishes, avoided)
+      and avoided.size < tune_count
+    invariant every kept in avoided { heard.has(kept) }
+    invariant every later in heard[at..] {
+      if qualifies(style.lessons, wishes, later) { avoided.has(later) }
+    }
+
+    if avoided.size == tune_count - 1 { break }
+    if could_write(style, wishes, tune) and not avoided.has(tune) { avoided.push(tune) }
   }
 
   avoided
 }
 
-fn could_write(style: Style, wishes: Wishes, ways: Endings, tune: [Note]) -> Bool {
+fn could_write(style: Style, wishes: Wishes, tune: [Note]) -> Bool {
+  proved require style.limit == wishes.quote_limit
+  claim result == qualifies(style.lessons, wishes, tune)
+  claim never panics
+
   if tune.size != wishes.note_count { return false }
+  proof progress.fitting_honors_the_pins(wishes, tune)
   var at = beginning(wishes)
-  for note in tune {
+  for written, note in tune {
+    invariant has_reached(style, wishes, tune[..written], at)
+
+    proof if qualifies(style.lessons, wishes, tune) {
+      progress.next_note_has_a_move(style, tune, written, at.state)
+    }
+
     move = style.moves[at.state].first_where(it => it.note == note) else return false
-    if ways.through(wishes, at, move) == 0 { return false }
+    if not fits(wishes, written, note.pitch) { return false }
+    proof move_breaks_no_rule(style, wishes, tune[..written], at, move)
     at = at.after(wishes, move)
   }
 
-  true
+  at.has_peaked
 }
 
 // A tune limps if its long notes fall between beats, dithers if it plays the same pair again, and

@@ -1,7 +1,7 @@
 // What the numbers in the table of endings mean. Nothing here runs.
 import ./notes { Note, Tune }
-import ./progress { Progress, fits, has_reached }
-import ./rules { Wishes, qualifies }
+import ./progress { Progress, beginning, fits, has_reached }
+import ./rules { Wishes, has_every_tune, qualifies }
 import ./style { Move, Style }
 
 pub spec fn ways_to_finish(style: Style, wishes: Wishes, from: Progress) -> Int {
@@ -149,4 +149,73 @@ proof fn whole_tune_is_there_once(tunes: [Tune], whole: [Note]) {
   claim count_starting(tunes, whole) == Int(any tune in tunes { tune == whole })
 
   if tunes.size > 0 { whole_tune_is_there_once(tunes[..tunes.size - 1], whole) }
+}
+
+// If there are more ways to finish than tunes to avoid, then that's still so after some move.
+pub proof fn some_move_is_open(
+  style: Style,
+  wishes: Wishes,
+  avoided: [Tune],
+  so_far: [Note],
+  at: Progress,
+) {
+  require at.written < wishes.note_count and at.state < style.moves.size
+  require count_starting(avoided, so_far) < ways_to_finish(style, wishes, at)
+  claim any move in style.moves[at.state] {
+    count_starting(avoided, so_far + [move.note]) < ways_through(style, wishes, at, move)
+  }
+
+  moves_divide_tunes(avoided, so_far, style.moves[at.state])
+  ways_add_up(style, wishes, at)
+}
+
+// A list of the tunes that qualify is complete just when it's as long as the count.
+pub proof fn count_is_exact(style: Style, wishes: Wishes, tunes: [Tune]) {
+  require style.limit == wishes.quote_limit
+    and are_different_and_qualify(style.lessons, wishes, tunes)
+
+  spec count = ways_to_finish(style, wishes, beginning(wishes))
+  claim tunes.size <= count
+  claim (tunes.size == count) == has_every_tune(style.lessons, wishes, tunes)
+
+  no_tune_is_missed(style, wishes, tunes, [], beginning(wishes))
+  if tunes.size < count {
+    short_list_lacks_a_tune(style, wishes, tunes, [], beginning(wishes))
+  } else {
+    prove every tune: Tune {
+      not are_different_and_qualify(style.lessons, wishes, tunes + [tune])
+    } by {
+      if are_different_and_qualify(style.lessons, wishes, tunes + [tune]) {
+        no_tune_is_missed(style, wishes, tunes + [tune], [], beginning(wishes))
+      }
+    }
+  }
+}
+
+proof fn short_list_lacks_a_tune(
+  style: Style,
+  wishes: Wishes,
+  tunes: [Tune],
+  so_far: Tune,
+  at: Progress,
+) {
+  require has_reached(style, wishes, so_far, at)
+  require count_starting(tunes, so_far) < ways_to_finish(style, wishes, at)
+  decreases wishes.note_count - at.written
+  claim not has_every_tune(style.lessons, wishes, tunes)
+
+  if at.written == wishes.note_count {
+    prove qualifies(style.lessons, wishes, so_far)
+    return
+  }
+
+  some_move_is_open(style, wishes, tunes, so_far, at)
+  open = style.moves[at.state].first_where(move => {
+    count_starting(tunes, so_far + [move.note]) < ways_through(style, wishes, at, move)
+  })
+
+  if open is some(move) {
+    progress.move_breaks_no_rule(style, wishes, so_far, at, move)
+    short_list_lacks_a_tune(style, wishes, tunes, so_far + [move.note], at.after(wishes, move))
+  }
 }

@@ -1,7 +1,7 @@
 // What the bell remembers from one ring to the next, and so which tune it has on show.
 import ./notes { Tune }
 import ./piece { Piece, is_right_for }
-import ./rules { Wishes, qualifies }
+import ./rules { Wishes, is_new_if_possible, qualifies }
 import ./setup { Setup }
 import ./style { Style }
 
@@ -21,6 +21,8 @@ pub fn Memory.new(seed: Int) -> Memory { Memory { heard: [], seed, latest: none 
 pub fn Memory.on_show(self, setup: Setup, style: Style) -> Piece? {
   require style.lessons == setup.lessons() and style.limit == setup.wishes.quote_limit
   claim is_right_for(setup, result)
+  claim never panics
+  claim terminates
 
   if @latest is some(ring) and ring.lessons == style.lessons and ring.wishes == setup.wishes {
     return piece.with_credits(setup, ring.tune)
@@ -39,10 +41,16 @@ pub fn Memory.is_repeat(self, tune: Tune) -> Bool {
 pub fn Memory.ring(edit self, setup: Setup, style: Style, next_seed: Int) -> Piece? {
   require style.lessons == setup.lessons() and style.limit == setup.wishes.quote_limit
   claim is_right_for(setup, result)
+  claim never panics
+  claim terminates
 
   // The visitor gets the piece that was on show, unless the last visitor had it.
   claim if (old self).on_show(setup, style) is some(shown) {
     result == shown or (old self).has_just_rung(shown.notes)
+  }
+
+  claim if result is some(rung) {
+    is_new_if_possible(setup.lessons(), setup.wishes, old @heard, rung.notes)
   }
 
   // The tune that's rung is then on show, and is remembered.

@@ -2,7 +2,7 @@
 import ./composer
 import ./notes { Tune }
 import ./quotes
-import ./rules { occurs_at, qualifies }
+import ./rules { is_new_if_possible, occurs_at, qualifies }
 import ./setup { Ink, Jingle, Setup }
 import ./style { Style }
 
@@ -25,6 +25,12 @@ pub spec fn is_right_for(setup: Setup, answer: Piece?) -> Bool {
 pub fn compose(setup: Setup, style: Style, heard: [Tune], seed: Int) -> Piece? {
   require style.lessons == setup.lessons() and style.limit == setup.wishes.quote_limit
   claim is_right_for(setup, result)
+  claim if result is some(piece) {
+    is_new_if_possible(setup.lessons(), setup.wishes, heard, piece.notes)
+  }
+
+  claim never panics
+  claim terminates
 
   with_credits(setup, try composer.compose(style, setup.wishes, heard, seed))
 }

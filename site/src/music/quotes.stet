@@ -54,6 +54,8 @@ pub fn trace_fragments(lessons: [Tune], tune: [Note]) -> List<Fragment> {
 
   var fragments: List<Fragment> = [longest_fragment(lessons, tune, 0)]
   while fragments[fragments.size - 1].end < tune.size {
+    decreases max(tune.size - fragments[fragments.size - 1].end, 0)
+
     fragments.push(longest_fragment(lessons, tune, fragments[fragments.size - 1].end - 1))
   }
 

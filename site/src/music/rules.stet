@@ -60,6 +60,19 @@ pub spec fn qualifies(lessons: [Tune], wishes: Wishes, tune: [Note]) -> Bool {
     and honors(wishes.pins, tune)
 }
 
+pub spec fn has_every_tune(lessons: [Tune], wishes: Wishes, tunes: [Tune]) -> Bool {
+  every tune: Tune {
+    if qualifies(lessons, wishes, tune) {
+      any listed in tunes { listed == tune }
+    }
+  }
+}
+
+// Nobody should hear an old tune while there's a new one to be had.
+pub spec fn is_new_if_possible(lessons: [Tune], wishes: Wishes, heard: [Tune], tune: Tune) -> Bool {
+  (every earlier in heard { earlier != tune }) or has_every_tune(lessons, wishes, heard)
+}
+
 // The harm that the owner wants to escape is hearing the same old jingle again.
 pub proof fn is_never_a_lesson(lessons: [Tune], wishes: Wishes, lesson: Size) {
   require lesson < lessons.size
