@@ -3,7 +3,7 @@
 import ./ceiling
 import ./counting { ways_through, ways_to_finish }
 import ./progress { Progress, beginning, fits }
-import ./rules { Wishes }
+import ./rules { Wishes, some_tune_qualifies }
 import ./style { Move, Style }
 
 data Counts { before_peak: Int, after_peak: Int }
@@ -87,10 +87,14 @@ pub fn Endings.through(self, wishes: Wishes, progress: Progress, move: Move) -> 
   }
 }
 
+// The number of tunes that qualify, as `counting.count_is_exact` shows.
 pub fn count_tunes(style: Style, wishes: Wishes) -> Int {
+  require style.limit == wishes.quote_limit
   claim result == ways_to_finish(style, wishes, beginning(wishes))
+  claim (result > 0) == some_tune_qualifies(style.lessons, wishes)
   claim never panics
   claim terminates
 
+  proof counting.count_is_exact(style, wishes, [])
   Endings(style, wishes).from(beginning(wishes))
 }

@@ -1,7 +1,7 @@
 // Putting pins in and taking them out.
 import ./endings { count_tunes }
 import ./notes { Note, Pitch, all_pitches }
-import ./rules { Pins, Wishes, longest_opening }
+import ./rules { Pins, Wishes, longest_opening, some_tune_qualifies }
 import ./style { Style }
 
 pub table Pin | title: Str {
@@ -26,6 +26,16 @@ pub fn Pin.is_full(self, pins: Pins) -> Bool {
 
 // An opening grows by a note at a time, and the other pins move to the new pitch.
 pub fn Pin.put(self, take wishes: Wishes, pitch: Pitch) -> Wishes {
+  spec before = old wishes.pins
+  claim result == Wishes { ..old wishes, pins: result.pins }
+  claim result.pins.high_point == if self is :high_point { some(pitch) } else { before.high_point }
+  claim result.pins.last == if self is :last { some(pitch) } else { before.last }
+  claim if self is :opening and before.opening.size < longest_opening {
+    result.pins.opening == before.opening + [pitch]
+  } else {
+    result.pins.opening == before.opening
+  }
+
   match self {
     :opening => if not @is_full(wishes.pins) { wishes.pins.opening.push(pitch) }
     :high_point => wishes.pins.high_point = pitch
@@ -36,6 +46,16 @@ pub fn Pin.put(self, take wishes: Wishes, pitch: Pitch) -> Wishes {
 }
 
 pub fn Pin.pull(self, take wishes: Wishes) -> Wishes {
+  spec before = old wishes.pins
+  claim result == Wishes { ..old wishes, pins: result.pins }
+  claim result.pins.high_point == if self is :high_point { none } else { before.high_point }
+  claim result.pins.last == if self is :last { none } else { before.last }
+  claim if self is :opening {
+    result.pins.opening.is_empty()
+  } else {
+    result.pins.opening == before.opening
+  }
+
   match self {
     :opening => wishes.pins.opening = []
     :high_point => wishes.pins.high_point = none
@@ -47,6 +67,14 @@ pub fn Pin.pull(self, take wishes: Wishes) -> Wishes {
 
 // The pitches that would leave no tune, if this pin were put on them.
 pub fn Pin.dead_ends(self, style: Style, wishes: Wishes) -> List<Pitch> {
+  require style.limit == wishes.quote_limit
+  claim every pitch: Pitch {
+    result.has(pitch) != some_tune_qualifies(style.lessons, @put(copy wishes, pitch))
+  }
+
+  claim never panics
+  claim terminates
+
   all_pitches.filter(pitch => count_tunes(style, @put(copy wishes, pitch)) == 0)
 }
 

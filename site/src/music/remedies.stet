@@ -2,13 +2,26 @@
 import ./endings { count_tunes }
 import ./notes { Tune }
 import ./pinning { Pin }
-import ./rules { Wishes, fewest_notes, loosest_limit, most_notes }
+import ./rules { Wishes, fewest_notes, loosest_limit, most_notes, qualifies, some_tune_qualifies }
+import ./setup
 import ./style { Style }
 
 pub data Remedy { key advice: Text, wishes: Wishes, tune_count: Int }
 
-// This is empty only if no wishes at all would do, so that it's the jingles that have to change.
+const loosest = Wishes { note_count: fewest_notes, quote_limit: loosest_limit }
+
 pub fn find(learned: Style, wishes: Wishes) -> List<Remedy> {
+  require learned.limit == wishes.quote_limit
+  claim every remedy in result { some_tune_qualifies(learned.lessons, remedy.wishes) }
+
+  // The owner is told to change the jingles only if no wishes at all would do.
+  claim if result.is_empty() {
+    every other: Wishes { not some_tune_qualifies(learned.lessons, other) }
+  }
+
+  claim never panics
+  claim terminates
+
   var found = Pin.all.filter_map(pin => {
     attempt(learned, pin.pull(copy wishes), "Unpin the {pin.title.lower_ascii()}")
   })
@@ -17,13 +30,30 @@ pub fn find(learned: Style, wishes: Wishes) -> List<Remedy> {
   if nearest_length(learned, wishes) is some(remedy) { found.push(remedy) }
   if not found.is_empty() { return found }
 
-  // The start of any tune that qualifies under any wishes would qualify under these.
-  loosest = Wishes { note_count: fewest_notes, quote_limit: loosest_limit }
+  proof nothing_is_looser(learned.lessons)
   freest = Style.learn(learned.lessons, loosest_limit)
   if attempt(freest, loosest, "Loosen everything") is some(remedy) { [remedy] } else { [] }
 }
 
+proof fn nothing_is_looser(lessons: [Tune]) {
+  claim every other: Wishes {
+    if some_tune_qualifies(lessons, other) { some_tune_qualifies(lessons, loosest) }
+  }
+
+  prove every other: Wishes {
+    every tune: Tune {
+      if qualifies(lessons, other, tune) { some_tune_qualifies(lessons, loosest) }
+    }
+  } by {
+    // The start of any tune that qualifies under any wishes qualifies under the loosest.
+    prove qualifies(lessons, loosest, tune[..fewest_notes])
+  }
+}
+
 fn looser_limit(lessons: [Tune], wishes: Wishes) -> Remedy? {
+  proved require setup.fit_in_the_bell(lessons)
+  claim if result is some(remedy) { some_tune_qualifies(lessons, remedy.wishes) }
+
   for limit in wishes.quote_limit + 1..=loosest_limit {
     changed = Wishes { ..wishes, quote_limit: limit }
     remedy = attempt(Style.learn(lessons, limit), changed, "Quote up to {limit} notes")

@@ -60,6 +60,10 @@ pub spec fn qualifies(lessons: [Tune], wishes: Wishes, tune: [Note]) -> Bool {
     and honors(wishes.pins, tune)
 }
 
+pub spec fn some_tune_qualifies(lessons: [Tune], wishes: Wishes) -> Bool {
+  any tune: Tune { qualifies(lessons, wishes, tune) }
+}
+
 pub spec fn has_every_tune(lessons: [Tune], wishes: Wishes, tunes: [Tune]) -> Bool {
   every tune: Tune {
     if qualifies(lessons, wishes, tune) {
