@@ -33,6 +33,14 @@ pub fn Setup.jingle(self, ink: Ink) -> Jingle? { @jingles.first_where(it => it.i
 pub fn Setup.teachers(self) -> List<Jingle> { @jingles.filter(jingle => jingle.is_taught) }
 
 pub fn Setup.lessons(self) -> List<Tune> {
+  claim every jingle in @jingles {
+    if jingle.is_taught { result.has(jingle.notes) }
+  }
+
+  claim every lesson in result {
+    any jingle in @jingles { jingle.is_taught and jingle.notes == lesson }
+  }
+
   claim fit_in_the_bell(result)
 
   proof inks_limit_the_jingles(@jingles)
@@ -52,14 +60,27 @@ proof fn inks_limit_the_jingles(jingles: List<Jingle>) {
   pigeonhole_in_range(jingles, jingle => Int(jingle.ink), 0, most_jingles)
 }
 
-pub fn Setup.free_ink(self) -> Ink? { Ink.all.first_where(ink => @jingle(ink) is none) }
+pub fn Setup.free_ink(self) -> Ink? {
+  // A new jingle never takes the place of an old one.
+  claim every jingle in @jingles { result != jingle.ink }
+
+  Ink.all.first_where(ink => @jingle(ink) is none)
+}
 
 // Replaces the jingle that has the same ink, or else adds this one.
 pub fn Setup.put(edit self, jingle: Jingle) {
+  claim @jingles.has(jingle) and @wishes == old @wishes
+  claim every other in old @jingles { other.ink == jingle.ink or @jingles.has(other) }
+
   match @jingles.find_where(other => other.ink == jingle.ink) {
     some(at) => @jingles[at] = jingle
     none => @jingles.push(jingle)
   }
 }
 
-pub fn Setup.remove(edit self, ink: Ink) { @jingles.retain(jingle => jingle.ink != ink) }
+pub fn Setup.remove(edit self, ink: Ink) {
+  claim @jingle(ink) is none and @wishes == old @wishes
+  claim every other in old @jingles { other.ink == ink or @jingles.has(other) }
+
+  @jingles.retain(jingle => jingle.ink != ink)
+}
