@@ -76,6 +76,25 @@ test "each note lights up in time, both in the tune and where it was learned" {
   expect letters(tab, ".bar.lit") == ""
 }
 
+test "the lights keep to the tempo that's chosen" {
+  tab = open_with(hill())
+  tab.type("Tempo", "60")
+  tab.click("Ring the bell")
+  wait(2500ms)
+  expect letters(tab, ".score .bar.lit") == "F"
+  wait(7400ms)
+  expect tab.is_visible("Ringing for the postie")
+  wait(200ms)
+  expect tab.is_visible("Rung for the postie")
+}
+
+test "the page doesn't open on the same tune every time" {
+  tab = open_tab("/")
+  first = tune_shown(tab)
+  tab.reload()
+  expect tune_shown(tab) != first
+}
+
 test "the parade rings a new and lawful tune for each visitor, until it's stopped" {
   tab = open_tab("/")
   tab.click("Start the parade")
@@ -93,6 +112,26 @@ test "starting the parade twice doesn't make two parades" {
   for label in ["Start the parade", "Stop the parade", "Start the parade"] { tab.click(label) }
   wait(13s)  // A tune takes four seconds, and the pause takes two.
   expect played().size == 4
+}
+
+test "a parade lets the tune that's ringing finish, and can be stopped while no tune qualifies" {
+  tab = open_with(hill())
+  for label in ["Ring the bell", "Start the parade"] { tab.click(label) }
+  expect played().size == 1
+  tab.type("Quote at most", "4")
+  for label in ["Stop the parade", "Undo"] { tab.click(label) }
+  wait(10s)
+  expect played().size == 1
+}
+
+test "a change in another tab stops the parade's tune, and the next one obeys it" {
+  porch = open_with(hill())
+  porch.click("Start the parade")
+  open_tab("/").type("Tune length", "8")
+  expect letters(porch, ".bar.lit") == ""
+  promised = tune_shown(porch)
+  wait(3s)
+  expect promised.size == 8 and played().map(spelling) == ["CDEFGCBEC", promised]
 }
 
 test "the bell owns up when it has run out of new tunes" {

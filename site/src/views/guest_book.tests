@@ -1,4 +1,4 @@
-import test_tabs { css, open_tab }
+import test_tabs { css, open_tab, wait }
 import ../audio/speaker { Speaker }
 import ../audio/synth { Sound }
 import ../fixtures { Ear, hill, letters, open_with, played, tune_shown }
@@ -13,6 +13,13 @@ test "the guest book has the last eight tunes, newest first" {
   expect letters(tab, ".visit:first-child .bar") == tune_shown(tab)
   tab.click("Play tune 3")
   expect played()[10] == played()[2]
+}
+
+test "only the entry that's being played lights up" {
+  tab = open_with(hill())
+  for label in ["Ring the bell", "Ring the bell", "Play tune 1"] { tab.click(label) }
+  wait(500ms)
+  expect letters(tab, ".visit:last-child .lit") == "D" and tab.count(css(".bar.lit")) == 1
 }
 
 test "a tune stays as it was rung, even when its jingles are gone" {

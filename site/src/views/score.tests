@@ -18,6 +18,12 @@ test "each note has its place, and the color of its jingle" {
   expect style_of(tab, ".score .ink-amber.then-coral") == "left:30%;width:10%;--pitch:7;"
 }
 
+test "a screen reader is told each note of the tune" {
+  expect open_with(hill()).attribute(css(".score .paper"), "aria-label")
+    == "C, 1 beat; D, ½ beat; E, ½ beat; F, 1 beat; G, 1 beat; high C, 1 beat; B, 1 beat; "
+      + "E, 2 beats; C, 2 beats"
+}
+
 test "each underline spans its fragment, and names its jingle" {
   tab = open_with(hill())
   expect tab.texts(css(".underlines li")) == ["Up 5", "Over 3", "Down 3"]

@@ -1,6 +1,7 @@
 import test_tabs { css, open_tab, wait }
 import ../audio/speaker { Speaker }
 import ../fixtures { Ear, hill, letters, open_with, played, tune_shown }
+import ../music/notes { spelled }
 
 with test_tabs, Speaker = Ear {}
 
@@ -61,6 +62,12 @@ test "a new pin cuts short the tune that's playing, and the parade waits while t
   tab.type("Quote at most", "5")
   wait(3s)
   expect played().size == 2
+}
+
+test "a key sounds its own chime" {
+  tab = open_with(hill())
+  for key in ["Opening: C", "High point: high D", "Last note: low G"] { tab.click(key) }
+  expect played() == [spelled("C1"), spelled("D'1"), spelled("G,1")]
 }
 
 test "the arrows move along a row of keys" {
