@@ -41,6 +41,32 @@ test "the buttons alone can change a note in the middle" {
   expect played().last() == spelled("A1 G2 C'2 F2")
 }
 
+test "a note sounds as it's written or moved, in place of any tune that's playing" {
+  tab = open_with(hill())
+  for label in ["Ring the bell", "Edit Up"] { tab.click(label) }
+  expect letters(tab, ".bar.lit") == ""
+  for key in ["a", "left", "up"] { tab.press(key) }
+  expect played()[1..] == [spelled("A1"), spelled("B1")]
+
+  // The note is B already, so it's the key and not a change that stops the tune.
+  tab.click("Play")
+  expect letters(tab, ".written.lit") == "C"
+  tab.click("Write: B")
+  expect letters(tab, ".bar.lit") == ""
+}
+
+test "the editor opens past the last note, so that a key can't write over one by surprise" {
+  tab = open_with(hill())
+  for label in ["Edit Over", "Previous note", "Done", "Edit Up", "Write: A"] { tab.click(label) }
+  expect letters(tab, ".written") == "CDEFGA"
+}
+
+test "a jingle that's switched off isn't shown as a place to cross to" {
+  tab = open_with(hill())
+  for label in ["Teach Down", "Edit Over"] { tab.click(label) }
+  expect letters(tab, ".written:not(.then-coral)") == "G"
+}
+
 test "typing a name writes no notes, and is one step to undo" {
   tab = open_with(hill())
   tab.click("Edit Up")

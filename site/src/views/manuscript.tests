@@ -37,6 +37,12 @@ test "a click past the end adds a note, and a click above a note only selects it
   expect letters(tab, ".written") == "CDEFGA" and tab.is_visible("Note 3: E, ½ beat")
 }
 
+test "a right click writes nothing" {
+  tab = edit_up()
+  tab.right_click("Notes")
+  expect letters(tab, ".manuscript .bar") == "CDEFG"
+}
+
 test "a drag moves a note, as far as the last chime, and is one step to undo" {
   tab = edit_up()
   pull(tab, 2.5, 4, 6)

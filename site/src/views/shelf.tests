@@ -42,6 +42,25 @@ test "sliding a slider is one step to undo" {
   expect tab.value("Tune length") == "12" and tab.is_disabled("Undo")
 }
 
+test "each slider has its own step to undo, and so does a slide that follows an undo" {
+  tab = open_tab("/")
+  tab.type("Tune length", "13")
+  tab.type("Quote at most", "5")
+  tab.click("Undo")
+  expect tab.texts(css(".limits .set")) == ["4 notes", "13 notes"]
+  tab.type("Quote at most", "6")
+  tab.click("Undo")
+  expect tab.texts(css(".limits .set")) == ["4 notes", "13 notes"]
+  tab.press("ctrl+shift+z")
+  expect tab.texts(css(".limits .set")) == ["6 notes", "13 notes"]
+}
+
+test "looking through a jingle leaves nothing to undo" {
+  tab = open_with(hill())
+  for label in ["Edit Up", "Previous note", "Done"] { tab.click(label) }
+  expect tab.is_disabled("Undo")
+}
+
 test "two tabs keep each other's changes, and neither can undo the other's" {
   first = open_with(hill())
   second = open_tab("/")
