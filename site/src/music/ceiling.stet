@@ -17,7 +17,6 @@ pub proof fn count_fits_in_an_int(style: Style, wishes: Wishes, from: Progress) 
 
   is_under_the_ceiling(style, wishes, from)
   ceiling_rises(wishes.note_count - from.written, rules.most_notes)
-  prove ceiling(rules.most_notes) <= Int.max_value() by { unfold ceiling(rules.most_notes) 9 }
 }
 
 spec fn ceiling(notes_left: Int) -> Int {
@@ -66,16 +65,9 @@ proof fn is_under_the_ceiling(style: Style, wishes: Wishes, from: Progress) {
   // No two moves share a place.
   moves_divide_tunes(all, [], moves)
   prove moves.sum(move => count_starting(all, [move.note])) <= most_places
-  ways_add_up(style, wishes, from)
   sum_le(
     moves,
     move => ways_through(style, wishes, from, move),
-    move => after_pair * count_starting(all, [move.note]),
-  )
-  sum_scaled(
-    moves,
-    after_pair,
-    move => count_starting(all, [move.note]),
     move => after_pair * count_starting(all, [move.note]),
   )
 }
@@ -87,11 +79,12 @@ proof fn has_few_followers(style: Style, state: Size, move: Move) {
   (lessons, heard, followers) = (style.lessons, style.echoes[move.to], style.moves[move.to])
   all = places(lessons)
   echo.finds_the_echo(lessons, style.echoes[state] + [move.note])
-  prove (style.echoes[state] + [move.note])[style.echoes[state].size..] == [move.note]
   copied_run_has_a_place(lessons, [move.note])
   prove every second in followers { count_starting(all, [move.note] + [second.note]) >= 1 } by {
     echo.finds_the_echo(lessons, heard + [second.note])
     prove (heard + [second.note])[heard.size - 1..] == [move.note] + [second.note]
+
+    // The two notes are a pair that was taught, so they begin at some place.
     copied_run_has_a_place(lessons, [move.note] + [second.note])
   }
 
@@ -113,13 +106,5 @@ proof fn copied_run_has_a_place(lessons: [Tune], run: [Note]) {
   claim count_starting(places(lessons), run) >= 1
 
   (others, last) = (lessons[..lessons.size - 1], lessons[lessons.size - 1])
-  if is_copied(others, run) {
-    copied_run_has_a_place(others, run)
-  } else {
-    prove every start in 0..last.size {
-      if rules.occurs_at(run, last, start) {
-        counting.opens_with(places(lessons)[places(others).size + start], run)
-      }
-    }
-  }
+  if is_copied(others, run) { copied_run_has_a_place(others, run) }
 }

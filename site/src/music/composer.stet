@@ -1,8 +1,6 @@
 // Writes a new tune.
 import random { Rng }
-import ./counting {
-  are_different_and_qualify, count_starting, no_tune_is_missed, ways_through, ways_to_finish,
-}
+import ./counting { are_different_and_qualify, count_starting, no_tune_is_missed, ways_to_finish }
 import ./endings { Endings }
 import ./notes { Note, Tune }
 import ./progress { beginning, fits, has_reached, move_breaks_no_rule }
@@ -118,14 +116,7 @@ fn tunes_to_avoid(style: Style, wishes: Wishes, tune_count: Int, heard: [Tune]) 
   }
 
   var avoided = List<Tune>()
-  for at, tune in reverse heard {
-    invariant are_different_and_qualify(style.lessons, wishes, avoided)
-      and avoided.size < tune_count
-    invariant every kept in avoided { heard.has(kept) }
-    invariant every later in heard[at..] {
-      if qualifies(style.lessons, wishes, later) { avoided.has(later) }
-    }
-
+  for tune in reverse heard {
     if avoided.size == tune_count - 1 { break }
     if could_write(style, wishes, tune) and not avoided.has(tune) { avoided.push(tune) }
   }
@@ -139,6 +130,8 @@ fn could_write(style: Style, wishes: Wishes, tune: [Note]) -> Bool {
   claim never panics
 
   if tune.size != wishes.note_count { return false }
+
+  // The pins are stated of a whole tune, but the walk checks them a note at a time.
   proof progress.fitting_honors_the_pins(wishes, tune)
   var at = beginning(wishes)
   for written, note in tune {

@@ -37,16 +37,6 @@ pub proof fn ways_add_up(style: Style, wishes: Wishes, from: Progress) {
   require from.written < wishes.note_count and from.state < style.moves.size
   claim ways_to_finish(style, wishes, from)
     == style.moves[from.state].sum(move => ways_through(style, wishes, from, move))
-
-  is_a_sum(style, wishes, from, style.moves[from.state])
-}
-
-proof fn is_a_sum(style: Style, wishes: Wishes, from: Progress, moves: [Move]) {
-  require from.written < wishes.note_count
-  claim ways_among(style, wishes, from, moves)
-    == moves.sum(move => ways_through(style, wishes, from, move))
-
-  if moves.size > 0 { is_a_sum(style, wishes, from, moves[..moves.size - 1]) }
 }
 
 pub spec fn opens_with(tune: [Note], opening: [Note]) -> Bool {
@@ -75,7 +65,6 @@ pub proof fn moves_divide_tunes(tunes: [Tune], opening: [Note], moves: [Move]) {
     others = tunes[..tunes.size - 1]
     moves_divide_tunes(others, opening, moves)
     one_more_tune(others, last, opening, moves)
-    prove others + [last] == tunes
   }
 }
 
@@ -106,11 +95,11 @@ pub proof fn no_tune_is_missed(
   claim count_starting(tunes, so_far) <= ways_to_finish(style, wishes, at)
 
   if at.written == wishes.note_count {
-    progress.fitting_honors_the_pins(wishes, so_far)
     whole_tune_is_there_once(tunes, so_far)
     return
   }
 
+  // Each tune goes on by some move, and no move has more tunes than ways.
   moves = style.moves[at.state]
   prove every tune in tunes {
     if opens_with(tune, so_far) {
@@ -118,8 +107,6 @@ pub proof fn no_tune_is_missed(
         and any move in moves { opens_with(tune, so_far + [move.note]) }
     }
   } by {
-    progress.fitting_honors_the_pins(wishes, tune)
-    prove tune[..at.written] == so_far
     progress.next_note_has_a_move(style, tune, at.written, at.state)
   }
 
@@ -131,17 +118,8 @@ pub proof fn no_tune_is_missed(
     if fits(wishes, at.written, move.note.pitch) {
       progress.move_breaks_no_rule(style, wishes, so_far, at, move)
       no_tune_is_missed(style, wishes, tunes, so_far + [move.note], at.after(wishes, move))
-    } else {
-      prove every tune in tunes { not opens_with(tune, so_far + [move.note]) }
     }
   }
-
-  ways_add_up(style, wishes, at)
-  sum_le(
-    moves,
-    move => count_starting(tunes, so_far + [move.note]),
-    move => ways_through(style, wishes, at, move),
-  )
 }
 
 proof fn whole_tune_is_there_once(tunes: [Tune], whole: [Note]) {
@@ -166,7 +144,6 @@ pub proof fn some_move_is_open(
   }
 
   moves_divide_tunes(avoided, so_far, style.moves[at.state])
-  ways_add_up(style, wishes, at)
 }
 
 // A list of the tunes that qualify is complete just when it's as long as the count.
@@ -182,6 +159,7 @@ pub proof fn count_is_exact(style: Style, wishes: Wishes, tunes: [Tune]) {
   if tunes.size < count {
     short_list_lacks_a_tune(style, wishes, tunes, [], beginning(wishes))
   } else {
+    // One more tune would make a list that's longer than the count.
     prove every tune: Tune {
       not are_different_and_qualify(style.lessons, wishes, tunes + [tune])
     } by {
@@ -204,10 +182,7 @@ proof fn short_list_lacks_a_tune(
   decreases wishes.note_count - at.written
   claim not has_every_tune(style.lessons, wishes, tunes)
 
-  if at.written == wishes.note_count {
-    prove qualifies(style.lessons, wishes, so_far)
-    return
-  }
+  if at.written == wishes.note_count { return }
 
   some_move_is_open(style, wishes, tunes, so_far, at)
   open = style.moves[at.state].first_where(move => {

@@ -76,10 +76,7 @@ pub proof fn echo_is_enough(lessons: [Tune], tune: [Note], echo: [Note], note: N
   cut = tune.size - echo.size
 
   // A copied run can't start before the old echo did, or that echo would have been longer.
-  prove every start in 0..cut { not is_copied(lessons, longer[start..]) } by {
-    part_is_copied(lessons, longer[start..], 0, tune.size - start)
-    prove longer[start..][0..tune.size - start] == tune[start..]
-  }
+  prove every start in 0..cut { not is_copied(lessons, longer[start..]) }
 
   prove every start in cut..longer.size {
     is_copied(lessons, longer[start..]) == (longer.size - start <= next.size)

@@ -68,7 +68,6 @@ pub proof fn move_breaks_no_rule(
   echoes_decide(style.lessons, style.limit, tune, before, move.note, after)
 }
 
-// The pins are stated of a whole tune, but the walk checks them a note at a time.
 pub proof fn fitting_honors_the_pins(wishes: Wishes, tune: [Note]) {
   require tune.size == wishes.note_count
   claim honors(wishes.pins, tune) == (all_fit(wishes, tune) and has_peak(wishes, tune))

@@ -51,12 +51,6 @@ proof fn inks_limit_the_jingles(jingles: List<Jingle>) {
   require jingles.size <= Size.max_items() and has_distinct_inks(jingles)
   claim jingles.size <= most_jingles
 
-  prove every later in 0..jingles.size {
-    every earlier in 0..later { jingles[earlier].ink != jingles[later].ink }
-  } by {
-    count_join(jingles[..later], jingles[later..], other => other.ink == jingles[later].ink)
-  }
-
   pigeonhole_in_range(jingles, jingle => Int(jingle.ink), 0, most_jingles)
 }
 

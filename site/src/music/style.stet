@@ -61,6 +61,7 @@ pub fn Style.learn(lessons: [Tune], limit: QuoteLimit) -> Style {
   var echoes: List<Tune> = [[]]
   var moves = List<List<Move>>()
   while moves.size < echoes.size {
+    // This ends because no echo is listed twice, and the lessons have only so many runs.
     invariant are_different_runs(lessons, echoes)
     decreases max(most_echoes - moves.size, 0)
 
@@ -104,7 +105,6 @@ fn explore(lessons: [Tune], limit: QuoteLimit, edit echoes: List<Tune>, from: Tu
   var moves = List<Move>()
   candidates = every_note()
   for tried, note in candidates {
-    invariant moves.all_distinct(move => move.note)
     invariant every move in moves { candidates[..tried].has(move.note) }
     invariant every earlier in candidates[..tried] {
       is_offered(lessons, limit, from, moves, earlier)
