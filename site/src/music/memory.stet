@@ -31,7 +31,11 @@ pub fn Memory.on_show(self, setup: Setup, style: Style) -> Piece? {
   piece.compose(setup, style, @heard, @seed)
 }
 
-pub fn Memory.has_just_rung(self, tune: Tune) -> Bool { @latest?.tune == tune }
+pub fn Memory.has_just_rung(self, tune: Tune) -> Bool {
+  claim result == (@heard.last() == tune)
+
+  @latest?.tune == tune
+}
 
 pub fn Memory.is_repeat(self, tune: Tune) -> Bool {
   if @latest is some(ring) and ring.tune == tune { ring.is_repeat } else { @heard.has(tune) }
