@@ -2,9 +2,10 @@
 
 Teach a doorbell a few jingles, and it rings a new one in their style for every visitor. It's a web page that synthesizes its own sound, written in Stet. Stet's pages are experimental, and this one has been tried only in Chromium.
 
-    stet run --watch    # serves it at http://127.0.0.1:8080
-    stet prove          # proves the claims
-    stet test           # runs the tests, of which some need Chromium
+    stet run --watch     # serves it at http://127.0.0.1:8080
+    stet prove           # proves the claims
+    stet test            # runs the tests, of which some need Chromium
+    stet test --scripts  # also listens to the built page, which needs Python 3.10
 
 ## Using it
 
@@ -22,30 +23,47 @@ The brief leaves some words open, and the page reads them like this.
 - A *pin* fixes only a pitch. An opening is up to four of them. A high point has to be reached somewhere, and never passed.
 - A tune has 8 to 16 notes. The quotation limit is from 2 to 7 notes, since every pair is itself a quotation.
 - Only the jingles that are switched on count, both for pairs and for quotations.
+- A tune that was rung stays on show until the teaching notes, the pins or the limits change. Then the next visitor's tune is shown.
 
 ### Proved
 
-These hold for any jingles, pins and limits, whenever the composer returns. That it always does return is only tested. [rules.stet](site/src/music/rules.stet) defines the rules, and [piece.stet](site/src/music/piece.stet) claims them of the tune that the page is given.
+These hold for any jingles, pins and limits that the bell can hold, whatever it has rung before. [rules.stet](site/src/music/rules.stet) defines the rules, and [memory.stet](site/src/music/memory.stet) claims them of the tunes that the page is given to show and to ring.
 
-- Every two neighboring notes are neighbors in a teaching jingle.
-- No run that's longer than the limit occurs in any teaching jingle, however the underlines happen to fall. A tune is never simply one of those jingles.
+- Every two neighboring notes are neighbors in a jingle that's switched on.
+- No run that's longer than the limit occurs in any such jingle, however the underlines happen to fall. A tune is never simply one of those jingles.
 - Every pin is honored, and the tune has the length that was asked for.
-- The composer comes back with no tune only if no tune at all would qualify.
+- The composer always answers. Learning, counting and composing never panic, overflow or go on forever, and the answer is "no tune" only if no tune at all would qualify.
+- The next visitor gets the tune that's on show, unless the last visitor had it. The tune that's rung is then the one on show.
+- No tune that the bell remembers comes again while one that it doesn't remember qualifies.
+- The number of tunes that qualify is exact.
 - Each fragment is in the jingle that it's credited to, at the place that's given, and the fragments cover the whole tune.
+
+These are proved of the functions behind the controls.
+
+- Putting a pin in or taking it out changes just that pin. The pitches that get hollow keys are just those that would leave no tune.
+- Each change that's offered leaves a tune to ring. There's no offer only if no pins, limit or length would do.
+- Adding, changing or deleting a jingle loses none of the others.
+
+The proofs stop at the edge of music/. They say nothing of what the page draws, plays or stores, or of whether it passes those functions the right values. Nor do they cover how long a call takes, or running out of memory. `stet prove` lists as assumed that `Memory.on_show` returns, which is proved never to panic and always to end.
+
+### Checked as the page runs
+
+- That what the bell has learned is from the jingles and the limit that it has now. That's checked whenever it composes, and a mismatch would panic.
+- That a setup keeps the limits on its jingles, notes and pins. A saved one that doesn't is set aside, and the page says so.
 
 ### Only tested
 
 - That the page draws and plays the tune that was composed, that its controls set the pins that they name, and that it says when there's no tune.
-- The number of tunes that qualify, which is compared with a slow model that lists them all.
-- That no tune comes again while another that qualifies is unheard. The bell remembers its last 1,000 tunes, until a reload.
+- That the bell makes a sound. [test/listen.py](test/listen.py) records what the built page sends to Chromium's audio output. A ring has to match its WAV file sample for sample, and stopping the parade has to silence it.
+- The sound's tuning and timing, and that each Save button's file holds its own tune, in the chosen voice and tempo.
+- That the bell remembers 1,000 tunes, which it does until a reload. When all that qualify have been rung, it says so, and rings the one that was heard longest ago.
 - That a pair that's taught more often is drafted more often. The bell writes eight drafts, and keeps the least awkward.
 - That each fragment goes on as far as it can.
-- The hollow keys, the offered changes, the editor, undo and saving.
-- The sound's tuning and timing, and the WAV file.
+- The wording of the offered changes and the counts beside them, the parade, the editor, undo and saving.
 
 ## How it composes
 
-All that the bell has to remember of an unfinished tune is its *echo*, the longest run at its end that's copied from a jingle. So it learns a small graph of echoes (`style.stet`), counts the ways to finish from each one under the pins (`endings.stet`), and walks at random along the moves that have any (`composer.stet`). It never backtracks or gives up.
+All that the bell has to remember of an unfinished tune is its *echo*, the longest run at its end that's copied from a jingle. So it learns a small graph of echoes (`style.stet`), counts the ways to finish from each one under the pins (`endings.stet`), and walks at random along the moves that have any (`composer.stet`). It never backtracks or gives up. `counting.stet` proves that those counts are exact, and `ceiling.stet` that they fit in an Int.
 
 In site/src, music/ has those rules, with no vars or views. audio/ makes the sound, state/ has what the page remembers, and views/ draws it.
 
