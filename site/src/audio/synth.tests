@@ -38,3 +38,20 @@ test "the sound starts and ends in silence, and doesn't clip when notes pile up"
   expect samples.first() == 0.0 and samples.last() == 0.0
   expect samples.all(sample => sample.abs() < 1.0) and samples.any(sample => sample > 0.2)
 }
+
+// Silence at the end makes no difference, and nor does anything under about 1% of a chime's peak.
+fn sound_alike(one: [Note], other: [Note], sound: Sound) -> Bool {
+  (ones, others) = (render(one, sound), render(other, sound))
+  for at in 0..max(ones.size, others.size) {
+    if ((ones.get(at) else 0.0) - (others.get(at) else 0.0)).abs() > 0.003 { return false }
+  }
+
+  true
+}
+
+// The first songbook allows this tune, at eight notes and a limit of seven.
+test "Westminster with a shorter last note doesn't sound just like Westminster" {
+  tune = spelled("E2 C2 D2 G,4 G,2 D2 E2 C2")
+  expect not sound_alike(tune, spelled("E2 C2 D2 G,4 G,2 D2 E2 C4"), Sound {})
+  expect sound_alike(tune, tune, Sound {})
+}
