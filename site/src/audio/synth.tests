@@ -55,3 +55,23 @@ test "Westminster with a shorter last note doesn't sound just like Westminster" 
   expect not sound_alike(tune, spelled("E2 C2 D2 G,4 G,2 D2 E2 C4"), Sound {})
   expect sound_alike(tune, tune, Sound {})
 }
+
+type FewNotes = List<Note> where it.size <= 3
+
+// The claims about quotations and repeats tell tunes apart by their notes. They hold of what a
+// visitor hears only if every part of every note is in the sound.
+test "a change to any note's pitch or duration changes the sound" (
+  opening: FewNotes,
+  last: Note,
+  sound: Sound,
+) {
+  tune = opening + [last]
+  for at, note in tune {
+    for other in [
+      Note { ..note, pitch: (note.pitch + 1) % 12 },
+      Note { ..note, eighths: note.eighths % 4 + 1 },
+    ] {
+      expect not sound_alike(tune, tune[..at] + [other] + tune[at + 1..], sound)
+    }
+  }
+}
