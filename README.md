@@ -20,6 +20,7 @@ Teach a doorbell a few jingles, and it rings a new one in their style for every 
 The brief leaves some words open, and the page reads them like this.
 
 - A *note* is a pitch and a duration. So a pair has to match a jingle in both, and the same pitches in another rhythm or key aren't a quotation.
+- The shorter a tune's last note, the sooner the chimes die away. That's how its duration is heard.
 - A *pin* fixes only a pitch. An opening is up to four of them. A high point has to be reached somewhere, and never passed.
 - A tune has 8 to 16 notes. The quotation limit is from 2 to 7 notes, since every pair is itself a quotation.
 - Only the jingles that are switched on count, both for pairs and for quotations.

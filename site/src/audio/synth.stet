@@ -1,7 +1,7 @@
 // Makes the bell's sound, sample by sample. A struck chime is a few sine waves that die away.
 import json { Json }
 import math { tau }
-import ../music/notes { Note, Pitch, total_eighths }
+import ../music/notes { Eighths, Note, Pitch, total_eighths }
 
 pub const sample_rate = 32_000
 
@@ -55,6 +55,7 @@ pub fn render(tune: [Note], sound: Sound) -> List<F32> {
     if not strikes.has(note.pitch) { strikes[note.pitch] = strike(note.pitch, sound.voice) }
     onset = samples_in(sound.time_of(tune[..at]))
     for offset, sample in strikes[note.pitch] { mix[onset + offset] += sample }
+    if at == tune.size - 1 { damp(edit mix[onset..], note.eighths, sound.voice) }
   }
 
   // Quick notes can pile up, and then the whole tune is turned down so that it doesn't clip.
@@ -62,6 +63,18 @@ pub fn render(tune: [Note], sound: Sound) -> List<F32> {
   for sample in mix { peak = max(peak, sample.abs()) }
   gain = min(loudness, 0.95 / peak)
   mix.map(sample => F32(sample * gain))
+}
+
+// No note follows the last one to mark its end, so its duration is heard in how long the chimes
+// ring on. After two beats they ring freely, and after one they die away twice as fast.
+fn damp(edit ending: [F64], eighths: Eighths, voice: Voice) {
+  free_samples = voice.partials()[0].seconds * F64(sample_rate)
+  fade = ((1.0 - 4.0 / F64(eighths)) / free_samples).exp()
+  var level = 1.0
+  for edit sample in ending {
+    sample *= level
+    level *= fade
+  }
 }
 
 fn samples_in(time: Duration) -> Int { time.ms() * sample_rate / 1000 }

@@ -75,3 +75,12 @@ test "a change to any note's pitch or duration changes the sound" (
     }
   }
 }
+
+test "a last note rings for about as much longer as it lasts" {
+  sound = Sound { voice: each(Voice.chimes, Voice.music_box, Voice.marimba) }
+  rings = spelled("C1 C2 C3 C4").map(note => {
+    render([note], sound).find_last_where(sample => sample > 0.03) else panic("it's heard")
+  })
+
+  expect rings.map(size => (4.0 * F64(size) / F64(rings[3])).round()) == [1.0, 2.0, 3.0, 4.0]
+}

@@ -33,10 +33,10 @@ pub action play(part: Part, tune: Tune, first: Size = 0) {
   @sounding = none
 }
 
-// Strikes one chime, as when a key is pressed. Earlier taps go on ringing.
+// Strikes one chime and lets it ring, as when a key is pressed. Earlier taps go on ringing.
 pub fn tap(pitch: Pitch) {
   stop()
-  Speaker.play([Note { pitch, eighths: 1 }], owner.sound)
+  Speaker.play([Note { pitch, eighths: 4 }], owner.sound)
 }
 
 pub fn stop() {

@@ -46,7 +46,7 @@ test "a note sounds as it's written or moved, in place of any tune that's playin
   for label in ["Ring the bell", "Edit Up"] { tab.click(label) }
   expect letters(tab, ".bar.lit") == ""
   for key in ["a", "left", "up"] { tab.press(key) }
-  expect played()[1..] == [spelled("A1"), spelled("B1")]
+  expect played()[1..] == [spelled("A4"), spelled("B4")]
 
   // The note is B already, so it's the key and not a change that stops the tune.
   tab.click("Play")

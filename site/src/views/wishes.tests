@@ -67,7 +67,7 @@ test "a new pin cuts short the tune that's playing, and the parade waits while t
 test "a key sounds its own chime" {
   tab = open_with(hill())
   for key in ["Opening: C", "High point: high D", "Last note: low G"] { tab.click(key) }
-  expect played() == [spelled("C1"), spelled("D'1"), spelled("G,1")]
+  expect played() == [spelled("C4"), spelled("D'4"), spelled("G,4")]
 }
 
 test "the arrows move along a row of keys" {
