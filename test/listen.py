@@ -10,7 +10,7 @@ import os
 import wave
 from pathlib import Path
 
-from support.chromium import open_site, wait_until
+from support.chromium import serve, wait_until
 
 RATE = 32_000
 ONE_STEP = 1 / 32_767  # This is the least difference that a sound file can hold.
@@ -64,7 +64,7 @@ def expect_silence_after_a_stop(tab):
     assert peak(recording(tab, stopped + RATE, RATE)) < ONE_STEP / 2, "the tune went on"
 
 
-with open_site(os.environ["SITE"]) as tab:
+with serve(os.environ["SITE"]) as open_site, open_site() as tab:
     tab.run(Path(__file__).with_name("support").joinpath("microphone.js").read_text())
     tab.run(f"plugInMicrophone({RATE})")
 

@@ -6,6 +6,7 @@ import http.server
 import json
 import os
 import shutil
+import signal
 import subprocess
 import tempfile
 import threading
@@ -61,7 +62,8 @@ class Tab:
 
     def click(self, label):
         buttons = "[...document.querySelectorAll('button')]"
-        self.run(f"{buttons}.find(it => it.textContent.trim() === {json.dumps(label)}).click()")
+        name = "(it.ariaLabel ?? it.textContent.trim())"
+        self.run(f"{buttons}.find(it => {name} === {json.dumps(label)}).click()")
 
     def download(self, label, name):
         self.click(label)
@@ -90,23 +92,32 @@ def start_chromium(profile):
     # Chromium reads requests from file 3, and answers on file 4.
     with_pipes = ["sh", "-c", 'exec "$@" 3<&0 4>&1 >/dev/null 2>&1', "sh"]
     command = [*with_pipes, program, *flags, f"--user-data-dir={profile}"]
-    return subprocess.Popen(command, stdin=subprocess.PIPE, stdout=subprocess.PIPE)
+    return subprocess.Popen(
+        command, stdin=subprocess.PIPE, stdout=subprocess.PIPE, start_new_session=True
+    )
 
 
 @contextlib.contextmanager
-def open_site(folder):
+def serve(folder):
+    """Gives a function that starts a browser at the site, with the same profile each time."""
     handler = functools.partial(QuietHandler, directory=folder)
     with (
         http.server.ThreadingHTTPServer(("127.0.0.1", 0), handler) as server,
         tempfile.TemporaryDirectory(ignore_cleanup_errors=True) as scratch,
-        start_chromium(Path(scratch, "profile")) as browser,
     ):
         threading.Thread(target=server.serve_forever, daemon=True).start()
+        yield lambda: open_browser(f"http://127.0.0.1:{server.server_port}/", Path(scratch))
+
+
+@contextlib.contextmanager
+def open_browser(address, scratch):
+    """Afterward the browser is killed with all its processes, as in a crash."""
+    with start_chromium(scratch / "profile") as browser:
         try:
-            tab = Tab(browser, Path(scratch))
+            tab = Tab(browser, scratch)
             tab.send("Page.setBypassCSP", enabled=True)  # This lets a test add its own scripts.
-            tab.send("Page.navigate", url=f"http://127.0.0.1:{server.server_port}/")
+            tab.send("Page.navigate", url=address)
             wait_until("the page is drawn", lambda: tab.run("!!document.querySelector('button')"))
             yield tab
         finally:
-            browser.terminate()
+            os.killpg(browser.pid, signal.SIGKILL)
