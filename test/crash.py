@@ -26,6 +26,19 @@ def jingles(tab):
     return tab.run("[...document.querySelectorAll('.jingle')].map(it => it.textContent)")
 
 
+def change_every_field(tab):
+    tab.run("""for (const field of document.querySelectorAll('[type=range], select')) {
+      if (field.type === 'range') field.stepUp()
+      else field.selectedIndex += 1
+      for (const name of ['input', 'change']) field.dispatchEvent(new Event(name, { bubbles: true }))
+    }""")
+
+
+def settings(tab):
+    return tab.run("""[...document.querySelectorAll('[type=range], select, .pinned')]
+      .map(it => it.value ?? it.textContent)""")
+
+
 with serve(os.environ["SITE"]) as open_site:
     print("A jingle that has just been written outlasts a crash.")
     with open_site() as tab:
@@ -36,3 +49,15 @@ with serve(os.environ["SITE"]) as open_site:
 
     with open_site() as tab:
         wait_until("the jingle is back", lambda: jingles(tab)[-1] == "My lilac jingleCEG")
+
+        print("So does a change to each pin, slider and choice.")
+        before = settings(tab)
+        for label in ["Opening: C", "High point: A", "Last note: E"]:
+            tab.click(label)
+        change_every_field(tab)
+        changed = settings(tab)
+        assert all(old != new for old, new in zip(before, changed, strict=True))
+        pause(tab)
+
+    with open_site() as tab:
+        wait_until("the settings are back", lambda: settings(tab) == changed)
