@@ -5,7 +5,7 @@ Teach a doorbell a few jingles, and it rings a new one in their style for every 
     stet run --watch     # serves it at http://127.0.0.1:8080
     stet prove           # proves the claims
     stet test            # runs the tests, of which some need Chromium
-    stet test --scripts  # also listens to the built page, which needs Python 3.10
+    stet test --scripts  # also listens to the built page and crashes it, which needs Python 3.10
 
 ## Using it
 
@@ -56,7 +56,8 @@ The proofs stop at the edge of music/. They say nothing of what the page draws, 
 
 - That the page draws and plays the tune that was composed, that its controls set the pins that they name, and that it says when there's no tune.
 - That the bell makes a sound. [test/listen.py](test/listen.py) records what the built page sends to Chromium's audio output. A ring has to match its WAV file sample for sample, and stopping the parade has to silence it.
-- The sound's tuning and timing, and that each Save button's file holds its own tune, in the chosen voice and tempo.
+- That jingles and settings outlast a crash of the browser. [test/crash.py](test/crash.py) kills Chromium two seconds after a change.
+- The sound's tuning and timing, that changing any note changes it, and that each Save button's file holds its own tune, in the chosen voice and tempo.
 - That the bell remembers 1,000 tunes, which it does until a reload. When all that qualify have been rung, it says so, and rings the one that was heard longest ago.
 - That a pair that's taught more often is drafted more often. The bell writes eight drafts, and keeps the least awkward.
 - That each fragment goes on as far as it can.

@@ -29,6 +29,7 @@ pub Ear is Speaker {
 
 pub fn played() -> List<Tune> { Speaker.play.calls.map(call => call.args.tune) }
 
+// This saves where earlier releases did, since `:unsent` can't be written before the page is open.
 pub fn open_with(saved: Setup) -> BrowserTab {
   tab = open_blank_tab()
   tab.store(:local, "doorbell", json.encode(saved))

@@ -12,13 +12,18 @@ pub type Burst = naming(Ink) | quote_limit | note_count
 var history = History<Setup>.new()
 var last_burst: Burst? = none
 
-live saved =
-  storage.slot("doorbell", Songbook.front_porch.setup(), on.outside_change: forget_history())
+// Only the area `:unsent` outlasts a crash of the browser. Earlier releases saved in `:local`, so
+// what's there stands in until the first save.
+live earlier = storage.slot("doorbell", Songbook.front_porch.setup())
 
-live saved_sound = storage.slot("sound", Sound {})
+live saved =
+  storage.slot("doorbell", @earlier.value, area: :unsent, on.outside_change: forget_history())
+
+live earlier_sound = storage.slot("sound", Sound {})
+live saved_sound = storage.slot("sound", @earlier_sound.value, area: :unsent)
 
 pub live setup = @saved.value
-pub live is_unreadable = @saved.is_unreadable
+pub live is_unreadable = @saved.is_unreadable or (@saved.found is none and @earlier.is_unreadable)
 pub live wishes = @setup.wishes
 pub live sound = @saved_sound.value
 pub live can_undo = @history.can_undo()

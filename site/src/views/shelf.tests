@@ -1,4 +1,5 @@
-import test_tabs { BrowserTab, css, open_tab }
+import json
+import test_tabs { BrowserTab, css, open_blank_tab, open_tab }
 import ../fixtures { hill, open_with, tune_shown }
 
 with test_tabs
@@ -70,10 +71,25 @@ test "two tabs keep each other's changes, and neither can undo the other's" {
 }
 
 test "a saved setup that breaks the limits is set aside" {
-  tab = open_with(hill())
   (good, bad) =
     each((`"quote_limit":5`, `"quote_limit":99`), ("coral", "amber"), (`"pitch":3`, `"pitch":12`))
-  tab.store(:local, "doorbell", (tab.stored(:local, "doorbell") else "").replace(good, bad))
+  tab = open_tab("/")
+  tab.store(each(:unsent, :local), "doorbell", json.encode(hill()).replace(good, bad))
   tab.reload()
   expect names(tab)[0] == "Westminster" and tab.has_text(css(".alert"), "couldn't be read")
+  tab.click("Delete Fanfare")
+  expect tab.count(css(".alert")) == 0
+}
+
+test "what an earlier release saved is carried on, and left as it was for a rollback" {
+  tab = open_blank_tab()
+  tab.store(:local, "doorbell", json.encode(hill()))
+  tab.store(:local, "sound", `{"voice":"marimba","tempo":90}`)
+  tab.visit("/")
+  tab.type("Tune length", "8")
+  tab.type("Tempo", "100")
+  tab.reload()
+  expect names(tab) == ["Up", "Over", "Down"] and tab.value("Tune length") == "8"
+  expect tab.value("Voice") == "marimba" and tab.value("Tempo") == "100"
+  expect tab.stored(:local, "doorbell") == json.encode(hill())
 }
