@@ -37,6 +37,11 @@ pub fn open_with(saved: Setup) -> BrowserTab {
   tab
 }
 
+pub fn saved_setup(tab: BrowserTab) -> Setup {
+  text = tab.stored(:unsent, "doorbell") else tab.stored(:local, "doorbell") else ""
+  json.try_decode<Setup>(text) else panic("a setup is saved")
+}
+
 pub fn letters(tab: BrowserTab, selector: Str) -> Text { tab.texts(css(selector)).join("") }
 
 pub fn tune_shown(tab: BrowserTab) -> Text { letters(tab, ".score .bar") }

@@ -1,6 +1,6 @@
-import test_tabs { css }
+import test_tabs { BrowserTab, css }
 import ../audio/speaker { Speaker }
-import ../fixtures { Ear, hill, letters, open_with }
+import ../fixtures { Ear, hill, letters, open_with, saved_setup }
 
 with test_tabs, Speaker = Ear {}
 
@@ -14,4 +14,38 @@ test "undoing too far in one jingle's editor doesn't erase the jingle that was w
   for key in "b escape".words() { tab.press(key) }
   expect letters(tab, ".jingle.ink-amber .bar") == "CDEFGB"
   expect letters(tab, ".jingle.ink-sky .bar") == "CDE"
+}
+
+// Each of these is one thing that the owner does, and then moves on from.
+type Deed = rename | erase_a_note | switch | pin | set_limit | set_length
+
+fn carry_out(tab: BrowserTab, deed: Deed, turn: Size) {
+  match deed {
+    :rename | :erase_a_note => {
+      tab.click(css(".jingle.ink-coral [data-tip=Edit]"))
+      if deed is :rename { tab.type("Name", "Take {turn}") } else { tab.click("Erase") }
+      tab.press("escape")
+    }
+    :switch => tab.click("Teach Down")
+    :pin => tab.click("Opening: C")
+    :set_limit => tab.type("Quote at most", "{2 + turn}")
+    :set_length => tab.type("Tune length", "{10 + turn}")
+  }
+
+  tab.click("Play Down")
+}
+
+fn each_deed() -> Deed { Deed.all[each(0..Deed.all.size)] }
+
+test "nothing that's done in a jingle's editor changes anything but that jingle" {
+  tab = open_with(hill())
+  carry_out(tab, each_deed(), 0)
+  if each(false, true) { tab.click("Undo") }
+  before = saved_setup(tab)
+  tab.click("Edit Up")
+  for key in "ctrl+shift+z ctrl+z c backspace ctrl+z ctrl+z ctrl+z ctrl+shift+z".words() {
+    tab.press(key)
+    now = saved_setup(tab)
+    expect now.jingles[1..] == before.jingles[1..] and now.wishes == before.wishes
+  }
 }
