@@ -12,7 +12,7 @@ Teach a doorbell a few jingles, and it rings a new one in their style for every 
 - **Ring the bell** for one visitor, or **start the parade**.
 - The **underlines** say which jingle taught each fragment. Point at one to see its notes in that jingle, or click to hear them. A two-colored note is where the bell crossed from one jingle to another.
 - **Pin** an opening, a high point or a last note, and set the quotation limit and the tune's length. A hollow key would leave no tune. If none qualifies, the bell says so, and offers changes that would help.
-- **Write a jingle**, change one, switch one off, or open another songbook. The bell holds six jingles of up to 16 notes. Jingles and pins are kept in the browser, and changes to them can be undone until you reload.
+- **Write a jingle**, change one, switch one off, or open another songbook. The bell holds six jingles of up to 16 notes. Jingles and pins are kept in the browser, and changes to them can be undone until you reload. In the editor, Undo and Redo stop at a change to anything but the open jingle.
 - The **guest book** has the last eight tunes, as they were rung. Any of them can be saved as a WAV file.
 
 ## Its rules

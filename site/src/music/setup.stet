@@ -78,3 +78,8 @@ pub fn Setup.remove(edit self, ink: Ink) {
 
   @jingles.retain(jingle => jingle.ink != ink)
 }
+
+pub fn Setup.without(take self, ink: Ink) -> Setup {
+  @remove(ink)
+  self
+}

@@ -9,6 +9,8 @@ import ../music/songbooks { Songbook }
 // A run of changes of one of these kinds is undone in one step.
 pub type Burst = naming(Ink) | quote_limit | note_count
 
+pub type Step = back | forward
+
 var history = History<Setup>.new()
 var last_burst: Burst? = none
 
@@ -26,8 +28,6 @@ pub live setup = @saved.value
 pub live is_unreadable = @saved.is_unreadable or (@saved.found is none and @earlier.is_unreadable)
 pub live wishes = @setup.wishes
 pub live sound = @saved_sound.value
-pub live can_undo = @history.can_undo()
-pub live can_redo = @history.can_redo()
 
 pub fn set_wishes(chosen: Wishes, burst: Burst? = none) { change(it => it.wishes = chosen, burst) }
 
@@ -39,16 +39,24 @@ pub fn open_songbook(book: Songbook) { change(it => it = book.setup()) }
 
 pub fn set_sound(chosen: Sound) { @saved_sound.set(chosen) }
 
-pub fn step_back() {
-  var restored = copy @setup
-  if @history.undo(edit restored) { @saved.set(restored) }
+// The editor hides the rest of the page, so a step from there may change only the `open` jingle.
+pub fn can_take(step: Step, open: Ink?) -> Bool {
+  ink = open else return if step is :back { @history.can_undo() } else { @history.can_redo() }
+  var trial = copy @history
+  step.move(edit trial, @setup)?.without(ink) == @setup.without(ink)
+}
+
+pub fn take_step(step: Step, open: Ink?) {
+  if can_take(step, open) and step.move(edit @history, @setup) is some(restored) {
+    @saved.set(restored)
+  }
+
   @last_burst = none
 }
 
-pub fn step_forward() {
-  var restored = copy @setup
-  if @history.redo(edit restored) { @saved.set(restored) }
-  @last_burst = none
+fn Step.move(self, edit through: History<Setup>, take version: Setup) -> Setup? {
+  has_moved = if self is :back { through.undo(edit version) } else { through.redo(edit version) }
+  if has_moved { version } else { none }
 }
 
 fn change(make_change: pure fn(edit Setup), burst: Burst? = none) {

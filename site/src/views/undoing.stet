@@ -1,10 +1,9 @@
 // Undo and Redo, as buttons and as keys.
 import icons
 import widgets/shortcuts { Command }
-import ../state/owner
+import ../state/desk
+import ../state/owner { Step }
 import ./icon_button { IconButton }
-
-type Step = back | forward
 
 const commands = [
   Command { id: Step.back, label: "Undo", keys: "mod+z" },
@@ -13,25 +12,23 @@ const commands = [
 
 var listener = shortcuts.Listener()
 
+live open_ink = desk.jingle?.ink
+
 pub fn hear_key(key: KeyEvent) {
-  match @listener.press(key, commands) {
-    some(:back) => owner.step_back()
-    some(:forward) => owner.step_forward()
-    none => {}
-  }
+  if @listener.press(key, commands) is some(step) { owner.take_step(step, @open_ink) }
 }
 
 pub view UndoButtons() {
   <IconButton
     icon={icons.undo_2}
     verb="Undo"
-    disabled={not owner.can_undo}
-    on.click={owner.step_back()}
+    disabled={not owner.can_take(:back, @open_ink)}
+    on.click={owner.take_step(:back, @open_ink)}
   />
   <IconButton
     icon={icons.redo_2}
     verb="Redo"
-    disabled={not owner.can_redo}
-    on.click={owner.step_forward()}
+    disabled={not owner.can_take(:forward, @open_ink)}
+    on.click={owner.take_step(:forward, @open_ink)}
   />
 }

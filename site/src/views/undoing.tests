@@ -16,6 +16,15 @@ test "undoing too far in one jingle's editor doesn't erase the jingle that was w
   expect letters(tab, ".jingle.ink-sky .bar") == "CDE"
 }
 
+test "the editor undoes and redoes its own jingle's changes, even from before it was opened" {
+  tab = open_with(hill())
+  for label in ["Edit Up", "Erase", "Done", "Edit Up"] { tab.click(label) }
+  tab.click(css("dialog [data-tip=Undo]"))
+  expect letters(tab, ".written") == "CDEFG"
+  tab.click(css("dialog [data-tip=Redo]"))
+  expect letters(tab, ".written") == "CDEF"
+}
+
 // Each of these is one thing that the owner does, and then moves on from.
 type Deed = rename | erase_a_note | switch | pin | set_limit | set_length
 
