@@ -25,6 +25,18 @@ test "the editor undoes and redoes its own jingle's changes, even from before it
   expect letters(tab, ".written") == "CDEF"
 }
 
+test "a name that's typed over comes back by Undo, though naming it was the change before" {
+  tab = open_with(hill())
+  for (from, to) in [("Up", "Grandma's waltz"), ("Grandma's waltz", "cde")] {
+    tab.click("Edit {from}")
+    tab.type("Name", to)
+    tab.click("Done")
+  }
+
+  tab.click("Undo")
+  expect letters(tab, ".jingle.ink-amber h3") == "Grandma's waltz"
+}
+
 // Each of these is one thing that the owner does, and then moves on from.
 type Deed = rename | erase_a_note | switch | pin | set_limit | set_length
 
