@@ -70,3 +70,15 @@ test "nothing that's done in a jingle's editor changes anything but that jingle"
     expect now.jingles[1..] == before.jingles[1..] and now.wishes == before.wishes
   }
 }
+
+test "each Undo takes back just one thing that the owner did" {
+  set_time_limit(120s)
+  tab = open_with(hill())
+  carry_out(tab, each_deed(), 0)
+  between = saved_setup(tab)
+  carry_out(tab, each_deed(), 1)
+  tab.click("Undo")
+  expect saved_setup(tab) == between
+  tab.click("Undo")
+  expect saved_setup(tab) == hill()
+}
