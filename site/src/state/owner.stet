@@ -6,7 +6,7 @@ import ../music/rules { Wishes }
 import ../music/setup { Ink, Jingle, Setup }
 import ../music/songbooks { Songbook }
 
-// A run of changes of one of these kinds is undone in one step.
+// A run of changes of one of these kinds is undone in one step, until `end_burst` is called.
 pub type Burst = naming(Ink) | quote_limit | note_count
 
 pub type Step = back | forward
@@ -36,6 +36,11 @@ pub fn put_jingle(jingle: Jingle, burst: Burst? = none) { change(it => it.put(ji
 pub fn remove_jingle(ink: Ink) { change(it => it.remove(ink)) }
 
 pub fn open_songbook(book: Songbook) { change(it => it = book.setup()) }
+
+// A field calls this between one use and the next, so that Undo can bring back what it held then.
+pub fn end_burst(burst: Burst) {
+  if @last_burst == burst { @last_burst = none }
+}
 
 pub fn set_sound(chosen: Sound) { @saved_sound.set(chosen) }
 

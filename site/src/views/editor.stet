@@ -12,6 +12,7 @@ import ./icon_button { IconButton }
 import ./keyboard { Keyboard }
 import ./manuscript { Manuscript }
 import ./undoing { UndoButtons }
+import ../state/owner
 
 pub view Editor(jingle: Jingle) {
   var listener = shortcuts.Listener()
@@ -33,6 +34,7 @@ pub view Editor(jingle: Jingle) {
         placeholder="Untitled"
         maxlength="24"
         value={jingle.name}
+        on.focus={owner.end_burst(:naming(jingle.ink))}
         on.input={desk.rename(value)}
       />
       <UndoButtons/>

@@ -37,6 +37,25 @@ test "a name that's typed over comes back by Undo, though naming it was the chan
   expect letters(tab, ".jingle.ink-amber h3") == "Grandma's waltz"
 }
 
+test "each drag of a slider is one step to undo" {
+  tab = open_with(hill())
+  box = tab.bounding_box("Tune length")
+
+  // The focus moves only after a drag's first change, and mustn't cut the drag in two.
+  tab.focus("Quote at most")
+  for end in [box.width, 0.0] {
+    tab.hover("Tune length")
+    tab.pointer_down()
+    tab.point_at("Tune length", end, box.height / 2.0)
+    tab.pointer_up()
+  }
+
+  for length in ["16", "9"] {
+    tab.click("Undo")
+    expect tab.value("Tune length") == length
+  }
+}
+
 // Each of these is one thing that the owner does, and then moves on from.
 type Deed = rename | erase_a_note | switch | pin | set_limit | set_length
 

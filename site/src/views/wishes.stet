@@ -66,6 +66,8 @@ view Limits() {
       min={rules.tightest_limit}
       max={rules.loosest_limit}
       value={@wishes.quote_limit}
+      on.blur={owner.end_burst(:quote_limit)}
+      on.pointerdown={owner.end_burst(:quote_limit)}
       on.input={owner.set_wishes(Wishes { ..@wishes, quote_limit: value }, burst: :quote_limit)}
     />
     <span class="set">"{@wishes.quote_limit} notes"</span>
@@ -76,6 +78,8 @@ view Limits() {
       min={rules.fewest_notes}
       max={rules.most_notes}
       value={@wishes.note_count}
+      on.blur={owner.end_burst(:note_count)}
+      on.pointerdown={owner.end_burst(:note_count)}
       on.input={owner.set_wishes(Wishes { ..@wishes, note_count: value }, burst: :note_count)}
     />
     <span class="set">"{@wishes.note_count} notes"</span>
