@@ -36,6 +36,13 @@ test "a songbook asks before it replaces the owner's jingles, but not another so
   expect names(tab)[0] == "Creaky Stair" and tune_shown(tab).ends_with("A")
 }
 
+test "a songbook asks before it replaces the pins that the owner put on another's jingles" {
+  tab = open_tab("/")
+  for label in ["Opening: C", "Opening: D", "High point: A"] { tab.click(label) }
+  for label in ["Songbooks", "Fairground", "Keep mine"] { tab.click(label) }
+  expect tab.texts(css(".pinned")) == ["C, D", "A", "C"]
+}
+
 test "sliding a slider is one step to undo" {
   tab = open_tab("/")
   for length in ["13", "14", "15"] { tab.type("Tune length", length) }
