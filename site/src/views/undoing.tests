@@ -1,6 +1,7 @@
 import test_tabs { BrowserTab, css }
 import ../audio/speaker { Speaker }
 import ../fixtures { Ear, hill, letters, open_with, saved_setup }
+import ../music/songbooks { Songbook }
 
 with test_tabs, Speaker = Ear {}
 
@@ -66,13 +67,13 @@ fn carry_out(tab: BrowserTab, deed: Deed, turn: Size) {
       if deed is :rename { tab.type("Name", "Take {turn}") } else { tab.click("Erase") }
       tab.press("escape")
     }
-    :switch => tab.click("Teach Down")
+    :switch => tab.click(css(".jingle.ink-mint input"))
     :pin => tab.click("Opening: C")
     :set_limit => tab.type("Quote at most", "{2 + turn}")
     :set_length => tab.type("Tune length", "{10 + turn}")
   }
 
-  tab.click("Play Down")
+  tab.click(css(".jingle.ink-mint [data-tip=Play]"))
 }
 
 fn each_deed() -> Deed { Deed.all[each(0..Deed.all.size)] }
@@ -100,4 +101,17 @@ test "each Undo takes back just one thing that the owner did" {
   expect saved_setup(tab) == between
   tab.click("Undo")
   expect saved_setup(tab) == hill()
+}
+
+// Undo doesn't outlast a reload, so it isn't enough here.
+test "whatever the owner has changed, a songbook asks before it replaces it" {
+  tab = open_with(Songbook.front_porch.setup())
+  carry_out(tab, each_deed(), 0)
+  mine = saved_setup(tab)
+  for label in ["Songbooks", "Fairground", "Keep mine"] { tab.click(label) }
+  expect saved_setup(tab) == mine
+  for label in ["Songbooks", "Fairground", "Replace"] { tab.click(label) }
+  expect saved_setup(tab) == Songbook.fairground.setup()
+  tab.click("Undo")
+  expect saved_setup(tab) == mine
 }
