@@ -21,6 +21,13 @@ pub fn Songbook.setup(self) -> Setup {
   }
 }
 
+// Whether a setup has anything that opening a songbook couldn't bring back.
+pub fn has_owners_work(mine: Setup) -> Bool {
+  not Songbook.all.map(book => book.setup()).any(printed => {
+    mine.wishes == printed.wishes and (mine.jingles.is_empty() or mine.jingles == printed.jingles)
+  })
+}
+
 const front_porch: List<Jingle> = [
   jingle(:amber, "Westminster", "E2 C2 D2 G,4 G,2 D2 E2 C4"),
   jingle(:coral, "Hopscotch", "C1 D1 E2 G2 A1 G1 E2 D1 E1 C4"),

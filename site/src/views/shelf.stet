@@ -48,15 +48,14 @@ view SongbookMenu() {
   </menus.Menu>
 }
 
-// Undo doesn't outlast a reload, so this asks before it replaces anything that the owner wrote.
+// Undo doesn't outlast a reload, so this asks before it replaces anything that the owner made.
 action open_songbook(book: Songbook) {
   skip if running
 
-  jingles = owner.setup.jingles
-  if not jingles.is_empty() and Songbook.all.all(other => other.setup().jingles != jingles) {
+  if songbooks.has_owners_work(owner.setup) {
     detail = "The songbook's jingles, pins and limits will take the place of yours."
     if not await dialog.confirm(
-      "Replace your jingles?",
+      "Replace your jingles and pins?",
       detail,
       accept: "Replace",
       decline: "Keep mine",

@@ -43,6 +43,13 @@ test "a songbook asks before it replaces the pins that the owner put on another'
   expect tab.texts(css(".pinned")) == ["C, D", "A", "C"]
 }
 
+test "a songbook fills a shelf that has been emptied, without asking" {
+  tab = open_tab("/")
+  for name in names(tab) { tab.click("Delete {name}") }
+  for label in ["Songbooks", "Fairground"] { tab.click(label) }
+  expect names(tab) == ["Carousel", "Toffee Apple", "Helter-Skelter"]
+}
+
 test "sliding a slider is one step to undo" {
   tab = open_tab("/")
   for length in ["13", "14", "15"] { tab.type("Tune length", length) }
