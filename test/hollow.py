@@ -15,6 +15,22 @@ def is_stumped(tab):
     return tab.run("!!document.querySelector('.stumped')")
 
 
+def pins(tab):
+    return tab.run("[...document.querySelectorAll('.pinned')].map(it => it.textContent)")
+
+
+def try_every_key(tab):
+    before = pins(tab)
+    labels = tab.run("[...document.querySelectorAll('.keyboard :enabled')].map(it => it.ariaLabel)")
+    assert len(labels) >= 24
+    for label in labels:
+        was_hollow = is_hollow(tab, label)
+        tab.click(label)
+        assert was_hollow == is_stumped(tab), f"{label} looks wrong with the pins {before}"
+        if pins(tab) != before:
+            tab.click("Undo")
+
+
 with serve(os.environ["SITE"]) as open_site, open_site() as tab:
     # This stops the keys from fading between colors.
     no_motion = {"name": "prefers-reduced-motion", "value": "reduce"}
@@ -25,3 +41,8 @@ with serve(os.environ["SITE"]) as open_site, open_site() as tab:
     assert is_hollow(tab, "Opening: C")
     tab.click("Opening: C")
     assert is_stumped(tab)
+
+    print("As pins go in, a key is hollow just when pressing it leaves no tune.")
+    for label in ["Unpin: Opening", *(f"Opening: {key}" for key in "CECD"), "High point: D"]:
+        tab.click(label)
+        try_every_key(tab)
