@@ -5,7 +5,7 @@ Teach a doorbell a few jingles, and it rings a new one in their style for every 
     stet run --watch     # serves it at http://127.0.0.1:8080
     stet prove           # proves the claims
     stet test            # runs the tests, of which some need Chromium
-    stet test --scripts  # also listens to the built page and crashes it, which needs Python 3.10
+    stet test --scripts  # also tries the built page in Chromium, which needs Python 3.10
 
 ## Using it
 
@@ -56,6 +56,7 @@ The proofs stop at the edge of music/. They say nothing of what the page draws, 
 
 - That the page draws and plays the tune that was composed, that its controls set the pins that they name, and that it says when there's no tune.
 - That the bell makes a sound. [test/listen.py](test/listen.py) records what the built page sends to Chromium's audio output. A ring has to match its WAV file sample for sample, and stopping the parade has to silence it.
+- That the keys which leave no tune are painted hollow, and no others ([test/hollow.py](test/hollow.py)).
 - That jingles and settings outlast a crash of the browser. [test/crash.py](test/crash.py) kills Chromium two seconds after a change.
 - The sound's tuning and timing, that changing any note changes it, and that each Save button's file holds its own tune, in the chosen voice and tempo.
 - That the bell remembers 1,000 tunes, which it does until a reload. When all that qualify have been rung, it says so, and rings the one that was heard longest ago.

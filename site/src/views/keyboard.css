@@ -16,6 +16,7 @@ button {
 }
 
 button.dead-end { background: none; box-shadow: inset 0 0 0 1px var(--edge); color: #8886ab; font-weight: 400; }
+button.chosen.dead-end { box-shadow: inset 0 0 0 1px var(--color); color: var(--color); }
 button:hover:enabled { box-shadow: inset 0 0 0 2px var(--color); }
-button.chosen, button:active:enabled { background: var(--color); color: var(--night); }
+button.chosen:not(.dead-end), button:active:enabled { background: var(--color); color: var(--night); }
 button:disabled { opacity: 0.45; }
