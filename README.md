@@ -42,7 +42,7 @@ These hold for any jingles, pins and limits that the bell can hold, whatever it 
 These are proved of the functions behind the controls.
 
 - Putting a pin in or taking it out changes just that pin. The pitches that get hollow keys are just those that would leave no tune.
-- Each change that's offered leaves a tune to ring. There's no offer only if no pins, limit or length would do.
+- Each change that's offered leaves a tune to ring, and touches only one pin or limit, unless the one offer is to loosen everything. There's no offer only if no pins, limit or length would do.
 - Adding, changing or deleting a jingle loses none of the others.
 
 The proofs stop at the edge of music/. They say nothing of what the page draws, plays or stores, or of whether it passes those functions the right values. Nor do they cover how long a call takes, or running out of memory. `stet prove` lists as assumed that `Memory.on_show` returns, which is proved never to panic and always to end.

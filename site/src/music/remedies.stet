@@ -14,6 +14,11 @@ pub fn find(learned: Style, wishes: Wishes) -> List<Remedy> {
   require learned.limit == wishes.quote_limit
   claim every remedy in result { some_tune_qualifies(learned.lessons, remedy.wishes) }
 
+  // Taking an offer costs one pin or one limit, unless the only offer is to loosen everything.
+  claim every remedy in result {
+    is_one_change(wishes, remedy.wishes) or (result.size == 1 and remedy.wishes == loosest)
+  }
+
   // The owner is told to change the jingles only if no wishes at all would do.
   claim if result.is_empty() {
     every other: Wishes { not some_tune_qualifies(learned.lessons, other) }
@@ -35,6 +40,18 @@ pub fn find(learned: Style, wishes: Wishes) -> List<Remedy> {
   if attempt(freest, loosest, "Loosen everything") is some(remedy) { [remedy] } else { [] }
 }
 
+spec fn is_one_change(from: Wishes, to: Wishes) -> Bool {
+  changes = [
+    to.note_count != from.note_count,
+    to.quote_limit != from.quote_limit,
+    to.pins.opening != from.pins.opening,
+    to.pins.high_point != from.pins.high_point,
+    to.pins.last != from.pins.last,
+  ]
+
+  changes.count(is_changed => is_changed) <= 1
+}
+
 proof fn nothing_is_looser(lessons: [Tune]) {
   claim every other: Wishes {
     if some_tune_qualifies(lessons, other) { some_tune_qualifies(lessons, loosest) }
@@ -53,6 +70,7 @@ proof fn nothing_is_looser(lessons: [Tune]) {
 fn looser_limit(lessons: [Tune], wishes: Wishes) -> Remedy? {
   proved require setup.fit_in_the_bell(lessons)
   claim if result is some(remedy) { some_tune_qualifies(lessons, remedy.wishes) }
+  claim if result is some(remedy) { is_one_change(wishes, remedy.wishes) }
 
   for limit in wishes.quote_limit + 1..=loosest_limit {
     changed = Wishes { ..wishes, quote_limit: limit }
@@ -64,8 +82,12 @@ fn looser_limit(lessons: [Tune], wishes: Wishes) -> Remedy? {
 }
 
 fn nearest_length(learned: Style, wishes: Wishes) -> Remedy? {
+  claim if result is some(remedy) { is_one_change(wishes, remedy.wishes) }
+
   var workable = List<Wishes>()
   for note_count in fewest_notes..=most_notes {
+    invariant every other in workable { other == Wishes { ..wishes, note_count: other.note_count } }
+
     changed = Wishes { ..wishes, note_count }
     if count_tunes(learned, changed) > 0 { workable.push(changed) }
   }
