@@ -7,12 +7,23 @@ Teach a doorbell a few jingles, and it rings a new one in their style for every 
     stet test            # runs the tests, of which some need Chromium
     stet test --scripts  # also tries the built page in Chromium, which needs Python 3.10
 
+## Questions for the owner
+
+The brief doesn't settle these. Please answer the first three before a release, since they're ways to hear an old jingle that the proved rules allow.
+
+1. **Are the same pitches in another rhythm a quotation?** Today they aren't. With the first songbook and a limit of 4, about a third of the tunes have five to eight pitches in a row from one jingle. At a limit of 7, a tune can be all of Westminster with a shorter last note. Two tunes that differ in one duration also count as different. Comparing only pitches would stop that, and leave fewer tunes.
+2. **May the bell quote a jingle that's switched off?** Today it may, even whole, if the others teach its pairs. It could count for quotations instead.
+3. **May a short jingle be quoted whole?** Today it may, if it's no longer than the limit. The limit could be kept below each jingle's length.
+4. **Should the bell remember its tunes after a reload?** Today it forgets them, and the guest book too, so a tune may come again, and one that wasn't saved as a file is lost. Each tab remembers its own. They could be stored.
+5. **Should Delete ask first?** Today it doesn't, and a reload or a change in another tab ends the chance to undo it. It could ask, as a songbook does.
+
 ## Using it
 
 - **Ring the bell** for one visitor, or **start the parade**.
 - The **underlines** say which jingle taught each fragment. Point at one to see its notes in that jingle, or click to hear them. A two-colored note is where the bell crossed from one jingle to another.
 - **Pin** an opening, a high point or a last note, and set the quotation limit and the tune's length. A hollow key would leave no tune. If none qualifies, the bell says so, and offers changes that would help.
-- **Write a jingle**, change one, switch one off, or open another songbook. The bell holds six jingles of up to 16 notes. Jingles and pins are kept in the browser, and changes to them can be undone until you reload. In the editor, Undo and Redo stop at a change to anything but the open jingle.
+- **Write a jingle**, change one, switch one off, or open another songbook, which asks before it replaces anything of yours. The bell holds six jingles of up to 16 notes, and drops one that's left with none.
+- Jingles, pins and limits are kept in the browser. **Undo** takes back a change to them, until you reload or change them in another tab. In the editor, Undo and Redo stop at a change to anything but the open jingle.
 - The **guest book** has the last eight tunes, as they were rung. Any of them can be saved as a WAV file.
 
 ## Its rules
@@ -24,14 +35,14 @@ The brief leaves some words open, and the page reads them like this.
 - A *pin* fixes only a pitch. An opening is up to four of them. A high point has to be reached somewhere, and never passed.
 - A tune has 8 to 16 notes. The quotation limit is from 2 to 7 notes, since every pair is itself a quotation.
 - Only the jingles that are switched on count, both for pairs and for quotations.
-- A tune that was rung stays on show until the teaching notes, the pins or the limits change. Then the next visitor's tune is shown.
+- A tune that was rung stays on show until the teaching notes, the pins or the limits change. Then the next visitor's tune is shown, unless they're changed back.
 
 ### Proved
 
 These hold for any jingles, pins and limits that the bell can hold, whatever it has rung before. [rules.stet](site/src/music/rules.stet) defines the rules, and [memory.stet](site/src/music/memory.stet) claims them of the tunes that the page is given to show and to ring.
 
 - Every two neighboring notes are neighbors in a jingle that's switched on.
-- No run that's longer than the limit occurs in any such jingle, however the underlines happen to fall. A tune is never simply one of those jingles.
+- No run that's longer than the limit occurs in any such jingle, however the underlines happen to fall. A tune is never one of those jingles note for note, though it may differ in just one duration.
 - Every pin is honored, and the tune has the length that was asked for.
 - The composer always answers. Learning, counting and composing never panic, overflow or go on forever, and the answer is "no tune" only if no tune at all would qualify.
 - The next visitor gets the tune that's on show, unless the last visitor had it. The tune that's rung is then the one on show.
@@ -41,7 +52,7 @@ These hold for any jingles, pins and limits that the bell can hold, whatever it 
 
 These are proved of the functions behind the controls.
 
-- Putting a pin in or taking it out changes just that pin. The pitches that get hollow keys are just those that would leave no tune.
+- Putting a pin in or taking it out changes just that pin. The pitches that are listed as dead ends for a pin are just those that would leave no tune.
 - Each change that's offered leaves a tune to ring, and touches only one pin or limit, unless the one offer is to loosen everything. There's no offer only if no pins, limit or length would do.
 - Adding, changing or deleting a jingle loses none of the others.
 
