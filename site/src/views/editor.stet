@@ -7,12 +7,12 @@ import ../music/setup { Jingle, longest_jingle }
 import ../music/writing { Stroke }
 import ../state/bell
 import ../state/desk
+import ../state/owner
 import ../state/player
 import ./icon_button { IconButton }
 import ./keyboard { Keyboard }
 import ./manuscript { Manuscript }
 import ./undoing { UndoButtons }
-import ../state/owner
 
 pub view Editor(jingle: Jingle) {
   var listener = shortcuts.Listener()

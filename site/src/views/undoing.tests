@@ -92,7 +92,6 @@ test "nothing that's done in a jingle's editor changes anything but that jingle"
 }
 
 test "each Undo takes back just one thing that the owner did" {
-  set_time_limit(120s)
   tab = open_with(hill())
   carry_out(tab, each_deed(), 0)
   between = saved_setup(tab)
