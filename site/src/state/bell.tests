@@ -1,0 +1,20 @@
+import test_tabs
+import ../audio/speaker { Speaker }
+import ../fixtures { Ear, open_with, played }
+import ../music/notes { spelled }
+import ../music/songbooks { Songbook }
+
+with test_tabs, Speaker = Ear {}
+
+test "Westminster doesn't get past the limit by shortening its last note" {
+  tab = open_with(Songbook.front_porch.setup())
+  tab.type("Tune length", "8")
+  tab.type("Quote at most", "7")
+  for key in ["E", "C", "D", "low G"] { tab.click("Opening: {key}") }
+  for _ in 0..2 { tab.click("Ring the bell") }
+
+  // The first four sounds were the keys.
+  only = spelled("E2 C2 D2 G,4 G,2 C1 E1 C4")
+  expect played()[4..] == [only, only]
+  expect tab.is_visible("This is the only tune that qualifies.")
+}
