@@ -13,7 +13,7 @@ pub spec fn is_echo(lessons: [Tune], tune: [Note], echo: [Note]) -> Bool {
 // Whether a tune, which may be unfinished, keeps the rules that aren't about pins.
 pub spec fn is_in_style(lessons: [Tune], limit: Int, tune: [Note]) -> Bool {
   has_taught_pairs(lessons, tune)
-    and quotes_at_most(lessons, limit, tune)
+    and quotes_at_most(lessons, limit, rules.melody_of(tune))
     and (tune.is_empty() or is_copied(lessons, tune[tune.size - 1..]))
 }
 

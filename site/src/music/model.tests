@@ -13,9 +13,21 @@ fn is_taught(lessons: [Tune], run: [Note]) -> Bool {
   false
 }
 
+fn is_quoted(jingles: [Tune], run: [Note]) -> Bool {
+  wanted = run.map(note => note.pitch)
+  for jingle in jingles {
+    pitches = jingle.map(note => note.pitch)
+    for start in 0..pitches.size {
+      if pitches[start..].starts_with(wanted) { return true }
+    }
+  }
+
+  false
+}
+
 fn ends_well(lessons: [Tune], limit: Int, tune: [Note]) -> Bool {
   is_taught(lessons, tune[max(tune.size - 2, 0)..])
-    and (tune.size <= limit or not is_taught(lessons, tune[tune.size - limit - 1..]))
+    and (tune.size <= limit or not is_quoted(lessons, tune[tune.size - limit - 1..]))
 }
 
 pub fn obeys(lessons: [Tune], wishes: Wishes, tune: [Note]) -> Bool {

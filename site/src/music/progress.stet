@@ -76,7 +76,7 @@ pub proof fn fitting_honors_the_pins(wishes: Wishes, tune: [Note]) {
 pub proof fn next_note_has_a_move(style: Style, tune: [Note], at: Size, state: Size) {
   require at < tune.size and 2 <= tune.size <= rules.most_notes
   require rules.has_taught_pairs(style.lessons, tune)
-  require rules.quotes_at_most(style.lessons, style.limit, tune)
+  require rules.quotes_at_most(style.lessons, style.limit, rules.melody_of(tune))
   require is_in_style(style.lessons, style.limit, tune[..at])
   require state < style.echoes.size and is_echo(style.lessons, tune[..at], style.echoes[state])
   claim any move in style.moves[state] { move.note == tune[at] }

@@ -35,10 +35,24 @@ pub spec fn has_taught_pairs(lessons: [Tune], tune: [Note]) -> Bool {
   every end in 2..=tune.size { is_copied(lessons, tune[end - 2..end]) }
 }
 
-pub spec fn quotes_at_most(lessons: [Tune], limit: Int, tune: [Note]) -> Bool {
-  every end in 0..=tune.size {
+pub spec fn melody_of(tune: [Note]) -> [Pitch] { tune.map(note => note.pitch) }
+
+pub spec fn sounds_at(run: [Pitch], jingle: [Note], start: Int) -> Bool {
+  0 <= start <= jingle.size - run.size
+    and every at in 0..run.size { jingle[start + at].pitch == run[at] }
+}
+
+// A run is a quotation if a jingle has the same pitches in a row, whatever their durations.
+pub spec fn is_quotation(jingles: [Tune], run: [Pitch]) -> Bool {
+  any jingle in 0..jingles.size {
+    any start in 0..=jingles[jingle].size { sounds_at(run, jingles[jingle], start) }
+  }
+}
+
+pub spec fn quotes_at_most(jingles: [Tune], limit: Int, melody: [Pitch]) -> Bool {
+  every end in 0..=melody.size {
     every start in 0..end {
-      if is_copied(lessons, tune[start..end]) { end - start <= limit }
+      if is_quotation(jingles, melody[start..end]) { end - start <= limit }
     }
   }
 }
@@ -56,7 +70,7 @@ pub spec fn honors(pins: Pins, tune: [Note]) -> Bool {
 pub spec fn qualifies(lessons: [Tune], wishes: Wishes, tune: [Note]) -> Bool {
   tune.size == wishes.note_count
     and has_taught_pairs(lessons, tune)
-    and quotes_at_most(lessons, wishes.quote_limit, tune)
+    and quotes_at_most(lessons, wishes.quote_limit, melody_of(tune))
     and honors(wishes.pins, tune)
 }
 
@@ -77,8 +91,8 @@ pub spec fn is_new_if_possible(lessons: [Tune], wishes: Wishes, heard: [Tune], t
   (every earlier in heard { earlier != tune }) or has_every_tune(lessons, wishes, heard)
 }
 
-// The harm that the owner wants to escape is hearing the same old jingle again.
-pub proof fn is_never_a_lesson(lessons: [Tune], wishes: Wishes, lesson: Size) {
-  require lesson < lessons.size
-  claim not qualifies(lessons, wishes, lessons[lesson])
+// The harm that the owner wants to escape is hearing the same old jingle again, in any rhythm.
+pub proof fn is_never_a_lesson(lessons: [Tune], wishes: Wishes, lesson: Size, tune: Tune) {
+  require lesson < lessons.size and melody_of(tune) == melody_of(lessons[lesson])
+  claim not qualifies(lessons, wishes, tune)
 }
