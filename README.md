@@ -7,16 +7,6 @@ Teach a doorbell a few jingles, and it rings a new one in their style for every 
     stet test            # runs the tests, of which some need Chromium
     stet test --scripts  # also tries the built page in Chromium, which needs Python 3.10
 
-## Questions for the owner
-
-The brief doesn't settle these. Please answer the first three before a release, since they're ways to hear an old jingle that the proved rules allow.
-
-1. **Are the same pitches in another rhythm a quotation?** Today they aren't. With the first songbook and a limit of 4, about a third of the tunes have five to eight pitches in a row from one jingle. At a limit of 7, a tune can be all of Westminster with a shorter last note. Two tunes that differ in one duration also count as different. Comparing only pitches would stop that, and leave fewer tunes.
-2. **May the bell quote a jingle that's switched off?** Today it may, even whole, if the others teach its pairs. It could count for quotations instead.
-3. **May a short jingle be quoted whole?** Today it may, if it's no longer than the limit. The limit could be kept below each jingle's length.
-4. **Should the bell remember its tunes after a reload?** Today it forgets them, and the guest book too, so a tune may come again, and one that wasn't saved as a file is lost. Each tab remembers its own. They could be stored.
-5. **Should Delete ask first?** Today it doesn't, and a reload or a change in another tab ends the chance to undo it. It could ask, as a songbook does.
-
 ## Using it
 
 - **Ring the bell** for one visitor, or **start the parade**.
@@ -30,19 +20,22 @@ The brief doesn't settle these. Please answer the first three before a release, 
 
 The brief leaves some words open, and the page reads them like this.
 
-- A *note* is a pitch and a duration. So a pair has to match a jingle in both, and the same pitches in another rhythm or key aren't a quotation.
+- A *note* is a pitch and a duration. Pairs and underlined fragments have to match a jingle in both, and two tunes that differ in one duration are two tunes.
+- A run of notes is a *quotation* if a jingle has the same pitches in a row, whatever the durations. A run in another key or octave isn't one. A jingle that's no longer than the limit may be quoted whole.
 - The shorter a tune's last note, the sooner the chimes die away. That's how its duration is heard.
 - A *pin* fixes only a pitch. An opening is up to four of them. A high point has to be reached somewhere, and never passed.
-- A tune has 8 to 16 notes. The quotation limit is from 2 to 7 notes, since every pair is itself a quotation.
+- A tune has 8 to 16 notes. The quotation limit is from 2 to 7 notes, since every pair is itself a quotation. At 2 there is often no tune.
 - Only the jingles that are switched on count, both for pairs and for quotations.
 - A tune that was rung stays on show until the teaching notes, the pins or the limits change. Then the next visitor's tune is shown, unless they're changed back.
+- A reload forgets the rung tunes and the guest book, and each tab has its own.
+- Delete doesn't ask first.
 
 ### Proved
 
 These hold for any jingles, pins and limits that the bell can hold, whatever it has rung before. [rules.stet](site/src/music/rules.stet) defines the rules, and [memory.stet](site/src/music/memory.stet) claims them of the tunes that the page is given to show and to ring.
 
 - Every two neighboring notes are neighbors in a jingle that's switched on.
-- No run that's longer than the limit occurs in any such jingle, however the underlines happen to fall. A tune is never one of those jingles note for note, though it may differ in just one duration.
+- No tune has more pitches in a row than the limit from any such jingle, in any rhythm, however the underlines happen to fall. A tune is never one of those jingles in another rhythm, or in its own.
 - Every pin is honored, and the tune has the length that was asked for.
 - The composer always answers. Learning, counting and composing never panic, overflow or go on forever, and the answer is "no tune" only if no tune at all would qualify.
 - The next visitor gets the tune that's on show, unless the last visitor had it. The tune that's rung is then the one on show.
@@ -77,7 +70,7 @@ The proofs stop at the edge of music/. They say nothing of what the page draws, 
 
 ## How it composes
 
-All that the bell has to remember of an unfinished tune is its *echo*, the longest run at its end that's copied from a jingle. So it learns a small graph of echoes (`style.stet`), counts the ways to finish from each one under the pins (`endings.stet`), and walks at random along the moves that have any (`composer.stet`). It never backtracks or gives up. `counting.stet` proves that those counts are exact, and `ceiling.stet` that they fit in an Int.
+All that the bell has to remember of an unfinished tune is its last note and its *echo*, the longest run of pitches at its end that's a quotation. So it learns a small graph of those states (`style.stet`), counts the ways to finish from each one under the pins (`endings.stet`), and walks at random along the moves that have any (`composer.stet`). It never backtracks or gives up. `counting.stet` proves that those counts are exact, and `ceiling.stet` that they fit in an Int.
 
 In site/src, music/ has those rules, with no vars or views. audio/ makes the sound, state/ has what the page remembers, and views/ draws it.
 

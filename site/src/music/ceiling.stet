@@ -2,7 +2,6 @@
 // Each pair of neighbors comes from one of at most 96 places in the lessons, and a tune is at most
 // eight pairs end to end, so no count is over 96^8. Nothing here runs.
 import ./counting { count_starting, moves_divide_tunes, ways_add_up, ways_through, ways_to_finish }
-import ./echo
 import ./notes { Note, Tune }
 import ./progress { Progress }
 import ./rules { Wishes, is_copied }
@@ -76,14 +75,14 @@ proof fn has_few_followers(style: Style, state: Size, move: Move) {
   require state < style.moves.size and style.moves[state].has(move)
   claim max(style.moves[move.to].size, 1) <= count_starting(places(style.lessons), [move.note])
 
-  (lessons, heard, followers) = (style.lessons, style.echoes[move.to], style.moves[move.to])
+  (lessons, followers) = (style.lessons, style.moves[move.to])
   all = places(lessons)
-  echo.finds_the_echo(lessons, style.echoes[state] + [move.note])
+  if style.states[state].last is some(before) {
+    rules.part_is_copied(lessons, [before, move.note], 1, 2)
+  }
+
   copied_run_has_a_place(lessons, [move.note])
   prove every second in followers { count_starting(all, [move.note] + [second.note]) >= 1 } by {
-    echo.finds_the_echo(lessons, heard + [second.note])
-    prove (heard + [second.note])[heard.size - 1..] == [move.note] + [second.note]
-
     // The two notes are a pair that was taught, so they begin at some place.
     copied_run_has_a_place(lessons, [move.note] + [second.note])
   }

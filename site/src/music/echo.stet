@@ -1,109 +1,130 @@
-// A tune's echo is the longest run at its end that's copied from a lesson. It is all that the bell
-// has to remember: two tunes with the same echo can go on in just the same ways.
-import ./notes { Note, Tune }
-import ./quotes { find_source }
-import ./rules { QuoteLimit, has_taught_pairs, is_copied, occurs_at, quotes_at_most }
+// A melody's echo is the longest run at its end that's a quotation. That and the last note are all
+// that the bell has to remember: two tunes that share them can go on in just the same ways.
+import ./notes { Note, Pitch, Tune }
+import ./rules { is_quotation, quotes_at_most, sounds_at }
 
-pub spec fn is_echo(lessons: [Tune], tune: [Note], echo: [Note]) -> Bool {
-  echo.size <= tune.size and tune[tune.size - echo.size..] == echo and every start in 0..tune.size {
-    is_copied(lessons, tune[start..]) == (tune.size - start <= echo.size)
-  }
+pub spec fn is_echo(jingles: [Tune], melody: [Pitch], echo: [Pitch]) -> Bool {
+  echo.size <= melody.size
+    and melody[melody.size - echo.size..] == echo
+    and every start in 0..melody.size {
+      is_quotation(jingles, melody[start..]) == (melody.size - start <= echo.size)
+    }
 }
 
-// Whether a tune, which may be unfinished, keeps the rules that aren't about pins.
-pub spec fn is_in_style(lessons: [Tune], limit: Int, tune: [Note]) -> Bool {
-  has_taught_pairs(lessons, tune)
-    and quotes_at_most(lessons, limit, rules.melody_of(tune))
-    and (tune.is_empty() or is_copied(lessons, tune[tune.size - 1..]))
+pub spec fn echo_of(jingles: [Tune], melody: [Pitch]) -> [Pitch] {
+  claim result.is_empty() or is_quotation(jingles, result)
+
+  if melody.is_empty() or is_quotation(jingles, melody) { return melody }
+  echo_of(jingles, melody[1..])
 }
 
-// Whether a note may be played, given the size of the echo before it and after it. If the new echo
-// is too short then the pair was never taught, and if it's too long then it quotes too much.
-pub fn is_allowed(limit: QuoteLimit, before: Int, after: Int) -> Bool {
-  (if before == 0 { 1 } else { 2 }) <= after <= limit
-}
+pub fn echo_after(jingles: [Tune], echo: [Pitch], pitch: Pitch) -> List<Pitch> {
+  claim result == echo_of(jingles, echo + [pitch])
 
-pub spec fn echo_of(lessons: [Tune], tune: [Note]) -> [Note] {
-  claim result.is_empty() or is_copied(lessons, result)
+  melody = echo + [pitch]
+  for start in 0..melody.size {
+    invariant echo_of(jingles, melody[start..]) == echo_of(jingles, melody)
 
-  if tune.is_empty() or is_copied(lessons, tune) { tune } else { echo_of(lessons, tune[1..]) }
-}
-
-pub fn echo_after(lessons: [Tune], echo: [Note], note: Note) -> Tune {
-  claim result == echo_of(lessons, echo + [note])
-
-  tune = echo + [note]
-  for start in 0..tune.size {
-    invariant echo_of(lessons, tune[start..]) == echo_of(lessons, tune)
-
-    if find_source(lessons, tune[start..]) is not none { return tune[start..] }
+    if find_quotation(jingles, melody[start..]) is not none { return melody[start..] }
   }
 
   []
 }
 
-pub proof fn finds_the_echo(lessons: [Tune], tune: [Note]) {
-  claim is_echo(lessons, tune, echo_of(lessons, tune))
+// The first jingle that has the run, and where it starts there.
+pub fn find_quotation(jingles: [Tune], run: [Pitch]) -> (Size, Size)? {
+  claim (result is not none) == is_quotation(jingles, run)
+  claim if result is some((jingle, start)) {
+    jingle < jingles.size and sounds_at(run, jingles[jingle], start)
+  }
 
-  if is_copied(lessons, tune) {
-    prove every start in 0..tune.size { is_copied(lessons, tune[start..]) } by {
-      part_is_copied(lessons, tune, start, tune.size)
+  for jingle, written in jingles {
+    if find_pitches(written, run) is some(start) { return (jingle, start) }
+  }
+
+  none
+}
+
+fn find_pitches(jingle: [Note], run: [Pitch]) -> Size? {
+  claim match result {
+    some(start) => sounds_at(run, jingle, start)
+    none => every start in 0..=jingle.size { not sounds_at(run, jingle, start) }
+  }
+
+  for start in 0..=jingle.size - run.size {
+    var matched = 0
+    while matched < run.size and jingle[start + matched].pitch == run[matched] { matched += 1 }
+    if matched == run.size { return start }
+  }
+
+  none
+}
+
+pub proof fn finds_the_echo(jingles: [Tune], melody: [Pitch]) {
+  claim is_echo(jingles, melody, echo_of(jingles, melody))
+
+  if is_quotation(jingles, melody) {
+    prove every start in 0..melody.size { is_quotation(jingles, melody[start..]) } by {
+      part_is_a_quotation(jingles, melody, start, melody.size)
     }
-  } else if tune.size > 0 {
-    finds_the_echo(lessons, tune[1..])
+  } else if melody.size > 0 {
+    finds_the_echo(jingles, melody[1..])
   }
 }
 
-pub proof fn part_is_copied(lessons: [Tune], run: [Note], from: Int, to: Int) {
+proof fn part_is_a_quotation(jingles: [Tune], run: [Pitch], from: Int, to: Int) {
   require 0 <= from <= to <= run.size
-  claim if is_copied(lessons, run) { is_copied(lessons, run[from..to]) }
+  claim if is_quotation(jingles, run) { is_quotation(jingles, run[from..to]) }
 
-  prove every lesson in 0..lessons.size {
-    every start in 0..=lessons[lesson].size {
-      if occurs_at(run, lessons[lesson], start) {
-        occurs_at(run[from..to], lessons[lesson], start + from)
+  prove every jingle in 0..jingles.size {
+    every start in 0..=jingles[jingle].size {
+      if sounds_at(run, jingles[jingle], start) {
+        sounds_at(run[from..to], jingles[jingle], start + from)
       }
     }
   }
 }
 
-// The next echo can be worked out from the last one, without the rest of the tune.
-pub proof fn echo_is_enough(lessons: [Tune], tune: [Note], echo: [Note], note: Note, next: [Note]) {
-  require is_echo(lessons, tune, echo) and is_echo(lessons, echo + [note], next)
-  claim is_echo(lessons, tune + [note], next)
+// The next echo can be worked out from the last one, without the rest of the melody.
+pub proof fn echo_is_enough(
+  jingles: [Tune],
+  melody: [Pitch],
+  echo: [Pitch],
+  pitch: Pitch,
+  next: [Pitch],
+) {
+  require is_echo(jingles, melody, echo) and is_echo(jingles, echo + [pitch], next)
+  claim is_echo(jingles, melody + [pitch], next)
 
-  longer = tune + [note]
-  cut = tune.size - echo.size
+  longer = melody + [pitch]
+  cut = melody.size - echo.size
 
-  // A copied run can't start before the old echo did, or that echo would have been longer.
-  prove every start in 0..cut { not is_copied(lessons, longer[start..]) }
+  // A quotation can't start before the old echo did, or that echo would have been longer.
+  prove every start in 0..cut { not is_quotation(jingles, longer[start..]) }
 
   prove every start in cut..longer.size {
-    is_copied(lessons, longer[start..]) == (longer.size - start <= next.size)
+    is_quotation(jingles, longer[start..]) == (longer.size - start <= next.size)
   } by {
-    prove longer[start..] == (echo + [note])[start - cut..]
+    prove longer[start..] == (echo + [pitch])[start - cut..]
   }
 }
 
-// `is_allowed` says just whether a note keeps a tune in style.
+// One more pitch keeps a melody within the limit just when its new echo is within it.
 pub proof fn echoes_decide(
-  lessons: [Tune],
-  limit: QuoteLimit,
-  tune: [Note],
-  echo: [Note],
-  note: Note,
-  next: [Note],
+  jingles: [Tune],
+  limit: Size,
+  melody: [Pitch],
+  pitch: Pitch,
+  next: [Pitch],
 ) {
-  require is_in_style(lessons, limit, tune)
-  require is_echo(lessons, tune, echo) and is_echo(lessons, tune + [note], next)
-  claim is_in_style(lessons, limit, tune + [note]) == is_allowed(limit, echo.size, next.size)
+  require quotes_at_most(jingles, limit, melody) and is_echo(jingles, melody + [pitch], next)
+  claim quotes_at_most(jingles, limit, melody + [pitch]) == (next.size <= limit)
 }
 
-test "an echo grows while it follows a lesson, and shrinks where it leaves one" {
-  lessons = [notes.spelled("C2 D2 E2 F2"), notes.spelled("E2 G1")]
-  echo = notes.spelled("C2 D2 E2")
-  [f, g, a] = notes.spelled("F2 G1 A2") else panic("three notes")
-  expect echo_after(lessons, echo, f) == notes.spelled("C2 D2 E2 F2")
-  expect echo_after(lessons, echo, g) == notes.spelled("E2 G1")
-  expect echo_after(lessons, echo, a).is_empty()
+test "an echo grows while it follows a jingle's pitches, and shrinks where it leaves them" {
+  jingles = [notes.spelled("C2 D1 E3 F2"), notes.spelled("E2 G1")]
+  (c, d, e, f, g, a) = (3, 4, 5, 6, 7, 8)
+  expect echo_after(jingles, [c, d, e], f) == [c, d, e, f]
+  expect echo_after(jingles, [c, d, e], g) == [e, g]
+  expect echo_after(jingles, [c, d, e], a).is_empty()
 }

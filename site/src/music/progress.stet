@@ -1,8 +1,8 @@
 // Writing a tune is a walk through a style's graph, one move for each note. The lemmas here show
 // that a move never breaks a rule, and that each note of a tune that qualifies has a move.
-import ./echo { echo_is_enough, echo_of, echoes_decide, is_echo, is_in_style }
+import ./echo { echo_is_enough, echo_of, echoes_decide, is_echo }
 import ./notes { Note, Pitch }
-import ./rules { Wishes, honors }
+import ./rules { Wishes, has_taught_pairs, honors, is_copied, melody_of, quotes_at_most }
 import ./style { Move, Style }
 
 // All that matters about the notes that have been written so far.
@@ -34,11 +34,17 @@ pub spec fn has_reached(style: Style, wishes: Wishes, tune: [Note], progress: Pr
   style.limit == wishes.quote_limit
     and tune.size == progress.written
     and progress.written <= wishes.note_count
-    and progress.state < style.echoes.size
-    and is_echo(style.lessons, tune, style.echoes[progress.state])
-    and is_in_style(style.lessons, style.limit, tune)
+    and is_in_state(style, tune, progress.state)
+    and has_taught_pairs(style.lessons, tune)
+    and quotes_at_most(style.lessons, style.limit, melody_of(tune))
     and all_fit(wishes, tune)
     and progress.has_peaked == has_peak(wishes, tune)
+}
+
+spec fn is_in_state(style: Style, tune: [Note], state: Size) -> Bool {
+  state < style.states.size
+    and style.states[state].last == tune.last()
+    and is_echo(style.lessons, melody_of(tune), style.states[state].echo)
 }
 
 spec fn all_fit(wishes: Wishes, tune: [Note]) -> Bool {
@@ -62,10 +68,12 @@ pub proof fn move_breaks_no_rule(
   require style.moves[progress.state].has(move) and fits(wishes, tune.size, move.note.pitch)
   claim has_reached(style, wishes, tune + [move.note], progress.after(wishes, move))
 
-  (before, after) = (style.echoes[progress.state], style.echoes[move.to])
-  echo.finds_the_echo(style.lessons, before + [move.note])
-  echo_is_enough(style.lessons, tune, before, move.note, after)
-  echoes_decide(style.lessons, style.limit, tune, before, move.note, after)
+  (melody, pitch) = (melody_of(tune), move.note.pitch)
+  (before, after) = (style.states[progress.state].echo, style.states[move.to].echo)
+  echo.finds_the_echo(style.lessons, before + [pitch])
+  echo_is_enough(style.lessons, melody, before, pitch, after)
+  echoes_decide(style.lessons, style.limit, melody, pitch, after)
+  prove melody_of(tune + [move.note]) == melody + [pitch]
 }
 
 pub proof fn fitting_honors_the_pins(wishes: Wishes, tune: [Note]) {
@@ -75,20 +83,24 @@ pub proof fn fitting_honors_the_pins(wishes: Wishes, tune: [Note]) {
 
 pub proof fn next_note_has_a_move(style: Style, tune: [Note], at: Size, state: Size) {
   require at < tune.size and 2 <= tune.size <= rules.most_notes
-  require rules.has_taught_pairs(style.lessons, tune)
-  require rules.quotes_at_most(style.lessons, style.limit, rules.melody_of(tune))
-  require is_in_style(style.lessons, style.limit, tune[..at])
-  require state < style.echoes.size and is_echo(style.lessons, tune[..at], style.echoes[state])
+  require has_taught_pairs(style.lessons, tune)
+  require quotes_at_most(style.lessons, style.limit, melody_of(tune))
+  require is_in_state(style, tune[..at], state)
   claim any move in style.moves[state] { move.note == tune[at] }
 
-  (lessons, so_far, note, before) = (style.lessons, tune[..at], tune[at], style.echoes[state])
-  after = echo_of(lessons, before + [note])
-  echo.finds_the_echo(lessons, before + [note])
-  echo_is_enough(lessons, so_far, before, note, after)
-  echoes_decide(lessons, style.limit, so_far, before, note, after)
+  (so_far, pitch, before) = (melody_of(tune[..at]), tune[at].pitch, style.states[state].echo)
+  after = echo_of(style.lessons, before + [pitch])
+  echo.finds_the_echo(style.lessons, before + [pitch])
+  echo_is_enough(style.lessons, so_far, before, pitch, after)
+  prove after == melody_of(tune)[at + 1 - after.size..at + 1]
+  prove after.size <= style.limit
 
-  // The note is in a lesson, because it's half of a pair that is.
-  pair = max(at - 1, 0)
-  echo.part_is_copied(lessons, tune[pair..pair + 2], at - pair, at - pair + 1)
-  prove is_in_style(lessons, style.limit, tune[..at + 1])
+  if at == 0 {
+    // The first note is in a lesson, because it's half of a pair that is.
+    rules.part_is_copied(style.lessons, tune[0..2], 0, 1)
+    prove is_copied(style.lessons, [tune[0]])
+  } else {
+    prove tune[at - 1..at + 1] == [tune[at - 1], tune[at]]
+    prove is_copied(style.lessons, tune[at - 1..at + 1])
+  }
 }

@@ -31,6 +31,19 @@ pub spec fn is_copied(lessons: [Tune], run: [Note]) -> Bool {
   }
 }
 
+pub proof fn part_is_copied(lessons: [Tune], run: [Note], from: Int, to: Int) {
+  require 0 <= from <= to <= run.size
+  claim if is_copied(lessons, run) { is_copied(lessons, run[from..to]) }
+
+  prove every lesson in 0..lessons.size {
+    every start in 0..=lessons[lesson].size {
+      if occurs_at(run, lessons[lesson], start) {
+        occurs_at(run[from..to], lessons[lesson], start + from)
+      }
+    }
+  }
+}
+
 pub spec fn has_taught_pairs(lessons: [Tune], tune: [Note]) -> Bool {
   every end in 2..=tune.size { is_copied(lessons, tune[end - 2..end]) }
 }

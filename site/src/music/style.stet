@@ -1,10 +1,14 @@
-// What the bell has learned: a graph with a state for each echo, and a move for each note that may
-// follow it. The walks from the first state are just the tunes that are in style.
-import ./echo { echo_after, echo_of, is_allowed }
-import ./notes { Note, Tune }
+// What the bell has learned: a graph with a state for each way that a tune can end so far, and a
+// move for each note that may follow. The walks from the first state are just the tunes that keep
+// the rules about pairs and quotations.
+import ./echo { echo_after, echo_of }
+import ./notes { Note, Pitch, Tune }
 import ./quotes
-import ./rules { QuoteLimit, is_copied }
+import ./rules { QuoteLimit, is_copied, is_quotation }
 import ./setup { fit_in_the_bell, longest_jingle, most_jingles }
+
+// The last note decides which pairs were taught, and the echo which pitches would quote too much.
+pub data State { last: Note?, echo: List<Pitch> }
 
 // `times_heard` counts the places where the lessons play this note after the one before it.
 pub data Move { note: Note, to: Size, times_heard: Times }
@@ -14,27 +18,38 @@ pub type Times = Int where 0 <= it <= most_jingles * longest_jingle
 pub type Style {
   pub readonly lessons: List<Tune>,
   pub readonly limit: QuoteLimit,
-  pub readonly echoes: List<Tune>,
+  pub readonly states: List<State>,
   pub readonly moves: List<List<Move>>,
 }
   claim fit_in_the_bell(@lessons)
-  claim @moves.size == @echoes.size and @echoes.size > 0 and @echoes[0].is_empty()
+  claim @moves.size == @states.size and @states.size > 0
+  claim @states[0].last is none and @states[0].echo.is_empty()
   claim every state in 0..@moves.size {
-    are_the_moves(@lessons, @limit, @echoes, @echoes[state], @moves[state])
+    are_the_moves(@lessons, @limit, @states, @states[state], @moves[state])
   }
 
-// Each move is allowed and leads to the right echo, and each note that's allowed has one move.
+// Any note of a lesson may open a tune.
+pub spec fn may_follow(lessons: [Tune], last: Note?, note: Note) -> Bool {
+  if last is some(before) { is_copied(lessons, [before, note]) } else { is_copied(lessons, [note]) }
+}
+
+spec fn is_allowed(lessons: [Tune], limit: QuoteLimit, from: State, note: Note) -> Bool {
+  may_follow(lessons, from.last, note) and echo_of(lessons, from.echo + [note.pitch]).size <= limit
+}
+
+// Each move is allowed and leads to the right state, and each note that's allowed has one move.
 pub spec fn are_the_moves(
   lessons: [Tune],
   limit: QuoteLimit,
-  echoes: [Tune],
-  from: Tune,
+  states: [State],
+  from: State,
   moves: [Move],
 ) -> Bool {
   (every move in moves {
-    move.to < echoes.size
-      and echoes[move.to] == echo_of(lessons, from + [move.note])
-      and is_allowed(limit, from.size, echoes[move.to].size)
+    move.to < states.size
+      and states[move.to].last == move.note
+      and states[move.to].echo == echo_of(lessons, from.echo + [move.note.pitch])
+      and is_allowed(lessons, limit, from, move.note)
   })
     and moves.all_distinct(move => move.note)
     and every note: Note { is_offered(lessons, limit, from, moves, note) }
@@ -43,11 +58,11 @@ pub spec fn are_the_moves(
 spec fn is_offered(
   lessons: [Tune],
   limit: QuoteLimit,
-  from: Tune,
+  from: State,
   moves: [Move],
   note: Note,
 ) -> Bool {
-  if is_allowed(limit, from.size, echo_of(lessons, from + [note]).size) {
+  if is_allowed(lessons, limit, from, note) {
     any move in moves { move.note == note }
   }
 }
@@ -58,49 +73,60 @@ pub fn Style.learn(lessons: [Tune], limit: QuoteLimit) -> Style {
   claim never panics
   claim terminates
 
-  var echoes: List<Tune> = [[]]
+  var states: List<State> = [State { last: none, echo: [] }]
   var moves = List<List<Move>>()
-  while moves.size < echoes.size {
-    // This ends because no echo is listed twice, and the lessons have only so many runs.
-    invariant are_different_runs(lessons, echoes)
-    decreases max(most_echoes - moves.size, 0)
+  while moves.size < states.size {
+    // This ends because no state is listed twice, and the jingles have only so many runs.
+    invariant are_different_states(lessons, states)
+    decreases max(most_states - moves.size, 0)
 
-    proof echoes_run_out(lessons, echoes)
-    from = copy echoes[moves.size]
-    moves.push(explore(lessons, limit, edit echoes, from))
+    proof states_run_out(lessons, states)
+    from = copy states[moves.size]
+    moves.push(explore(lessons, limit, edit states, from))
   }
 
-  Style { lessons, limit, echoes, moves }
+  Style { lessons, limit, states, moves }
 }
 
-spec fn are_different_runs(lessons: [Tune], echoes: [Tune]) -> Bool {
-  echoes.all_distinct(run => run)
-    and every run in echoes { run.is_empty() or is_copied(lessons, run) }
+spec fn are_different_states(jingles: [Tune], states: [State]) -> Bool {
+  states.all_distinct(state => state)
+    and every state in states { state.echo.is_empty() or is_quotation(jingles, state.echo) }
 }
 
-// An echo is known by its lesson, and by its start and its size, which each have this many values.
+// An echo is known by its jingle, and by its start and its size, which each have this many values.
 const places = longest_jingle + 1
-const most_echoes = most_jingles * places * places
+const last_notes = notes.pitch_count * 4 + 1
+const most_states = most_jingles * places * places * last_notes
 
-spec fn echo_number(lessons: [Tune], run: [Note]) -> Int {
+spec fn echo_number(jingles: [Tune], run: [Pitch]) -> Int {
   if run.is_empty() { return 0 }
-  source = quotes.find_source(lessons, run) else return 0
-  (source.lesson * places + source.start) * places + run.size
+  (jingle, start) = echo.find_quotation(jingles, run) else return 0
+  (jingle * places + start) * places + run.size
 }
 
-proof fn echoes_run_out(lessons: [Tune], echoes: [Tune]) {
-  require fit_in_the_bell(lessons) and are_different_runs(lessons, echoes)
-  claim echoes.size <= most_echoes
-
-  pigeonhole_in_range(echoes, run => echo_number(lessons, run), 0, most_echoes)
+spec fn state_number(jingles: [Tune], state: State) -> Int {
+  note_number = if state.last is some(note) { note.pitch * 4 + note.eighths } else { 0 }
+  echo_number(jingles, state.echo) * last_notes + note_number
 }
 
-// Finds the moves from one echo, and adds any new echoes that they lead to.
-fn explore(lessons: [Tune], limit: QuoteLimit, edit echoes: List<Tune>, from: Tune) -> List<Move> {
+proof fn states_run_out(jingles: [Tune], states: [State]) {
+  require fit_in_the_bell(jingles) and are_different_states(jingles, states)
+  claim states.size <= most_states
+
+  pigeonhole_in_range(states, state => state_number(jingles, state), 0, most_states)
+}
+
+// Finds the moves from one state, and adds any new states that they lead to.
+fn explore(
+  lessons: [Tune],
+  limit: QuoteLimit,
+  edit states: List<State>,
+  from: State,
+) -> List<Move> {
   proved require fit_in_the_bell(lessons)
-  claim are_the_moves(lessons, limit, echoes, from, result)
-  claim echoes.starts_with(old echoes)
-  claim if are_different_runs(lessons, old echoes) { are_different_runs(lessons, echoes) }
+  claim are_the_moves(lessons, limit, states, from, result)
+  claim states.starts_with(old states)
+  claim if are_different_states(lessons, old states) { are_different_states(lessons, states) }
 
   var moves = List<Move>()
   candidates = every_note()
@@ -110,22 +136,30 @@ fn explore(lessons: [Tune], limit: QuoteLimit, edit echoes: List<Tune>, from: Tu
       is_offered(lessons, limit, from, moves, earlier)
     }
 
-    next = echo_after(lessons, from, note)
-    if is_allowed(limit, from.size, next.size) {
-      to = state_for(edit echoes, next)
-      moves.push(Move { note, to, times_heard: times_heard(lessons, from.last(), note) })
+    if not was_taught(lessons, from.last, note) { continue }
+    next = echo_after(lessons, from.echo, note.pitch)
+    if next.size <= limit {
+      to = find_or_add(edit states, State { last: note, echo: next })
+      moves.push(Move { note, to, times_heard: times_heard(lessons, from.last, note) })
     }
   }
 
   moves
 }
 
-fn state_for(edit echoes: List<Tune>, wanted: Tune) -> Size {
-  claim echoes.get(result) == wanted and echoes.starts_with(old echoes)
+fn was_taught(lessons: [Tune], last: Note?, note: Note) -> Bool {
+  claim result == may_follow(lessons, last, note)
 
-  if echoes.find(wanted) is some(state) { return state }
-  echoes.push(wanted)
-  echoes.size - 1
+  run: Tune = if last is some(before) { [before, note] } else { [note] }
+  quotes.find_source(lessons, run) is not none
+}
+
+fn find_or_add(edit states: List<State>, wanted: State) -> Size {
+  claim states.get(result) == wanted and states.starts_with(old states)
+
+  if states.find(wanted) is some(state) { return state }
+  states.push(wanted)
+  states.size - 1
 }
 
 fn every_note() -> List<Note> {

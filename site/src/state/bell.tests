@@ -1,4 +1,4 @@
-import test_tabs
+import test_tabs { open_tab }
 import ../audio/speaker { Speaker }
 import ../fixtures { Ear, open_with, played }
 import ../music/notes { spelled }
@@ -17,4 +17,13 @@ test "Westminster doesn't get past the limit by shortening its last note" {
   only = spelled("E2 C2 D2 G,4 G,2 C1 E1 C4")
   expect played()[4..] == [only, only]
   expect tab.is_visible("This is the only tune that qualifies.")
+}
+
+test "each songbook opens with its exact count" {
+  tab = open_tab("/")
+  expect tab.is_visible("One of 59,787 that qualify.")
+  for (title, count) in [("Haunted house", "25,596"), ("Fairground", "3,309")] {
+    for label in ["Songbooks", title] { tab.click(label) }
+    expect tab.is_visible("One of {count} that qualify.")
+  }
 }

@@ -1,6 +1,7 @@
 import test_tabs { css }
 import ../fixtures { hill, open_with, tune_shown }
 import ../music/rules { Pins }
+import ../music/songbooks { Songbook }
 
 with test_tabs
 
@@ -33,4 +34,12 @@ test "if the jingles are at fault, the bell says that instead" {
   expect open_with(broken).has_text(css(".stumped"), "don't join up")
   broken.jingles = []
   expect open_with(broken).has_text(css(".stumped"), "nothing to learn from")
+}
+
+test "a limit of 2 leaves Haunted house no tune, and the offers have exact counts" {
+  tab = open_with(Songbook.haunted_house.setup())
+  tab.type("Quote at most", "2")
+  expect tab.is_visible("No tune qualifies")
+  expect tab.texts(css(".offers button"))
+    == ["Unpin the last note 985 tunes", "Quote up to 3 notes 8,015 tunes"]
 }

@@ -7,6 +7,7 @@ with test_tabs, Speaker = Ear {}
 
 test "every tune of a parade honors all three pins" {
   tab = open_tab("/")
+  tab.type("Quote at most", "5")
   for key in ["Opening: C", "Opening: D", "High point: A", "Last note: low G"] { tab.click(key) }
   expect tab.texts(css(".pinned")) == ["C, D", "A", "low G"]
   expect letters(tab, ".score .bar:has(.pin)") == "CDAG"
