@@ -2,6 +2,7 @@
 // table the composer never walks into a dead end, and knows for certain when no tune qualifies.
 import ./ceiling
 import ./counting { ways_through, ways_to_finish }
+import ./notes { Pitch, all_pitches }
 import ./progress { Progress, beginning, fits }
 import ./rules { Wishes, some_tune_qualifies }
 import ./style { Move, Style }
@@ -46,31 +47,48 @@ fn row_before(next: [Counts], style: Style, wishes: Wishes, written: Size) -> Li
   proved require written < wishes.note_count and is_row(next, style, wishes, written + 1)
   claim is_row(result, style, wishes, written)
 
-  List.filled_by(next.size, state => Counts {
-    before_peak: add_up(next, style, wishes, Progress { written, state, has_peaked: false }),
-    after_peak: add_up(next, style, wishes, Progress { written, state, has_peaked: true }),
-  })
+  fitting = all_pitches.map(pitch => fits(wishes, written, pitch))
+  List.filled_by(next.size, state => add_up(next, style, wishes, written, state, fitting))
 }
 
-fn add_up(next: [Counts], style: Style, wishes: Wishes, from: Progress) -> Int {
-  proved require from.written < wishes.note_count and is_row(next, style, wishes, from.written + 1)
-  proved require from.state < style.moves.size
-  claim result == ways_to_finish(style, wishes, from)
+// Every key of every pin needs its own table, so this loop is where the page spends its time. It
+// makes both counts in one pass, and looks up which pitches fit.
+fn add_up(
+  next: [Counts],
+  style: Style,
+  wishes: Wishes,
+  written: Size,
+  state: Size,
+  fitting: [Bool],
+) -> Counts {
+  proved require written < wishes.note_count and is_row(next, style, wishes, written + 1)
+  proved require state < style.moves.size
+  proved require every pitch: Pitch { fitting.get(pitch) == fits(wishes, written, pitch) }
+
+  spec before = Progress { written, state, has_peaked: false }
+  spec after = Progress { written, state, has_peaked: true }
+  claim result.before_peak == ways_to_finish(style, wishes, before)
+  claim result.after_peak == ways_to_finish(style, wishes, after)
   claim never panics
 
-  proof counting.ways_add_up(style, wishes, from)
-  proof ceiling.count_fits_in_an_int(style, wishes, from)
-  var total = 0
-  moves = style.moves[from.state]
+  proof counting.ways_add_up(style, wishes, before)
+  proof counting.ways_add_up(style, wishes, after)
+  proof ceiling.count_fits_in_an_int(style, wishes, before)
+  proof ceiling.count_fits_in_an_int(style, wishes, after)
+  var before_peak = 0, after_peak = 0
+  moves = style.moves[state]
   for tried, move in moves {
-    invariant total == moves[..tried].sum(earlier => ways_through(style, wishes, from, earlier))
+    invariant before_peak == moves[..tried].sum(it => ways_through(style, wishes, before, it))
+    invariant after_peak == moves[..tried].sum(it => ways_through(style, wishes, after, it))
 
-    if fits(wishes, from.written, move.note.pitch) {
-      total += look_up(next, from.after(wishes, move))
-    }
+    if not fitting[move.note.pitch] { continue }
+    onward = next[move.to]
+    is_peak = wishes.pins.high_point == move.note.pitch
+    before_peak += if is_peak { onward.after_peak } else { onward.before_peak }
+    after_peak += onward.after_peak
   }
 
-  total
+  Counts { before_peak, after_peak }
 }
 
 // How many ways there are to finish a tune from here.
