@@ -20,6 +20,17 @@ pub fn hill(note_count: NoteCount = 9, quote_limit: QuoteLimit = 5, pins: Pins =
   }
 }
 
+// The one jingle that's on goes round and round, so it has three tunes, which open on C, D and E.
+pub fn round_beside(switched_off: Str, pins: Pins = Pins {}) -> Setup {
+  Setup {
+    jingles: [
+      Jingle { ink: :amber, name: "Round", notes: spelled("C2 D2 E2 C2") },
+      Jingle { ink: :coral, name: "Stale", notes: spelled(switched_off), is_taught: false },
+    ],
+    wishes: Wishes { note_count: 8, quote_limit: 7, pins },
+  }
+}
+
 pub data Ear {}
 
 pub Ear is Speaker {

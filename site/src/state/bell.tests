@@ -1,6 +1,6 @@
 import test_tabs { open_tab }
 import ../audio/speaker { Speaker }
-import ../fixtures { Ear, open_with, played }
+import ../fixtures { Ear, open_with, played, round_beside }
 import ../music/notes { spelled }
 import ../music/songbooks { Songbook }
 
@@ -26,4 +26,12 @@ test "each songbook opens with its exact count" {
     for label in ["Songbooks", title] { tab.click(label) }
     expect tab.is_visible("One of {count} that qualify.")
   }
+}
+
+test "a jingle that's switched off isn't rung, though another teaches all its pairs" {
+  tab = open_with(round_beside("C2 D2 E2 C2 D2 E2 C2 D2"))
+  for _ in 0..3 { tab.click("Ring the bell") }
+  expect Set.of(played())
+    == Set.of([spelled("D2 E2 C2 D2 E2 C2 D2 E2"), spelled("E2 C2 D2 E2 C2 D2 E2 C2")])
+  expect tab.is_visible("All 2 tunes that qualify have been rung, so they're coming round again.")
 }
