@@ -1,10 +1,16 @@
 import ./model
 import ./notes { spelled }
 import ./rules { Pins }
+import ./setup { Ink, Jingle, Setup }
 
 // After C comes D or E, and after either of those comes C. That makes 32 tunes of eight notes.
 const seesaws: List<Tune> = [spelled("C2 D2 C2"), spelled("C2 E2 C2")]
 const plain = Wishes { note_count: 8, quote_limit: 3 }
+
+fn seesaw_tunes(wishes: Wishes) -> List<Tune> {
+  jingles = List.filled_by(2, at => Jingle { ink: Ink.all[at], name: "", notes: seesaws[at] })
+  model.all_tunes(Setup { jingles, wishes })
+}
 
 fn parade(style: Style, wishes: Wishes, take heard: List<Tune>, visitors: Int) -> List<Tune> {
   for seed in 0..visitors {
@@ -15,9 +21,9 @@ fn parade(style: Style, wishes: Wishes, take heard: List<Tune>, visitors: Int) -
 }
 
 test "the bell writes one of the slow model's tunes, whenever it has any" (seed: u32) {
-  (lessons, wishes) = model.small_case(seed)
-  expected = model.all_tunes(lessons, wishes)
-  match compose(Style.learn(lessons, wishes.quote_limit), wishes, [], seed) {
+  drawn = model.small_case(seed)
+  expected = model.all_tunes(drawn)
+  match compose(Style.learn(drawn.lessons(), drawn.wishes.quote_limit), drawn.wishes, [], seed) {
     some(tune) => expect expected.has(tune)
     none => expect expected.is_empty()
   }
@@ -41,11 +47,11 @@ test "after any history, the tune is a new one or else the one that was heard lo
   strays: List<Tune>,
 ) {
   few = Wishes { ..plain, pins: Pins { opening: [3, 4, 3, 5] } }
-  all = model.all_tunes(seesaws, few)
+  all = seesaw_tunes(few)
   expect all.size == 4
 
   // These come in any order and more than once, among tunes that don't qualify.
-  var heard = strays + model.all_tunes(seesaws, plain).filter(tune => not all.has(tune))
+  var heard = strays + seesaw_tunes(plain).filter(tune => not all.has(tune))
   var rng = random.new(seed)
   for _ in 0..rng.below(16) { heard.push(all[rng.below(4)]) }
   rng.shuffle(edit heard)

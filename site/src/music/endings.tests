@@ -28,7 +28,7 @@ test "pins that contradict each other leave no tune" {
 }
 
 test "the count is the number of tunes that the slow model lists" (seed: u32) {
-  (lessons, wishes) = model.small_case(seed)
-  style = Style.learn(lessons, wishes.quote_limit)
-  expect count_tunes(style, wishes) == model.all_tunes(lessons, wishes).size
+  drawn = model.small_case(seed)
+  style = Style.learn(drawn.lessons(), drawn.wishes.quote_limit)
+  expect count_tunes(style, drawn.wishes) == model.all_tunes(drawn).size
 }

@@ -2,21 +2,22 @@
 import random
 import ./notes { Note, Tune }
 import ./rules { Pins, Wishes }
+import ./setup { Ink, Jingle, Setup }
 
-fn is_taught(lessons: [Tune], run: [Note]) -> Bool {
-  for lesson in lessons {
-    for start in 0..lesson.size {
-      if lesson[start..].starts_with(run) { return true }
+fn is_taught(jingles: [Jingle], run: [Note]) -> Bool {
+  for jingle in jingles {
+    for start in 0..jingle.notes.size {
+      if jingle.is_taught and jingle.notes[start..].starts_with(run) { return true }
     }
   }
 
   false
 }
 
-fn is_quoted(jingles: [Tune], run: [Note]) -> Bool {
+fn is_quoted(jingles: [Jingle], run: [Note]) -> Bool {
   wanted = run.map(note => note.pitch)
   for jingle in jingles {
-    pitches = jingle.map(note => note.pitch)
+    pitches = jingle.notes.map(note => note.pitch)
     for start in 0..pitches.size {
       if pitches[start..].starts_with(wanted) { return true }
     }
@@ -25,50 +26,61 @@ fn is_quoted(jingles: [Tune], run: [Note]) -> Bool {
   false
 }
 
-fn ends_well(lessons: [Tune], limit: Int, tune: [Note]) -> Bool {
-  is_taught(lessons, tune[max(tune.size - 2, 0)..])
-    and (tune.size <= limit or not is_quoted(lessons, tune[tune.size - limit - 1..]))
+fn ends_well(bell: Setup, tune: [Note]) -> Bool {
+  limit = bell.wishes.quote_limit
+  is_taught(bell.jingles, tune[max(tune.size - 2, 0)..])
+    and (tune.size <= limit or not is_quoted(bell.jingles, tune[tune.size - limit - 1..]))
 }
 
-pub fn obeys(lessons: [Tune], wishes: Wishes, tune: [Note]) -> Bool {
+pub fn obeys(bell: Setup, tune: [Note]) -> Bool {
   for end in 1..=tune.size {
-    if not ends_well(lessons, wishes.quote_limit, tune[..end]) { return false }
+    if not ends_well(bell, tune[..end]) { return false }
   }
 
-  (pins, pitches) = (wishes.pins, tune.map(note => note.pitch))
-  tune.size == wishes.note_count
+  (pins, pitches) = (bell.wishes.pins, tune.map(note => note.pitch))
+  tune.size == bell.wishes.note_count
     and pitches.starts_with(pins.opening)
     and (pins.high_point is none or pins.high_point == pitches.max())
     and (pins.last is none or pins.last == pitches.last())
 }
 
-pub fn all_tunes(lessons: [Tune], wishes: Wishes) -> List<Tune> {
-  known = Set.of(lessons.flat_map(lesson => lesson))
+pub fn all_tunes(bell: Setup) -> List<Tune> {
+  known = Set.of(bell.jingles.flat_map(jingle => jingle.notes))
   var tunes: List<Tune> = [[]]
-  for _ in 0..wishes.note_count {
+  for _ in 0..bell.wishes.note_count {
     var longer = List<Tune>()
     for tune in tunes {
       for note in known { longer.push(tune + [note]) }
     }
 
-    tunes = longer.filter(tune => ends_well(lessons, wishes.quote_limit, tune))
+    tunes = longer.filter(tune => ends_well(bell, tune))
   }
 
-  tunes.filter(tune => obeys(lessons, wishes, tune))
+  tunes.filter(tune => obeys(bell, tune))
 }
 
-// Lessons and wishes over so few notes that they often meet, and that every tune can be listed.
-pub fn small_case(seed: u32) -> (List<Tune>, Wishes) {
+// Jingles and wishes over so few notes that they often meet, and that every tune can be listed.
+pub fn small_case(seed: u32) -> Setup {
   var rng = random.new(seed)
-  lessons = List.filled_by(rng.between(1, 3), _ => {
-    List.filled_by(rng.between(0, 7), _ => Note { pitch: rng.below(3), eighths: rng.between(1, 2) })
-  })
+  switched_on = rng.between(1, 3)
+  var jingles = List<Jingle>()
+  for at, ink in Ink.all[..switched_on + rng.below(4)] {
+    // A jingle that's off adds no tunes, and has to be long to rule many out.
+    is_taught = at < switched_on
+    tune = List.filled_by(rng.between(0, if is_taught { 7 } else { 16 }), _ => {
+      Note { pitch: rng.below(3), eighths: rng.between(1, 2) }
+    })
 
+    jingles.push(Jingle { ink, name: "", notes: tune, is_taught })
+  }
+
+  rng.shuffle(edit jingles)
   pins = Pins {
     opening: List.filled_by(rng.below(3), _ => rng.below(3)),
     high_point: if rng.chance(0.5) { rng.between(1, 2) } else { none },
     last: if rng.chance(0.5) { rng.below(3) } else { none },
   }
 
-  (lessons, Wishes { note_count: rng.between(8, 9), quote_limit: rng.between(2, 5), pins })
+  wishes = Wishes { note_count: rng.between(8, 9), quote_limit: rng.between(2, 5), pins }
+  Setup { jingles, wishes }
 }

@@ -2,7 +2,7 @@
 import ./composer
 import ./notes { Tune }
 import ./quotes
-import ./rules { is_new_if_possible, occurs_at, qualifies }
+import ./rules { is_new_if_possible, melody_of, occurs_at, qualifies, quotes_at_most }
 import ./setup { Ink, Jingle, Setup }
 import ./style { Style }
 
@@ -15,9 +15,18 @@ pub data Piece { notes: Tune, quotes: List<Quote> }
 pub spec fn is_right_for(setup: Setup, answer: Piece?) -> Bool {
   match answer {
     some(piece) => {
-      qualifies(setup.lessons(), setup.wishes, piece.notes) and is_fully_credited(piece, setup)
+      qualifies(setup.lessons(), setup.wishes, piece.notes)
+        and brings_no_jingle_back(piece, setup)
+        and is_fully_credited(piece, setup)
     }
     none => every tune: Tune { not qualifies(setup.lessons(), setup.wishes, tune) }
+  }
+}
+
+// This looks at the owner's own jingles, on or off, and not at those that the composer was given.
+spec fn brings_no_jingle_back(piece: Piece, setup: Setup) -> Bool {
+  every jingle in setup.jingles {
+    quotes_at_most([jingle.notes], setup.wishes.quote_limit, melody_of(piece.notes))
   }
 }
 

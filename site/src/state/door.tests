@@ -102,7 +102,7 @@ test "the parade rings a new and lawful tune for each visitor, until it's stoppe
   tab.click("Stop the parade")
   (rung, book) = (played(), Songbook.front_porch.setup())
   expect rung.size > 12 and Set.of(rung).size == rung.size
-  expect rung.all(tune => model.obeys(book.lessons(), book.wishes, tune))
+  expect rung.all(tune => model.obeys(book, tune))
   wait(1m)
   expect played() == rung and letters(tab, ".bar.lit") == ""
 }
