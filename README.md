@@ -20,13 +20,13 @@ Teach a doorbell a few jingles, and it rings a new one in their style for every 
 
 The brief leaves some words open, and the page reads them like this.
 
-- A *note* is a pitch and a duration. Pairs and underlined fragments have to match a jingle in both, and two tunes that differ in one duration are two tunes.
+- A *note* is a pitch and a duration. Pairs and underlined fragments have to match a switched-on jingle in both, and two tunes that differ in one duration are two tunes.
 - A run of notes is a *quotation* if a jingle has the same pitches in a row, whatever the durations. A run in another key or octave isn't one. A jingle that's no longer than the limit may be quoted whole.
 - The shorter a tune's last note, the sooner the chimes die away. That's how its duration is heard.
 - A *pin* fixes only a pitch. An opening is up to four of them. A high point has to be reached somewhere, and never passed.
 - A tune has 8 to 16 notes. The quotation limit is from 2 to 7 notes, since every pair is itself a quotation. At 2 there is often no tune.
-- Only the jingles that are switched on count, both for pairs and for quotations.
-- A tune that was rung stays on show until the teaching notes, the pins or the limits change. Then the next visitor's tune is shown, unless they're changed back.
+- The limit covers every jingle in the bell, on or off. One that's switched off teaches no pairs and gets no underline, and one that's deleted counts for nothing.
+- A tune that was rung stays on show until the notes of any jingle, on or off, the switches, the pins or the limits change. Then the next visitor's tune is shown, unless they're changed back. The guest book keeps a tune that no longer qualifies.
 - A reload forgets the rung tunes and the guest book, and each tab has its own.
 - Delete doesn't ask first.
 
@@ -35,7 +35,7 @@ The brief leaves some words open, and the page reads them like this.
 These hold for any jingles, pins and limits that the bell can hold, whatever it has rung before. [rules.stet](site/src/music/rules.stet) defines the rules, and [memory.stet](site/src/music/memory.stet) claims them of the tunes that the page is given to show and to ring.
 
 - Every two neighboring notes are neighbors in a jingle that's switched on.
-- No tune has more pitches in a row than the limit from any such jingle, in any rhythm, however the underlines happen to fall. A tune is never one of those jingles in another rhythm, or in its own.
+- No tune has more pitches in a row than the limit from any jingle in the bell, on or off, in any rhythm, however the underlines happen to fall. A tune is never one of those jingles in another rhythm, or in its own.
 - Every pin is honored, and the tune has the length that was asked for.
 - The composer always answers. Learning, counting and composing never panic, overflow or go on forever, and the answer is "no tune" only if no tune at all would qualify.
 - The next visitor gets the tune that's on show, unless the last visitor had it. The tune that's rung is then the one on show.

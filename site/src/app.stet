@@ -46,7 +46,8 @@ view HouseRules() {
   <p class="house-rules">
     <b>"House rules. "</b>
     "Every two neighboring notes are neighbors in one of your jingles, in both pitch and duration. "
-    "A quotation is a run of the same pitches as in one of your jingles, in any rhythm. "
+    "A quotation is the same pitches in a row as in any of your jingles, switched on or off, "
+    "whatever the durations. A run in another key or octave isn't one. "
     "No more than {owner.wishes.quote_limit} notes in a row are quoted, and every pin is honored. "
     "Each underline names the jingle that taught it and counts its notes. "
     "Point at one to see where it came from, or click to hear it."

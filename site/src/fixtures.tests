@@ -4,7 +4,7 @@ import test_tabs { BrowserTab, css, open_blank_tab }
 import ./audio/speaker { Speaker }
 import ./audio/synth { Sound }
 import ./music/notes { Note, Tune, spelled }
-import ./music/rules { NoteCount, Pins, QuoteLimit, Wishes }
+import ./music/rules { NoteCount, Pins, QuoteLimit, Repertoire, Wishes }
 import ./music/setup { Jingle, Setup }
 
 // These join up in just one long way, which is C D E F G C' B E C. So one tune has nine notes, and
@@ -30,6 +30,8 @@ pub fn round_beside(switched_off: Str, pins: Pins = Pins {}) -> Setup {
     wishes: Wishes { note_count: 8, quote_limit: 7, pins },
   }
 }
+
+pub fn all_on(jingles: [Tune]) -> Repertoire { Repertoire { lessons: jingles, jingles } }
 
 pub data Ear {}
 

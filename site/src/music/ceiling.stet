@@ -39,7 +39,7 @@ proof fn is_under_the_ceiling(style: Style, wishes: Wishes, from: Progress) {
   claim ways_to_finish(style, wishes, from) <= ceiling(wishes.note_count - from.written)
 
   if from.written >= wishes.note_count { return }
-  (moves, all) = (style.moves[from.state], places(style.lessons))
+  (moves, all) = (style.moves[from.state], places(style.known.lessons))
   after_pair = ceiling(wishes.note_count - from.written - 2)
 
   // A note can begin no more pairs than it has places in the lessons.
@@ -73,9 +73,10 @@ proof fn is_under_the_ceiling(style: Style, wishes: Wishes, from: Progress) {
 
 proof fn has_few_followers(style: Style, state: Size, move: Move) {
   require state < style.moves.size and style.moves[state].has(move)
-  claim max(style.moves[move.to].size, 1) <= count_starting(places(style.lessons), [move.note])
+  claim max(style.moves[move.to].size, 1)
+    <= count_starting(places(style.known.lessons), [move.note])
 
-  (lessons, followers) = (style.lessons, style.moves[move.to])
+  (lessons, followers) = (style.known.lessons, style.moves[move.to])
   all = places(lessons)
   if style.states[state].last is some(before) {
     rules.part_is_copied(lessons, [before, move.note], 1, 2)

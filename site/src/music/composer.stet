@@ -17,20 +17,20 @@ const weight_per_hearing = 5
 // another qualifies, and otherwise is the one that was heard longest ago.
 pub fn compose(style: Style, wishes: Wishes, heard: [Tune], seed: Int) -> Tune? {
   require style.limit == wishes.quote_limit
-  claim if result is some(tune) { qualifies(style.lessons, wishes, tune) }
+  claim if result is some(tune) { qualifies(style.known, wishes, tune) }
   claim if result is none {
-    every tune: Tune { not qualifies(style.lessons, wishes, tune) }
+    every tune: Tune { not qualifies(style.known, wishes, tune) }
   }
 
-  claim if result is some(tune) { is_new_if_possible(style.lessons, wishes, heard, tune) }
+  claim if result is some(tune) { is_new_if_possible(style.known, wishes, heard, tune) }
   claim never panics
   claim terminates
 
   ways = Endings(style, wishes)
   tune_count = ways.from(beginning(wishes))
   if tune_count == 0 {
-    prove every tune: Tune { not qualifies(style.lessons, wishes, tune) } by {
-      if qualifies(style.lessons, wishes, tune) {
+    prove every tune: Tune { not qualifies(style.known, wishes, tune) } by {
+      if qualifies(style.known, wishes, tune) {
         no_tune_is_missed(style, wishes, [tune], [], beginning(wishes))
       }
     }
@@ -54,7 +54,7 @@ pub fn compose(style: Style, wishes: Wishes, heard: [Tune], seed: Int) -> Tune? 
 fn draft(style: Style, wishes: Wishes, ways: Endings, avoided: [Tune], edit rng: Rng) -> Tune {
   proved require style.limit == wishes.quote_limit and ways.are_for(style, wishes)
   proved require avoided.size < ways_to_finish(style, wishes, beginning(wishes))
-  claim qualifies(style.lessons, wishes, result) and not avoided.has(result)
+  claim qualifies(style.known, wishes, result) and not avoided.has(result)
   claim never panics
 
   var tune = List<Note>(), at = beginning(wishes)
@@ -109,10 +109,10 @@ fn weight(move: Move) -> Int { max(move.times_heard * weight_per_hearing, 1) }
 // The latest tunes that still qualify, each once, and never so many that none is left to play.
 fn tunes_to_avoid(style: Style, wishes: Wishes, tune_count: Int, heard: [Tune]) -> List<Tune> {
   proved require style.limit == wishes.quote_limit and tune_count > 0
-  claim are_different_and_qualify(style.lessons, wishes, result) and result.size < tune_count
+  claim are_different_and_qualify(style.known, wishes, result) and result.size < tune_count
   claim every tune in result { heard.has(tune) }
   claim result.size == tune_count - 1 or every tune in heard {
-    if qualifies(style.lessons, wishes, tune) { result.has(tune) }
+    if qualifies(style.known, wishes, tune) { result.has(tune) }
   }
 
   var avoided = List<Tune>()
@@ -126,7 +126,7 @@ fn tunes_to_avoid(style: Style, wishes: Wishes, tune_count: Int, heard: [Tune]) 
 
 fn could_write(style: Style, wishes: Wishes, tune: [Note]) -> Bool {
   proved require style.limit == wishes.quote_limit
-  claim result == qualifies(style.lessons, wishes, tune)
+  claim result == qualifies(style.known, wishes, tune)
   claim never panics
 
   if tune.size != wishes.note_count { return false }
@@ -137,7 +137,7 @@ fn could_write(style: Style, wishes: Wishes, tune: [Note]) -> Bool {
   for written, note in tune {
     invariant has_reached(style, wishes, tune[..written], at)
 
-    proof if qualifies(style.lessons, wishes, tune) {
+    proof if qualifies(style.known, wishes, tune) {
       progress.next_note_has_a_move(style, tune, written, at.state)
     }
 

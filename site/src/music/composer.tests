@@ -1,3 +1,4 @@
+import ../fixtures { all_on }
 import ./model
 import ./notes { spelled }
 import ./rules { Pins }
@@ -23,20 +24,20 @@ fn parade(style: Style, wishes: Wishes, take heard: List<Tune>, visitors: Int) -
 test "the bell writes one of the slow model's tunes, whenever it has any" (seed: u32) {
   drawn = model.small_case(seed)
   expected = model.all_tunes(drawn)
-  match compose(Style.learn(drawn.lessons(), drawn.wishes.quote_limit), drawn.wishes, [], seed) {
+  match compose(Style.learn(drawn.repertoire(), drawn.wishes.quote_limit), drawn.wishes, [], seed) {
     some(tune) => expect expected.has(tune)
     none => expect expected.is_empty()
   }
 }
 
 test "no tune comes again until all have been rung, and then the oldest does" {
-  heard = parade(Style.learn(seesaws, 3), plain, [], 70)
+  heard = parade(Style.learn(all_on(seesaws), 3), plain, [], 70)
   expect Set.of(heard[..32]).size == 32
   expect heard[32..] == heard[..38]
 }
 
 test "tunes that were rung under other pins don't crowd out the ones that are left" {
-  learned = Style.learn(seesaws, 3)
+  learned = Style.learn(all_on(seesaws), 3)
   low = Wishes { ..plain, pins: Pins { high_point: 4 } }
   before: List<Tune> = [spelled("C2 D2 C2 D2 C2 D2 C2 D2"), spelled("D2 C2 D2 C2 D2 C2 E2 C2")]
   expect compose(learned, low, before, each(0..5)) == spelled("D2 C2 D2 C2 D2 C2 D2 C2")
@@ -56,18 +57,18 @@ test "after any history, the tune is a new one or else the one that was heard lo
   for _ in 0..rng.below(16) { heard.push(all[rng.below(4)]) }
   rng.shuffle(edit heard)
 
-  tune = compose(Style.learn(seesaws, 3), few, heard, seed) else panic("a tune qualifies")
+  tune = compose(Style.learn(all_on(seesaws), 3), few, heard, seed) else panic("a tune qualifies")
   last_hearings = all.map(other => heard.find_last_where(it => it == other) else -1)
   expect all.find(tune).map(at => last_hearings[at]) == last_hearings.min()
 }
 
 test "the only tune that qualifies is rung every time" {
   only = Wishes { ..plain, pins: Pins { high_point: 4, last: 3 } }
-  expect Set.of(parade(Style.learn(seesaws, 3), only, [], 3)).size == 1
+  expect Set.of(parade(Style.learn(all_on(seesaws), 3), only, [], 3)).size == 1
 }
 
 test "a pair that was taught three times as often is drafted about three times as often" {
-  learned = Style.learn([seesaws[0], seesaws[0], seesaws[0], seesaws[1]], 3)
+  learned = Style.learn(all_on([seesaws[0], seesaws[0], seesaws[0], seesaws[1]]), 3)
   ways = Endings(learned, plain)
   var ds = 0, rng = random.new(1)
   for _ in 0..100 {
@@ -79,7 +80,7 @@ test "a pair that was taught three times as often is drafted about three times a
 }
 
 test "a note that opens no lesson opens a fifth as many drafts as one that does" {
-  learned = Style.learn([seesaws[0]], 3)
+  learned = Style.learn(all_on([seesaws[0]]), 3)
   ways = Endings(learned, plain)
   var ds = 0, rng = random.new(1)
   for _ in 0..600 {
@@ -93,7 +94,7 @@ test "of two tunes that are as likely, the less awkward is nearly always kept" {
   lessons: List<Tune> = [
     spelled("C2 D2 E2 F2"), spelled("F2 G2 A2 B2"), spelled("B2 C'4"), spelled("B2 C'1"),
   ]
-  learned = Style.learn(lessons, 4)
+  learned = Style.learn(all_on(lessons), 4)
   wishes = Wishes { ..plain, quote_limit: 4 }
   kept = List.filled_by(50, seed => compose(learned, wishes, [], seed))
 

@@ -1,7 +1,7 @@
 // What the numbers in the table of endings mean. Nothing here runs.
 import ./notes { Note, Tune }
 import ./progress { Progress, beginning, fits, has_reached }
-import ./rules { Wishes, has_every_tune, qualifies }
+import ./rules { Repertoire, Wishes, has_every_tune, qualifies }
 import ./style { Move, Style }
 
 pub spec fn ways_to_finish(style: Style, wishes: Wishes, from: Progress) -> Int {
@@ -77,8 +77,8 @@ proof fn one_more_tune(tunes: [Tune], tune: Tune, opening: [Note], moves: [Move]
   if moves.size > 0 { one_more_tune(tunes, tune, opening, moves[..moves.size - 1]) }
 }
 
-pub spec fn are_different_and_qualify(lessons: [Tune], wishes: Wishes, tunes: [Tune]) -> Bool {
-  tunes.all_distinct(tune => tune) and every tune in tunes { qualifies(lessons, wishes, tune) }
+pub spec fn are_different_and_qualify(known: Repertoire, wishes: Wishes, tunes: [Tune]) -> Bool {
+  tunes.all_distinct(tune => tune) and every tune in tunes { qualifies(known, wishes, tune) }
 }
 
 // Each tune that qualifies is one of the ways to finish, from any point along it.
@@ -89,7 +89,7 @@ pub proof fn no_tune_is_missed(
   so_far: [Note],
   at: Progress,
 ) {
-  require are_different_and_qualify(style.lessons, wishes, tunes)
+  require are_different_and_qualify(style.known, wishes, tunes)
   require has_reached(style, wishes, so_far, at)
   decreases wishes.note_count - at.written
   claim count_starting(tunes, so_far) <= ways_to_finish(style, wishes, at)
@@ -149,11 +149,11 @@ pub proof fn some_move_is_open(
 // A list of the tunes that qualify is complete just when it's as long as the count.
 pub proof fn count_is_exact(style: Style, wishes: Wishes, tunes: [Tune]) {
   require style.limit == wishes.quote_limit
-    and are_different_and_qualify(style.lessons, wishes, tunes)
+    and are_different_and_qualify(style.known, wishes, tunes)
 
   spec count = ways_to_finish(style, wishes, beginning(wishes))
   claim tunes.size <= count
-  claim (tunes.size == count) == has_every_tune(style.lessons, wishes, tunes)
+  claim (tunes.size == count) == has_every_tune(style.known, wishes, tunes)
 
   no_tune_is_missed(style, wishes, tunes, [], beginning(wishes))
   if tunes.size < count {
@@ -161,9 +161,9 @@ pub proof fn count_is_exact(style: Style, wishes: Wishes, tunes: [Tune]) {
   } else {
     // One more tune would make a list that's longer than the count.
     prove every tune: Tune {
-      not are_different_and_qualify(style.lessons, wishes, tunes + [tune])
+      not are_different_and_qualify(style.known, wishes, tunes + [tune])
     } by {
-      if are_different_and_qualify(style.lessons, wishes, tunes + [tune]) {
+      if are_different_and_qualify(style.known, wishes, tunes + [tune]) {
         no_tune_is_missed(style, wishes, tunes + [tune], [], beginning(wishes))
       }
     }
@@ -180,7 +180,7 @@ proof fn short_list_lacks_a_tune(
   require has_reached(style, wishes, so_far, at)
   require count_starting(tunes, so_far) < ways_to_finish(style, wishes, at)
   decreases wishes.note_count - at.written
-  claim not has_every_tune(style.lessons, wishes, tunes)
+  claim not has_every_tune(style.known, wishes, tunes)
 
   if at.written == wishes.note_count { return }
 

@@ -109,7 +109,7 @@ pub fn Endings.through(self, wishes: Wishes, progress: Progress, move: Move) -> 
 pub fn count_tunes(style: Style, wishes: Wishes) -> Int {
   require style.limit == wishes.quote_limit
   claim result == ways_to_finish(style, wishes, beginning(wishes))
-  claim (result > 0) == some_tune_qualifies(style.lessons, wishes)
+  claim (result > 0) == some_tune_qualifies(style.known, wishes)
   claim never panics
   claim terminates
 

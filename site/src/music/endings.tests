@@ -1,3 +1,4 @@
+import ../fixtures { all_on }
 import ./model
 import ./notes { Tune, spelled }
 import ./rules { Pins }
@@ -9,7 +10,11 @@ const d = 4
 const e = 5
 
 fn count(limit: rules.QuoteLimit, pins: Pins) -> Int {
-  count_tunes(Style.learn(seesaws, limit), Wishes { note_count: 8, quote_limit: limit, pins })
+  count_tunes(Style.learn(all_on(seesaws), limit), Wishes {
+    note_count: 8,
+    quote_limit: limit,
+    pins,
+  })
 }
 
 test "counts that were worked out by hand" {
@@ -29,6 +34,6 @@ test "pins that contradict each other leave no tune" {
 
 test "the count is the number of tunes that the slow model lists" (seed: u32) {
   drawn = model.small_case(seed)
-  style = Style.learn(drawn.lessons(), drawn.wishes.quote_limit)
+  style = Style.learn(drawn.repertoire(), drawn.wishes.quote_limit)
   expect count_tunes(style, drawn.wishes) == model.all_tunes(drawn).size
 }

@@ -1,15 +1,15 @@
 // What the bell remembers from one ring to the next, and so which tune it has on show.
 import ./notes { Tune }
 import ./piece { Piece, is_right_for }
-import ./rules { Wishes, is_new_if_possible, qualifies }
+import ./rules { Repertoire, Wishes, is_new_if_possible, qualifies }
 import ./setup { Setup }
 import ./style { Style }
 
 const tunes_remembered = 1000
 
 // A tune that was rung, and what it was written for.
-type Ring { tune: Tune, lessons: List<Tune>, wishes: Wishes, is_repeat: Bool }
-  claim qualifies(@lessons, @wishes, @tune)
+type Ring { tune: Tune, known: Repertoire, wishes: Wishes, is_repeat: Bool }
+  claim qualifies(@known, @wishes, @tune)
 
 // `heard` has the oldest tune first, and `seed` is for the tune that will be rung next.
 pub type Memory { heard: List<Tune>, seed: Int, latest: Ring? }
@@ -17,14 +17,15 @@ pub type Memory { heard: List<Tune>, seed: Int, latest: Ring? }
 
 pub fn Memory.new(seed: Int) -> Memory { Memory { heard: [], seed, latest: none } }
 
-// The latest tune stays on show until the lessons or the wishes change, and then the next one is.
+// The latest tune stays on show until the repertoire or the wishes change, and then the next one
+// is.
 pub fn Memory.on_show(self, setup: Setup, style: Style) -> Piece? {
-  require style.lessons == setup.lessons() and style.limit == setup.wishes.quote_limit
+  require style.known == setup.repertoire() and style.limit == setup.wishes.quote_limit
   claim is_right_for(setup, result)
   claim never panics
   claim terminates
 
-  if @latest is some(ring) and ring.lessons == style.lessons and ring.wishes == setup.wishes {
+  if @latest is some(ring) and ring.known == style.known and ring.wishes == setup.wishes {
     return piece.with_credits(setup, ring.tune)
   }
 
@@ -43,7 +44,7 @@ pub fn Memory.is_repeat(self, tune: Tune) -> Bool {
 
 // Returns the piece for the next visitor.
 pub fn Memory.ring(edit self, setup: Setup, style: Style, next_seed: Int) -> Piece? {
-  require style.lessons == setup.lessons() and style.limit == setup.wishes.quote_limit
+  require style.known == setup.repertoire() and style.limit == setup.wishes.quote_limit
   claim is_right_for(setup, result)
   claim never panics
   claim terminates
@@ -54,7 +55,7 @@ pub fn Memory.ring(edit self, setup: Setup, style: Style, next_seed: Int) -> Pie
   }
 
   claim if result is some(rung) {
-    is_new_if_possible(setup.lessons(), setup.wishes, old @heard, rung.notes)
+    is_new_if_possible(setup.repertoire(), setup.wishes, old @heard, rung.notes)
   }
 
   // The tune that's rung is then on show, and is remembered.
@@ -66,7 +67,7 @@ pub fn Memory.ring(edit self, setup: Setup, style: Style, next_seed: Int) -> Pie
 
   rung = try piece.compose(setup, style, @heard, @seed)
   is_repeat = @heard.has(rung.notes)
-  @latest = Ring { tune: rung.notes, lessons: style.lessons, wishes: setup.wishes, is_repeat }
+  @latest = Ring { tune: rung.notes, known: style.known, wishes: setup.wishes, is_repeat }
   @heard.push(rung.notes)
   if @heard.size > tunes_remembered { _ = @heard.remove(0) }
   @seed = next_seed

@@ -2,7 +2,7 @@ import ../fixtures { hill }
 import ./songbooks { Songbook }
 
 fn ring_for(edit memory: Memory, setup: Setup, visitors: Int, next_seed: Int = 0) -> List<Tune> {
-  style = Style.learn(setup.lessons(), setup.wishes.quote_limit)
+  style = Style.learn(setup.repertoire(), setup.wishes.quote_limit)
   var rung = List<Tune>()
   for _ in 0..visitors {
     rung.push(memory.ring(setup, style, next_seed)?.notes else panic("a tune qualifies"))

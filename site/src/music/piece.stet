@@ -15,11 +15,11 @@ pub data Piece { notes: Tune, quotes: List<Quote> }
 pub spec fn is_right_for(setup: Setup, answer: Piece?) -> Bool {
   match answer {
     some(piece) => {
-      qualifies(setup.lessons(), setup.wishes, piece.notes)
+      qualifies(setup.repertoire(), setup.wishes, piece.notes)
         and brings_no_jingle_back(piece, setup)
         and is_fully_credited(piece, setup)
     }
-    none => every tune: Tune { not qualifies(setup.lessons(), setup.wishes, tune) }
+    none => every tune: Tune { not qualifies(setup.repertoire(), setup.wishes, tune) }
   }
 }
 
@@ -32,10 +32,10 @@ spec fn brings_no_jingle_back(piece: Piece, setup: Setup) -> Bool {
 
 // Learning takes longer than composing, so the caller keeps the style from one piece to the next.
 pub fn compose(setup: Setup, style: Style, heard: [Tune], seed: Int) -> Piece? {
-  require style.lessons == setup.lessons() and style.limit == setup.wishes.quote_limit
+  require style.known == setup.repertoire() and style.limit == setup.wishes.quote_limit
   claim is_right_for(setup, result)
   claim if result is some(piece) {
-    is_new_if_possible(setup.lessons(), setup.wishes, heard, piece.notes)
+    is_new_if_possible(setup.repertoire(), setup.wishes, heard, piece.notes)
   }
 
   claim never panics
@@ -45,11 +45,11 @@ pub fn compose(setup: Setup, style: Style, heard: [Tune], seed: Int) -> Piece? {
 }
 
 pub fn with_credits(setup: Setup, tune: Tune) -> Piece {
-  proved require qualifies(setup.lessons(), setup.wishes, tune)
+  proved require qualifies(setup.repertoire(), setup.wishes, tune)
   claim result.notes == tune and is_fully_credited(result, setup)
 
   teachers = setup.teachers()
-  credits = quotes.trace_fragments(setup.lessons(), tune).map(fragment => Quote {
+  credits = quotes.trace_fragments(setup.repertoire().lessons, tune).map(fragment => Quote {
     start: fragment.start,
     size: fragment.end - fragment.start,
     jingle: teachers[fragment.source.lesson],

@@ -69,7 +69,7 @@ pub fn Pin.pull(self, take wishes: Wishes) -> Wishes {
 pub fn Pin.dead_ends(self, style: Style, wishes: Wishes) -> List<Pitch> {
   require style.limit == wishes.quote_limit
   claim every pitch: Pitch {
-    result.has(pitch) != some_tune_qualifies(style.lessons, @put(copy wishes, pitch))
+    result.has(pitch) != some_tune_qualifies(style.known, @put(copy wishes, pitch))
   }
 
   claim never panics

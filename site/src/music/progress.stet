@@ -35,8 +35,8 @@ pub spec fn has_reached(style: Style, wishes: Wishes, tune: [Note], progress: Pr
     and tune.size == progress.written
     and progress.written <= wishes.note_count
     and is_in_state(style, tune, progress.state)
-    and has_taught_pairs(style.lessons, tune)
-    and quotes_at_most(style.lessons, style.limit, melody_of(tune))
+    and has_taught_pairs(style.known.lessons, tune)
+    and quotes_at_most(style.known.jingles, style.limit, melody_of(tune))
     and all_fit(wishes, tune)
     and progress.has_peaked == has_peak(wishes, tune)
 }
@@ -44,7 +44,7 @@ pub spec fn has_reached(style: Style, wishes: Wishes, tune: [Note], progress: Pr
 spec fn is_in_state(style: Style, tune: [Note], state: Size) -> Bool {
   state < style.states.size
     and style.states[state].last == tune.last()
-    and is_echo(style.lessons, melody_of(tune), style.states[state].echo)
+    and is_echo(style.known.jingles, melody_of(tune), style.states[state].echo)
 }
 
 spec fn all_fit(wishes: Wishes, tune: [Note]) -> Bool {
@@ -70,9 +70,9 @@ pub proof fn move_breaks_no_rule(
 
   (melody, pitch) = (melody_of(tune), move.note.pitch)
   (before, after) = (style.states[progress.state].echo, style.states[move.to].echo)
-  echo.finds_the_echo(style.lessons, before + [pitch])
-  echo_is_enough(style.lessons, melody, before, pitch, after)
-  echoes_decide(style.lessons, style.limit, melody, pitch, after)
+  echo.finds_the_echo(style.known.jingles, before + [pitch])
+  echo_is_enough(style.known.jingles, melody, before, pitch, after)
+  echoes_decide(style.known.jingles, style.limit, melody, pitch, after)
   prove melody_of(tune + [move.note]) == melody + [pitch]
 }
 
@@ -83,24 +83,24 @@ pub proof fn fitting_honors_the_pins(wishes: Wishes, tune: [Note]) {
 
 pub proof fn next_note_has_a_move(style: Style, tune: [Note], at: Size, state: Size) {
   require at < tune.size and 2 <= tune.size <= rules.most_notes
-  require has_taught_pairs(style.lessons, tune)
-  require quotes_at_most(style.lessons, style.limit, melody_of(tune))
+  require has_taught_pairs(style.known.lessons, tune)
+  require quotes_at_most(style.known.jingles, style.limit, melody_of(tune))
   require is_in_state(style, tune[..at], state)
   claim any move in style.moves[state] { move.note == tune[at] }
 
   (so_far, pitch, before) = (melody_of(tune[..at]), tune[at].pitch, style.states[state].echo)
-  after = echo_of(style.lessons, before + [pitch])
-  echo.finds_the_echo(style.lessons, before + [pitch])
-  echo_is_enough(style.lessons, so_far, before, pitch, after)
+  after = echo_of(style.known.jingles, before + [pitch])
+  echo.finds_the_echo(style.known.jingles, before + [pitch])
+  echo_is_enough(style.known.jingles, so_far, before, pitch, after)
   prove after == melody_of(tune)[at + 1 - after.size..at + 1]
   prove after.size <= style.limit
 
   if at == 0 {
     // The first note is in a lesson, because it's half of a pair that is.
-    rules.part_is_copied(style.lessons, tune[0..2], 0, 1)
-    prove is_copied(style.lessons, [tune[0]])
+    rules.part_is_copied(style.known.lessons, tune[0..2], 0, 1)
+    prove is_copied(style.known.lessons, [tune[0]])
   } else {
     prove tune[at - 1..at + 1] == [tune[at - 1], tune[at]]
-    prove is_copied(style.lessons, tune[at - 1..at + 1])
+    prove is_copied(style.known.lessons, tune[at - 1..at + 1])
   }
 }

@@ -2,7 +2,9 @@
 import ./endings { count_tunes }
 import ./notes { Tune }
 import ./pinning { Pin }
-import ./rules { Wishes, fewest_notes, loosest_limit, most_notes, qualifies, some_tune_qualifies }
+import ./rules {
+  Repertoire, Wishes, fewest_notes, loosest_limit, most_notes, qualifies, some_tune_qualifies,
+}
 import ./setup
 import ./style { Style }
 
@@ -12,7 +14,7 @@ const loosest = Wishes { note_count: fewest_notes, quote_limit: loosest_limit }
 
 pub fn find(learned: Style, wishes: Wishes) -> List<Remedy> {
   require learned.limit == wishes.quote_limit
-  claim every remedy in result { some_tune_qualifies(learned.lessons, remedy.wishes) }
+  claim every remedy in result { some_tune_qualifies(learned.known, remedy.wishes) }
 
   // Taking an offer costs one pin or one limit, unless the only offer is to loosen everything.
   claim every remedy in result {
@@ -21,7 +23,7 @@ pub fn find(learned: Style, wishes: Wishes) -> List<Remedy> {
 
   // The owner is told to change the jingles only if no wishes at all would do.
   claim if result.is_empty() {
-    every other: Wishes { not some_tune_qualifies(learned.lessons, other) }
+    every other: Wishes { not some_tune_qualifies(learned.known, other) }
   }
 
   claim never panics
@@ -31,12 +33,12 @@ pub fn find(learned: Style, wishes: Wishes) -> List<Remedy> {
     attempt(learned, pin.pull(copy wishes), "Unpin the {pin.title.lower_ascii()}")
   })
 
-  if looser_limit(learned.lessons, wishes) is some(remedy) { found.push(remedy) }
+  if looser_limit(learned.known, wishes) is some(remedy) { found.push(remedy) }
   if nearest_length(learned, wishes) is some(remedy) { found.push(remedy) }
   if not found.is_empty() { return found }
 
-  proof nothing_is_looser(learned.lessons)
-  freest = Style.learn(learned.lessons, loosest_limit)
+  proof nothing_is_looser(learned.known)
+  freest = Style.learn(learned.known, loosest_limit)
   if attempt(freest, loosest, "Loosen everything") is some(remedy) { [remedy] } else { [] }
 }
 
@@ -52,29 +54,29 @@ spec fn is_one_change(from: Wishes, to: Wishes) -> Bool {
   changes.count(is_changed => is_changed) <= 1
 }
 
-proof fn nothing_is_looser(lessons: [Tune]) {
+proof fn nothing_is_looser(known: Repertoire) {
   claim every other: Wishes {
-    if some_tune_qualifies(lessons, other) { some_tune_qualifies(lessons, loosest) }
+    if some_tune_qualifies(known, other) { some_tune_qualifies(known, loosest) }
   }
 
   prove every other: Wishes {
     every tune: Tune {
-      if qualifies(lessons, other, tune) { some_tune_qualifies(lessons, loosest) }
+      if qualifies(known, other, tune) { some_tune_qualifies(known, loosest) }
     }
   } by {
     // The start of any tune that qualifies under any wishes qualifies under the loosest.
-    prove qualifies(lessons, loosest, tune[..fewest_notes])
+    prove qualifies(known, loosest, tune[..fewest_notes])
   }
 }
 
-fn looser_limit(lessons: [Tune], wishes: Wishes) -> Remedy? {
-  proved require setup.fit_in_the_bell(lessons)
-  claim if result is some(remedy) { some_tune_qualifies(lessons, remedy.wishes) }
+fn looser_limit(known: Repertoire, wishes: Wishes) -> Remedy? {
+  proved require setup.can_hold(known)
+  claim if result is some(remedy) { some_tune_qualifies(known, remedy.wishes) }
   claim if result is some(remedy) { is_one_change(wishes, remedy.wishes) }
 
   for limit in wishes.quote_limit + 1..=loosest_limit {
     changed = Wishes { ..wishes, quote_limit: limit }
-    remedy = attempt(Style.learn(lessons, limit), changed, "Quote up to {limit} notes")
+    remedy = attempt(Style.learn(known, limit), changed, "Quote up to {limit} notes")
     if remedy is not none { return remedy }
   }
 

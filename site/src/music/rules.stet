@@ -20,11 +20,15 @@ pub data Pins { opening: List<Pitch> = [], high_point: Pitch? = none, last: Pitc
 
 pub data Wishes { note_count: NoteCount, quote_limit: QuoteLimit, pins: Pins = Pins {} }
 
+// The tunes that the bell knows. Its lessons teach it pairs, and are the jingles that are switched
+// on. The quotation limit covers all its jingles, on or off.
+pub data Repertoire { lessons: List<Tune>, jingles: List<Tune> }
+
 pub spec fn occurs_at(run: [Note], lesson: [Note], start: Int) -> Bool {
   0 <= start <= lesson.size - run.size and lesson[start..start + run.size] == run
 }
 
-// A lesson is a teaching tune. A run is copied if a lesson has just those notes, in a row.
+// A run is copied if a lesson has just those notes, in a row.
 pub spec fn is_copied(lessons: [Tune], run: [Note]) -> Bool {
   any lesson in 0..lessons.size {
     any start in 0..=lessons[lesson].size { occurs_at(run, lessons[lesson], start) }
@@ -80,32 +84,37 @@ pub spec fn honors(pins: Pins, tune: [Note]) -> Bool {
   opens and peaks and closes
 }
 
-pub spec fn qualifies(lessons: [Tune], wishes: Wishes, tune: [Note]) -> Bool {
+pub spec fn qualifies(known: Repertoire, wishes: Wishes, tune: [Note]) -> Bool {
   tune.size == wishes.note_count
-    and has_taught_pairs(lessons, tune)
-    and quotes_at_most(lessons, wishes.quote_limit, melody_of(tune))
+    and has_taught_pairs(known.lessons, tune)
+    and quotes_at_most(known.jingles, wishes.quote_limit, melody_of(tune))
     and honors(wishes.pins, tune)
 }
 
-pub spec fn some_tune_qualifies(lessons: [Tune], wishes: Wishes) -> Bool {
-  any tune: Tune { qualifies(lessons, wishes, tune) }
+pub spec fn some_tune_qualifies(known: Repertoire, wishes: Wishes) -> Bool {
+  any tune: Tune { qualifies(known, wishes, tune) }
 }
 
-pub spec fn has_every_tune(lessons: [Tune], wishes: Wishes, tunes: [Tune]) -> Bool {
+pub spec fn has_every_tune(known: Repertoire, wishes: Wishes, tunes: [Tune]) -> Bool {
   every tune: Tune {
-    if qualifies(lessons, wishes, tune) {
+    if qualifies(known, wishes, tune) {
       any listed in tunes { listed == tune }
     }
   }
 }
 
 // Nobody should hear an old tune while there's a new one to be had.
-pub spec fn is_new_if_possible(lessons: [Tune], wishes: Wishes, heard: [Tune], tune: Tune) -> Bool {
-  (every earlier in heard { earlier != tune }) or has_every_tune(lessons, wishes, heard)
+pub spec fn is_new_if_possible(
+  known: Repertoire,
+  wishes: Wishes,
+  heard: [Tune],
+  tune: Tune,
+) -> Bool {
+  (every earlier in heard { earlier != tune }) or has_every_tune(known, wishes, heard)
 }
 
 // The harm that the owner wants to escape is hearing the same old jingle again, in any rhythm.
-pub proof fn is_never_a_lesson(lessons: [Tune], wishes: Wishes, lesson: Size, tune: Tune) {
-  require lesson < lessons.size and melody_of(tune) == melody_of(lessons[lesson])
-  claim not qualifies(lessons, wishes, tune)
+pub proof fn is_never_a_jingle(known: Repertoire, wishes: Wishes, jingle: Size, tune: Tune) {
+  require jingle < known.jingles.size and melody_of(tune) == melody_of(known.jingles[jingle])
+  claim not qualifies(known, wishes, tune)
 }

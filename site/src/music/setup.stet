@@ -1,7 +1,7 @@
 // Everything that the owner has told the bell.
 import json { Json }
 import ./notes { Tune }
-import ./rules { Wishes }
+import ./rules { Repertoire, Wishes }
 
 // Each jingle has a color of its own, which also identifies it. So there can be six.
 pub type Ink = amber | coral | mint | sky | lilac | lime
@@ -9,8 +9,12 @@ pub type Ink = amber | coral | mint | sky | lilac | lime
 pub const most_jingles = 6
 pub const longest_jingle = 16
 
-pub fn fit_in_the_bell(lessons: [Tune]) -> Bool {
-  lessons.size <= most_jingles and lessons.all(lesson => lesson.size <= longest_jingle)
+pub fn fit_in_the_bell(tunes: [Tune]) -> Bool {
+  tunes.size <= most_jingles and tunes.all(tune => tune.size <= longest_jingle)
+}
+
+pub fn can_hold(known: Repertoire) -> Bool {
+  fit_in_the_bell(known.lessons) and fit_in_the_bell(known.jingles)
 }
 
 pub data Jingle { key ink: Ink, name: Text, notes: Tune = [], is_taught: Bool = true }
@@ -32,19 +36,24 @@ pub fn Setup.jingle(self, ink: Ink) -> Jingle? { @jingles.first_where(it => it.i
 
 pub fn Setup.teachers(self) -> List<Jingle> { @jingles.filter(jingle => jingle.is_taught) }
 
-pub fn Setup.lessons(self) -> List<Tune> {
+pub fn Setup.repertoire(self) -> Repertoire {
   claim every jingle in @jingles {
-    if jingle.is_taught { result.has(jingle.notes) }
+    if jingle.is_taught { result.lessons.has(jingle.notes) }
   }
 
-  claim every lesson in result {
+  claim every lesson in result.lessons {
     any jingle in @jingles { jingle.is_taught and jingle.notes == lesson }
   }
 
-  claim fit_in_the_bell(result)
+  claim result.jingles.size == @jingles.size
+  claim every at, jingle in @jingles { result.jingles[at] == jingle.notes }
+  claim can_hold(result)
 
   proof inks_limit_the_jingles(@jingles)
-  @teachers().map(jingle => jingle.notes)
+  Repertoire {
+    lessons: @teachers().map(jingle => jingle.notes),
+    jingles: @jingles.map(jingle => jingle.notes),
+  }
 }
 
 proof fn inks_limit_the_jingles(jingles: List<Jingle>) {

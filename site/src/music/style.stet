@@ -4,8 +4,8 @@
 import ./echo { echo_after, echo_of }
 import ./notes { Note, Pitch, Tune }
 import ./quotes
-import ./rules { QuoteLimit, is_copied, is_quotation }
-import ./setup { fit_in_the_bell, longest_jingle, most_jingles }
+import ./rules { QuoteLimit, Repertoire, is_copied, is_quotation }
+import ./setup { can_hold, fit_in_the_bell, longest_jingle, most_jingles }
 
 // The last note decides which pairs were taught, and the echo which pitches would quote too much.
 pub data State { last: Note?, echo: List<Pitch> }
@@ -16,16 +16,16 @@ pub data Move { note: Note, to: Size, times_heard: Times }
 pub type Times = Int where 0 <= it <= most_jingles * longest_jingle
 
 pub type Style {
-  pub readonly lessons: List<Tune>,
+  pub readonly known: Repertoire,
   pub readonly limit: QuoteLimit,
   pub readonly states: List<State>,
   pub readonly moves: List<List<Move>>,
 }
-  claim fit_in_the_bell(@lessons)
+  claim can_hold(@known)
   claim @moves.size == @states.size and @states.size > 0
   claim @states[0].last is none and @states[0].echo.is_empty()
   claim every state in 0..@moves.size {
-    are_the_moves(@lessons, @limit, @states, @states[state], @moves[state])
+    are_the_moves(@known, @limit, @states, @states[state], @moves[state])
   }
 
 // Any note of a lesson may open a tune.
@@ -33,13 +33,14 @@ pub spec fn may_follow(lessons: [Tune], last: Note?, note: Note) -> Bool {
   if last is some(before) { is_copied(lessons, [before, note]) } else { is_copied(lessons, [note]) }
 }
 
-spec fn is_allowed(lessons: [Tune], limit: QuoteLimit, from: State, note: Note) -> Bool {
-  may_follow(lessons, from.last, note) and echo_of(lessons, from.echo + [note.pitch]).size <= limit
+spec fn is_allowed(known: Repertoire, limit: QuoteLimit, from: State, note: Note) -> Bool {
+  may_follow(known.lessons, from.last, note)
+    and echo_of(known.jingles, from.echo + [note.pitch]).size <= limit
 }
 
 // Each move is allowed and leads to the right state, and each note that's allowed has one move.
 pub spec fn are_the_moves(
-  lessons: [Tune],
+  known: Repertoire,
   limit: QuoteLimit,
   states: [State],
   from: State,
@@ -48,28 +49,28 @@ pub spec fn are_the_moves(
   (every move in moves {
     move.to < states.size
       and states[move.to].last == move.note
-      and states[move.to].echo == echo_of(lessons, from.echo + [move.note.pitch])
-      and is_allowed(lessons, limit, from, move.note)
+      and states[move.to].echo == echo_of(known.jingles, from.echo + [move.note.pitch])
+      and is_allowed(known, limit, from, move.note)
   })
     and moves.all_distinct(move => move.note)
-    and every note: Note { is_offered(lessons, limit, from, moves, note) }
+    and every note: Note { is_offered(known, limit, from, moves, note) }
 }
 
 spec fn is_offered(
-  lessons: [Tune],
+  known: Repertoire,
   limit: QuoteLimit,
   from: State,
   moves: [Move],
   note: Note,
 ) -> Bool {
-  if is_allowed(lessons, limit, from, note) {
+  if is_allowed(known, limit, from, note) {
     any move in moves { move.note == note }
   }
 }
 
-pub fn Style.learn(lessons: [Tune], limit: QuoteLimit) -> Style {
-  require fit_in_the_bell(lessons)
-  claim result.lessons == lessons and result.limit == limit
+pub fn Style.learn(known: Repertoire, limit: QuoteLimit) -> Style {
+  require can_hold(known)
+  claim result.known == known and result.limit == limit
   claim never panics
   claim terminates
 
@@ -77,15 +78,15 @@ pub fn Style.learn(lessons: [Tune], limit: QuoteLimit) -> Style {
   var moves = List<List<Move>>()
   while moves.size < states.size {
     // This ends because no state is listed twice, and the jingles have only so many runs.
-    invariant are_different_states(lessons, states)
+    invariant are_different_states(known.jingles, states)
     decreases max(most_states - moves.size, 0)
 
-    proof states_run_out(lessons, states)
+    proof states_run_out(known.jingles, states)
     from = copy states[moves.size]
-    moves.push(explore(lessons, limit, edit states, from))
+    moves.push(explore(known, limit, edit states, from))
   }
 
-  Style { lessons, limit, states, moves }
+  Style { known, limit, states, moves }
 }
 
 spec fn are_different_states(jingles: [Tune], states: [State]) -> Bool {
@@ -118,29 +119,31 @@ proof fn states_run_out(jingles: [Tune], states: [State]) {
 
 // Finds the moves from one state, and adds any new states that they lead to.
 fn explore(
-  lessons: [Tune],
+  known: Repertoire,
   limit: QuoteLimit,
   edit states: List<State>,
   from: State,
 ) -> List<Move> {
-  proved require fit_in_the_bell(lessons)
-  claim are_the_moves(lessons, limit, states, from, result)
+  proved require can_hold(known)
+  claim are_the_moves(known, limit, states, from, result)
   claim states.starts_with(old states)
-  claim if are_different_states(lessons, old states) { are_different_states(lessons, states) }
+  claim if are_different_states(known.jingles, old states) {
+    are_different_states(known.jingles, states)
+  }
 
   var moves = List<Move>()
   candidates = every_note()
   for tried, note in candidates {
     invariant every move in moves { candidates[..tried].has(move.note) }
     invariant every earlier in candidates[..tried] {
-      is_offered(lessons, limit, from, moves, earlier)
+      is_offered(known, limit, from, moves, earlier)
     }
 
-    if not was_taught(lessons, from.last, note) { continue }
-    next = echo_after(lessons, from.echo, note.pitch)
+    if not was_taught(known.lessons, from.last, note) { continue }
+    next = echo_after(known.jingles, from.echo, note.pitch)
     if next.size <= limit {
       to = find_or_add(edit states, State { last: note, echo: next })
-      moves.push(Move { note, to, times_heard: times_heard(lessons, from.last, note) })
+      moves.push(Move { note, to, times_heard: times_heard(known.lessons, from.last, note) })
     }
   }
 

@@ -8,10 +8,10 @@ import ./owner
 
 var remembered = Memory(new_seed())
 
-live lessons = owner.setup.lessons()
+live known = owner.setup.repertoire()
 live quote_limit = owner.wishes.quote_limit
 
-pub live learned = Style.learn(@lessons, @quote_limit)
+pub live learned = Style.learn(@known, @quote_limit)
 pub live tune_count = endings.count_tunes(@learned, owner.wishes)
 pub live current = @remembered.on_show(owner.setup, @learned)
 pub live has_rung_current = @current is some(shown) and @remembered.has_just_rung(shown.notes)

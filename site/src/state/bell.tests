@@ -1,7 +1,8 @@
 import test_tabs { open_tab }
 import ../audio/speaker { Speaker }
-import ../fixtures { Ear, open_with, played, round_beside }
+import ../fixtures { Ear, letters, open_with, played, round_beside, tune_shown }
 import ../music/notes { spelled }
+import ../music/rules { Pins }
 import ../music/songbooks { Songbook }
 
 with test_tabs, Speaker = Ear {}
@@ -34,4 +35,27 @@ test "a jingle that's switched off isn't rung, though another teaches all its pa
   expect Set.of(played())
     == Set.of([spelled("D2 E2 C2 D2 E2 C2 D2 E2"), spelled("E2 C2 D2 E2 C2 D2 E2 C2")])
   expect tab.is_visible("All 2 tunes that qualify have been rung, so they're coming round again.")
+}
+
+test "a switched-off jingle in another key rules out no tune" {
+  expect open_with(round_beside("G2 A2 B2 G2 A2 B2 G2 A2")).is_visible("One of 3 that qualify.")
+}
+
+test "a jingle limits quotations while it's switched off, but not once it's deleted" {
+  tab = open_with(Songbook.fairground.setup())
+  tab.click("Teach Helter-Skelter")
+  expect tab.is_visible("One of 74 that qualify.")
+  tab.click("Delete Helter-Skelter")
+  expect tab.is_visible("One of 124 that qualify.")
+}
+
+test "a note that's added to a switched-off jingle takes the rung tune off show at once" {
+  tab = open_with(round_beside("C1 D1 E1 C1 D1 E1 C1", pins: Pins { opening: [3] }))
+  for label in ["Ring the bell", "Edit Stale"] { tab.click(label) }
+  expect tune_shown(tab) == "CDECDECD"
+  tab.click("Write: D")
+  expect tune_shown(tab) == "" and tab.is_visible("The bell has 0 tunes to ring.")
+  for label in ["Done", "Play tune 1"] { tab.click(label) }
+  expect tab.is_visible("No tune qualifies") and letters(tab, ".visit .bar") == "CDECDECD"
+  expect played().last() == spelled("C2 D2 E2 C2 D2 E2 C2 D2")
 }

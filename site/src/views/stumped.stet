@@ -4,7 +4,7 @@ import ../state/bell
 import ../state/owner
 
 pub view Stumped() {
-  live lessons = owner.setup.lessons()
+  live lessons = owner.setup.repertoire().lessons
   live offers = remedies.find(bell.learned, owner.wishes)
 
   <div class="stumped">

@@ -1,6 +1,6 @@
 import test_tabs { css, open_tab, wait }
 import ../audio/speaker { Speaker }
-import ../fixtures { Ear, hill, letters, open_with, played, tune_shown }
+import ../fixtures { Ear, hill, letters, open_with, played, round_beside, tune_shown }
 import ../music/notes { spelled }
 
 with test_tabs, Speaker = Ear {}
@@ -33,6 +33,13 @@ test "a key is hollow just when it would leave no tune" {
   expect tab.is_visible("No tune qualifies") and tab.is_disabled("Ring the bell")
   tab.click("Unpin: Last note")
   expect tune_shown(tab) == "DEFGCBEC" and tab.is_visible("This is the only tune that qualifies.")
+}
+
+test "a key is hollow if its only tune is a switched-off jingle in another rhythm" {
+  tab = open_with(round_beside("C1 D3 E1 C4 D1 E1 C3 D4"))
+  expect letters(tab, ".keyboard-opening :not(.dead-end)") == "DE"
+  expect letters(tab, ".keyboard-last :not(.dead-end)") == "CE"
+  expect tab.has_text(css(".house-rules"), "switched on or off, whatever the durations")
 }
 
 test "an opening stops at four notes" {
