@@ -11,7 +11,7 @@ Teach a doorbell a few jingles, and it rings a new one in their style for every 
 
 - **Ring the bell** for one visitor, or **start the parade**.
 - The **underlines** say which jingle taught each fragment. Point at one to see its notes in that jingle, or click to hear them. A two-colored note is where the bell crossed from one jingle to another.
-- **Pin** an opening, a high point or a last note, and set the quotation limit and the tune's length. A hollow key would leave no tune. If none qualifies, the bell says so, and offers changes that would help.
+- **Pin** an opening, a high point or a last note, and set the quotation limit and the tune's length. A hollow key would leave no tune. If none qualifies, the bell says so, and offers changes that would help. If one would qualify without the switched-off jingles, it says that they stand in the way.
 - **Write a jingle**, change one, switch one off, or open another songbook, which asks before it replaces anything of yours. The bell holds six jingles of up to 16 notes, and drops one that's left with none.
 - Jingles, pins and limits are kept in the browser. **Undo** takes back a change to them, until you reload or change them in another tab. In the editor, Undo and Redo stop at a change to anything but the open jingle.
 - The **guest book** has the last eight tunes, as they were rung. Any of them can be saved as a WAV file.
@@ -26,6 +26,7 @@ The brief leaves some words open, and the page reads them like this.
 - A *pin* fixes only a pitch. An opening is up to four of them. A high point has to be reached somewhere, and never passed.
 - A tune has 8 to 16 notes. The quotation limit is from 2 to 7 notes, since every pair is itself a quotation. At 2 there is often no tune.
 - The limit covers every jingle in the bell, on or off. One that's switched off teaches no pairs and gets no underline, and one that's deleted counts for nothing.
+- When it would take both deleting the switched-off jingles and changing the pins or limits to get a tune, the page says that, and not that the jingles don't join up.
 - A tune that was rung stays on show until the notes of any jingle, on or off, the switches, the pins or the limits change. Then the next visitor's tune is shown, unless they're changed back. The guest book keeps a tune that no longer qualifies.
 - A reload forgets the rung tunes and the guest book, and each tab has its own.
 - Delete doesn't ask first.
@@ -47,6 +48,7 @@ These are proved of the functions behind the controls.
 
 - Putting a pin in or taking it out changes just that pin. The pitches that are listed as dead ends for a pin are just those that would leave no tune.
 - Each change that's offered leaves a tune to ring, and touches only one pin or limit, unless the one offer is to loosen everything. There's no offer only if no pins, limit or length would do.
+- The answer to whether a tune would qualify with only the switched-on jingles is right.
 - Adding, changing or deleting a jingle loses none of the others.
 
 The proofs stop at the edge of music/. They say nothing of what the page draws, plays or stores, or of whether it passes those functions the right values. Nor do they cover how long a call takes, or running out of memory. `stet prove` lists as assumed that `Memory.on_show` returns, which is proved never to panic and always to end.
@@ -58,7 +60,7 @@ The proofs stop at the edge of music/. They say nothing of what the page draws, 
 
 ### Only tested
 
-- That the page draws and plays the tune that was composed, that its controls set the pins that they name, and that it says when there's no tune.
+- That the page draws and plays the tune that was composed, that its controls set the pins that they name, and that it says when there's no tune, and why.
 - That the bell makes a sound. [test/listen.py](test/listen.py) records what the built page sends to Chromium's audio output. A ring has to match its WAV file sample for sample, and stopping the parade has to silence it.
 - That the keys which leave no tune are painted hollow, and no others ([test/hollow.py](test/hollow.py)).
 - That jingles and settings outlast a crash of the browser. [test/crash.py](test/crash.py) kills Chromium two seconds after a change.

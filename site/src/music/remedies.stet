@@ -10,7 +10,7 @@ import ./style { Style }
 
 pub data Remedy { key advice: Text, wishes: Wishes, tune_count: Int }
 
-const loosest = Wishes { note_count: fewest_notes, quote_limit: loosest_limit }
+pub const loosest = Wishes { note_count: fewest_notes, quote_limit: loosest_limit }
 
 pub fn find(learned: Style, wishes: Wishes) -> List<Remedy> {
   require learned.limit == wishes.quote_limit
@@ -40,6 +40,17 @@ pub fn find(learned: Style, wishes: Wishes) -> List<Remedy> {
   proof nothing_is_looser(learned.known)
   freest = Style.learn(learned.known, loosest_limit)
   if attempt(freest, loosest, "Loosen everything") is some(remedy) { [remedy] } else { [] }
+}
+
+// Whether a tune would qualify if the jingles that are switched off were deleted.
+pub fn lessons_alone_have_a_tune(lessons: List<Tune>, wishes: Wishes) -> Bool {
+  require setup.fit_in_the_bell(lessons)
+  claim result == some_tune_qualifies(Repertoire { lessons, jingles: lessons }, wishes)
+  claim never panics
+  claim terminates
+
+  alone = Repertoire { lessons, jingles: lessons }
+  count_tunes(Style.learn(alone, wishes.quote_limit), wishes) > 0
 }
 
 spec fn is_one_change(from: Wishes, to: Wishes) -> Bool {

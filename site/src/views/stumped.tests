@@ -1,5 +1,5 @@
 import test_tabs { css }
-import ../fixtures { hill, open_with, tune_shown }
+import ../fixtures { hill, open_with, round_beside, tune_shown }
 import ../music/rules { Pins }
 import ../music/songbooks { Songbook }
 
@@ -42,4 +42,37 @@ test "a limit of 2 leaves Haunted house no tune, and the offers have exact count
   expect tab.is_visible("No tune qualifies")
   expect tab.texts(css(".offers button"))
     == ["Unpin the last note 985 tunes", "Quote up to 3 notes 8,015 tunes"]
+}
+
+// This has all three tunes of the round in it.
+const long_round = "C2 D2 E2 C2 D2 E2 C2 D2 E2 C2"
+const in_the_way = "A switched-off jingle stands in the way"
+
+test "a switched-off jingle that rules out every tune is blamed, and not the others" {
+  tab = open_with(round_beside(long_round))
+  expect tab.is_visible("No tune qualifies") and tab.count(css(".offers button")) == 0
+  expect tab.has_text(css(".stumped"), in_the_way) and not tab.has_text(css(".stumped"), "join up")
+  tab.click("Delete Stale")
+  expect tab.is_visible("One of 3 that qualify.")
+}
+
+test "a switched-off jingle is blamed beside the offers, which keep clear of it" {
+  tab = open_with(round_beside("C1 D1 E1 C1 D1 E1 C1 D1", pins: Pins { opening: [3] }))
+  expect tab.has_text(css(".stumped"), in_the_way)
+  expect tab.texts(css(".offers button")) == ["Unpin the opening 2 tunes"]
+  for label in ["Edit Stale", "Erase"] { tab.click(label) }
+  expect tune_shown(tab) == "CDECDECD"
+}
+
+test "a switched-off jingle isn't blamed if deleting it would give no tune" {
+  tab = open_with(round_beside("C1 D1 E1 C1 D1 E1 C1 D1", pins: Pins { last: 7 }))
+  expect not tab.has_text(css(".stumped"), "switched")
+  expect tab.texts(css(".offers button")) == ["Unpin the last note 2 tunes"]
+}
+
+test "if a switched-off jingle and a pin each rule out every tune, the bell says to mend both" {
+  tab = open_with(round_beside(long_round, pins: Pins { last: 7 }))
+  expect tab.has_text(css(".stumped"), "These jingles join up, but")
+  tab.click("Delete Stale")
+  expect tab.texts(css(".offers button")) == ["Unpin the last note 3 tunes"]
 }
