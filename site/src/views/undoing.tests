@@ -1,4 +1,4 @@
-import test_tabs { BrowserTab, css }
+import test_tabs { BrowserTab, css, open_tab }
 import ../audio/speaker { Speaker }
 import ../fixtures { Ear, hill, letters, open_with, saved_setup }
 import ../music/songbooks { Songbook }
@@ -36,6 +36,12 @@ test "a name that's typed over comes back by Undo, though naming it was the chan
 
   tab.click("Undo")
   expect letters(tab, ".jingle.ink-amber h3") == "Grandma's waltz"
+}
+
+test "Undo brings back a deleted jingle, though a new one was opened and left since" {
+  tab = open_tab("/")
+  for label in ["Delete Lullaby", "Write a jingle", "Done", "Undo"] { tab.click(label) }
+  expect tab.texts(css(".jingle h3")) == ["Westminster", "Hopscotch", "Fanfare", "Lullaby"]
 }
 
 test "each drag of a slider is one step to undo" {
