@@ -108,6 +108,27 @@ test "each Undo takes back just one thing that the owner did" {
   expect saved_setup(tab) == hill()
 }
 
+test "a visit to the editor that changes nothing leaves the jingles, Undo and Redo as they were" {
+  tab = open_with(hill())
+  carry_out(tab, each_deed(), 0)
+  between = saved_setup(tab)
+  for label in ["Delete Down", "Undo"] { tab.click(label) }
+
+  for way_in in ["Edit Up", "Write a jingle"] {
+    for is_done in [true, false] {
+      for label in [way_in, "Name", "2 beats", "Previous note"] { tab.click(label) }
+      for key in ["right", "up"] { tab.press(key) }
+      expect saved_setup(tab) == between
+      if is_done { tab.click("Done") } else { tab.press("escape") }
+    }
+  }
+
+  for (label, restored) in [("Redo", between.without(:mint)), ("Undo", between), ("Undo", hill())] {
+    tab.click(label)
+    expect saved_setup(tab) == restored
+  }
+}
+
 // Undo doesn't outlast a reload, so it isn't enough here.
 test "whatever the owner has changed, a songbook asks before it replaces it" {
   tab = open_with(Songbook.front_porch.setup())
