@@ -30,6 +30,7 @@ The brief leaves some words open, and the page reads them like this.
 - A tune that was rung stays on show until the notes of any jingle, on or off, the switches, the pins or the limits change. Then the next visitor's tune is shown, unless they're changed back. The guest book keeps a tune that no longer qualifies.
 - A reload forgets the rung tunes and the guest book, and each tab has its own.
 - Delete doesn't ask first.
+- A new jingle joins the bell when it's first written in or renamed, so opening one and leaving it untouched is nothing to undo. On its blank sheet, Undo just closes the editor. Dropping a jingle that was emptied, or only named, is a step, and Undo brings back its card.
 
 ### Proved
 

@@ -89,10 +89,32 @@ test "a jingle that's left with no notes is dropped" {
 test "undoing a new jingle closes its editor for good" {
   tab = open_with(hill())
   tab.click("Write a jingle")
-  expect tab.is_visible(role(:dialog))
+  for key in ["c", "ctrl+z"] { tab.press(key) }
+  expect tab.is_visible(role(:dialog)) and letters(tab, ".written") == ""
   tab.press("ctrl+z")
   tab.click("Redo")
-  expect not tab.is_visible(role(:dialog))
+  expect not tab.is_visible(role(:dialog)) and letters(tab, ".jingle.ink-sky .bar") == "C"
+}
+
+test "two tabs that open a new jingle at once each write their own" {
+  first = open_with(hill())
+  second = open_tab("/")
+  for tab in [first, second] { tab.click("Write a jingle") }
+  for (tab, key) in [(first, "c"), (second, "e"), (first, "d")] { tab.press(key) }
+  expect letters(first, ".written") == "CD" and letters(second, ".written") == "E"
+  expect first.texts(css(".jingle h3"))[3..] == ["My sky jingle", "My lilac jingle"]
+}
+
+test "a blank sheet closes for good if another tab fills the bell" {
+  first = open_tab("/")
+  second = open_tab("/")
+  first.click("Write a jingle")
+  for _ in 0..2 {
+    for label in ["Write a jingle", "Write: C", "Done"] { second.click(label) }
+  }
+
+  second.click("Delete Lullaby")
+  expect not first.is_visible(role(:dialog)) and first.count(css(".jingle")) == 5
 }
 
 test "a jingle holds sixteen notes, and the bell holds six jingles" {

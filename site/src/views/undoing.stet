@@ -12,23 +12,21 @@ const commands = [
 
 var listener = shortcuts.Listener()
 
-live open_ink = desk.jingle?.ink
-
 pub fn hear_key(key: KeyEvent) {
-  if @listener.press(key, commands) is some(step) { owner.take_step(step, @open_ink) }
+  if @listener.press(key, commands) is some(step) { desk.take_step(step) }
 }
 
 pub view UndoButtons() {
   <IconButton
     icon={icons.undo_2}
     verb="Undo"
-    disabled={not owner.can_take(:back, @open_ink)}
-    on.click={owner.take_step(:back, @open_ink)}
+    disabled={not desk.can_take(:back)}
+    on.click={desk.take_step(:back)}
   />
   <IconButton
     icon={icons.redo_2}
     verb="Redo"
-    disabled={not owner.can_take(:forward, @open_ink)}
-    on.click={owner.take_step(:forward, @open_ink)}
+    disabled={not desk.can_take(:forward)}
+    on.click={desk.take_step(:forward)}
   />
 }

@@ -44,6 +44,30 @@ test "Undo brings back a deleted jingle, though a new one was opened and left si
   expect tab.texts(css(".jingle h3")) == ["Westminster", "Hopscotch", "Fanfare", "Lullaby"]
 }
 
+test "a new jingle's first note can be undone and redone, and undoing it leaves no card" {
+  tab = open_with(hill())
+  tab.click("Write a jingle")
+  for key in "c ctrl+z ctrl+shift+z escape".words() { tab.press(key) }
+  expect letters(tab, ".jingle.ink-sky .bar") == "C"
+  tab.click("Undo")
+  expect saved_setup(tab) == hill() and tab.is_disabled("Undo")
+}
+
+test "a blank sheet doesn't undo or redo its way into another jingle of its color" {
+  tab = open_with(hill())
+  for label in ["Delete Down", "Write a jingle", "Write: C", "Done", "Undo", "Write a jingle"] {
+    tab.click(label)
+  }
+
+  for key in ["ctrl+shift+z", "ctrl+z"] {
+    tab.press(key)
+    expect saved_setup(tab) == hill().without(:mint)
+  }
+
+  tab.click("Undo")
+  expect saved_setup(tab) == hill()
+}
+
 test "each drag of a slider is one step to undo" {
   tab = open_with(hill())
   box = tab.bounding_box("Tune length")
