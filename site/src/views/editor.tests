@@ -29,6 +29,15 @@ test "a jingle can be typed, and Escape keeps what was written" {
   expect played().last() == spelled("C2 E1 G4")
 }
 
+test "capital letters write notes" {
+  tab = open_tab("/")
+  tab.click("Write a jingle")
+  for key in ["shift+c", "shift+e", "g"] { tab.press(key) }
+  expect letters(tab, ".written") == "CEG"
+  tab.click("Play")
+  expect played().last() == spelled("C2 E2 G2")
+}
+
 test "the buttons alone can change a note in the middle" {
   tab = open_with(hill())
   tab.click("Edit Over")
