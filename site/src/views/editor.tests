@@ -38,6 +38,17 @@ test "capital letters write notes" {
   expect played().last() == spelled("C2 E2 G2")
 }
 
+test "each of A to G writes its note, with or without Shift, except in the name" {
+  tab = open_with(hill())
+  tab.click("Write a jingle")
+  held = each("", "shift+")
+  for field in ["Name", "Notes"] {
+    for key in "a b c d e f g h".words() { tab.press_in(field, "{held}{key}") }
+  }
+
+  expect letters(tab, ".written") == "ABCDEFG"
+}
+
 test "the buttons alone can change a note in the middle" {
   tab = open_with(hill())
   tab.click("Edit Over")
