@@ -119,7 +119,9 @@ fn list_commands() -> List<Command<Stroke>> {
     Command { id: :erase, label: "Erase", keys: "delete" },
   ]
   for name in "A B C D E F G".words() {
-    all.push(Command { id: :letter(name), label: "Write {name}", keys: name.lower_ascii() })
+    for keys in [name.lower_ascii(), "shift+{name.lower_ascii()}"] {
+      all.push(Command { id: :letter(name), label: "Write {name}", keys })
+    }
   }
 
   for eighths in 1..=4 {
