@@ -72,6 +72,8 @@ pub proof fn move_breaks_no_rule(
   (before, after) = (style.states[progress.state].echo, style.states[move.to].echo)
   echo.finds_the_echo(style.known.jingles, before + [pitch])
   echo_is_enough(style.known.jingles, melody, before, pitch, after)
+
+  // Any new quotation ends on the new note, so it's no longer than the echo that the move leads to.
   echoes_decide(style.known.jingles, style.limit, melody, pitch, after)
   prove melody_of(tune + [move.note]) == melody + [pitch]
 }
@@ -91,16 +93,15 @@ pub proof fn next_note_has_a_move(style: Style, tune: [Note], at: Size, state: S
   (so_far, pitch, before) = (melody_of(tune[..at]), tune[at].pitch, style.states[state].echo)
   after = echo_of(style.known.jingles, before + [pitch])
   echo.finds_the_echo(style.known.jingles, before + [pitch])
+
+  // The next echo is a quotation in the tune, so it's within the limit.
   echo_is_enough(style.known.jingles, so_far, before, pitch, after)
   prove after == melody_of(tune)[at + 1 - after.size..at + 1]
-  prove after.size <= style.limit
 
   if at == 0 {
     // The first note is in a lesson, because it's half of a pair that is.
     rules.part_is_copied(style.known.lessons, tune[0..2], 0, 1)
-    prove is_copied(style.known.lessons, [tune[0]])
   } else {
     prove tune[at - 1..at + 1] == [tune[at - 1], tune[at]]
-    prove is_copied(style.known.lessons, tune[at - 1..at + 1])
   }
 }

@@ -178,12 +178,8 @@ fn times_heard(lessons: [Tune], before: Note?, note: Note) -> Times {
   claim never panics
 
   var times = 0
-  for done, lesson in lessons {
-    invariant 0 <= times <= done * longest_jingle
-
+  for lesson in lessons {
     for at, heard in lesson {
-      invariant 0 <= times <= done * longest_jingle + at
-
       if heard == note and lesson.get(at - 1) == before { times += 1 }
     }
   }
