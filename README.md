@@ -49,7 +49,7 @@ These are proved of the functions behind the controls.
 
 - Putting a pin in or taking it out changes just that pin. The pitches that are listed as dead ends for a pin are just those that would leave no tune.
 - Each change that's offered leaves a tune to ring, and touches only one pin or limit, unless the one offer is to loosen everything. There's no offer only if no pins, limit or length would do.
-- The answer to whether a tune would qualify with only the switched-on jingles is right.
+- The bell finds that deleting the switched-off jingles would leave a tune just when it would.
 - Adding, changing or deleting a jingle loses none of the others.
 
 The proofs stop at the edge of music/. They say nothing of what the page draws, plays or stores, or of whether it passes those functions the right values. Nor do they cover how long a call takes, or running out of memory. `stet prove` lists as assumed that `Memory.on_show` returns, which is proved never to panic and always to end.

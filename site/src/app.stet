@@ -45,7 +45,7 @@ view Page() {
 view HouseRules() {
   <p class="house-rules">
     <b>"House rules. "</b>
-    "Every two neighboring notes are neighbors in one of your jingles, in both pitch and duration. "
+    "Every two neighboring notes are neighbors in a switched-on jingle, in both pitch and duration. "
     "A quotation is the same pitches in a row as in any of your jingles, switched on or off, "
     "whatever the durations. A run in another key or octave isn't one. "
     "No more than {owner.wishes.quote_limit} notes in a row are quoted, and every pin is honored. "
