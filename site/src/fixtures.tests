@@ -3,6 +3,7 @@ import json
 import test_tabs { BrowserTab, css, open_blank_tab }
 import ./audio/speaker { Speaker }
 import ./audio/synth { Sound }
+import ./music/meter { Meter }
 import ./music/notes { Note, Tune, spelled }
 import ./music/rules { NoteCount, Pins, QuoteLimit, Repertoire, Wishes }
 import ./music/setup { Jingle, Setup }
@@ -29,6 +30,21 @@ pub fn round_beside(switched_off: Str, pins: Pins = Pins {}) -> Setup {
     ],
     wishes: Wishes { note_count: 8, quote_limit: 7, pins },
   }
+}
+
+pub fn only_jingle(shorthand: Str, note_count: NoteCount, meter: Meter) -> Setup {
+  Setup {
+    jingles: [Jingle { ink: :amber, name: "Round", notes: spelled(shorthand) }],
+    wishes: Wishes { note_count, quote_limit: 7, meter },
+  }
+}
+
+// In Free time this has three tunes, which open on C, D and E. Each C lasts two beats.
+pub fn round_in(meter: Meter) -> Setup { only_jingle("C4 D2 E2 C4", 8, meter) }
+
+pub fn in_meter(take bell: Setup, meter: Meter) -> Setup {
+  bell.wishes.meter = meter
+  bell
 }
 
 pub fn all_on(jingles: [Tune]) -> Repertoire { Repertoire { lessons: jingles, jingles } }

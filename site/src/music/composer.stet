@@ -3,7 +3,7 @@ import random { Rng }
 import ./counting { are_different_and_qualify, count_starting, no_tune_is_missed, ways_to_finish }
 import ./endings { Endings }
 import ./notes { Note, Tune }
-import ./progress { beginning, fits, has_reached, move_breaks_no_rule }
+import ./progress { beginning, has_reached, move_breaks_no_rule }
 import ./rules { Wishes, is_new_if_possible, qualifies }
 import ./style { Move, Style }
 
@@ -142,7 +142,7 @@ fn could_write(style: Style, wishes: Wishes, tune: [Note]) -> Bool {
     }
 
     move = style.moves[at.state].first_where(it => it.note == note) else return false
-    if not fits(wishes, written, note.pitch) { return false }
+    if not at.admits(wishes, note) { return false }
     proof move_breaks_no_rule(style, wishes, tune[..written], at, move)
     at = at.after(wishes, move)
   }

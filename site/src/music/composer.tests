@@ -1,4 +1,5 @@
-import ../fixtures { all_on }
+import ../fixtures { all_on, in_meter, only_jingle, round_in }
+import ./meter { Meter }
 import ./model
 import ./notes { spelled }
 import ./rules { Pins }
@@ -28,6 +29,43 @@ test "the bell writes one of the slow model's tunes, whenever it has any" (seed:
     some(tune) => expect expected.has(tune)
     none => expect expected.is_empty()
   }
+}
+
+test "in every meter, the bell writes a lawful tune, and a new one if it can" (seed: u32) {
+  drawn = model.rhythmic_case(seed)
+  learned = Style.learn(drawn.repertoire(), drawn.wishes.quote_limit)
+  in_free_time = model.all_tunes(drawn)
+  heard = in_free_time[..min(in_free_time.size / 2, 20)]
+  for meter in model.all_meters() {
+    timed = in_meter(drawn, meter)
+    lawful = in_free_time.filter(tune => model.obeys(timed, tune))
+    fresh = lawful.filter(tune => not heard.has(tune))
+    match compose(learned, timed.wishes, heard, seed) {
+      some(tune) => expect lawful.has(tune) and (fresh.is_empty() or fresh.has(tune))
+      none => expect lawful.is_empty()
+    }
+  }
+}
+
+fn every_tune_rung(bell: Setup) -> Set<Tune> {
+  Set.of(parade(Style.learn(bell.repertoire(), 7), bell.wishes, [], 4))
+}
+
+test "the round's tunes in two and in four, with an upbeat and without" {
+  on_c = Set.of([spelled("C4 D2 E2 C4 D2 E2 C4 D2")])
+  others = Set.of([spelled("E2 C4 D2 E2 C4 D2 E2 C4"), spelled("D2 E2 C4 D2 E2 C4 D2 E2")])
+  expect every_tune_rung(round_in(Meter {})).size == 3
+  expect every_tune_rung(round_in(Meter { time: :four })) == on_c
+  expect every_tune_rung(round_in(Meter { time: :four, bars: 3 })) == on_c
+  expect every_tune_rung(round_in(Meter { time: :two })) == on_c
+  expect every_tune_rung(round_in(Meter { time: :two, bars: 6 })) == on_c
+  expect every_tune_rung(round_in(Meter { time: :four, has_upbeat: true })) == others
+  expect every_tune_rung(round_in(Meter { time: :four, has_upbeat: true, bars: 3 })) == others
+}
+
+test "the longest tune that there can be fills eight bars of four" {
+  slow = only_jingle("C4 C4", 16, Meter { time: :four, bars: 8 })
+  expect every_tune_rung(slow) == Set.of([spelled("C4 ".repeat(16))])
 }
 
 test "no tune comes again until all have been rung, and then the oldest does" {

@@ -1,6 +1,6 @@
 // What the numbers in the table of endings mean. Nothing here runs.
 import ./notes { Note, Tune }
-import ./progress { Progress, beginning, fits, has_reached }
+import ./progress { Progress, beginning, has_reached }
 import ./rules { Repertoire, Wishes, has_every_tune, qualifies }
 import ./style { Move, Style }
 
@@ -21,12 +21,12 @@ spec fn ways_among(style: Style, wishes: Wishes, from: Progress, moves: [Move]) 
 
   move = moves.last() else return 0
   others = ways_among(style, wishes, from, moves[..moves.size - 1])
-  if not fits(wishes, from.written, move.note.pitch) { return others }
+  if not from.admits(wishes, move.note) { return others }
   others + ways_to_finish(style, wishes, from.after(wishes, move))
 }
 
 pub spec fn ways_through(style: Style, wishes: Wishes, from: Progress, move: Move) -> Int {
-  if from.written < wishes.note_count and fits(wishes, from.written, move.note.pitch) {
+  if from.written < wishes.note_count and from.admits(wishes, move.note) {
     ways_to_finish(style, wishes, from.after(wishes, move))
   } else {
     0
@@ -103,7 +103,7 @@ pub proof fn no_tune_is_missed(
   moves = style.moves[at.state]
   prove every tune in tunes {
     if opens_with(tune, so_far) {
-      fits(wishes, at.written, tune[at.written].pitch)
+      at.admits(wishes, tune[at.written])
         and any move in moves { opens_with(tune, so_far + [move.note]) }
     }
   } by {
@@ -115,7 +115,7 @@ pub proof fn no_tune_is_missed(
   prove every move in moves {
     count_starting(tunes, so_far + [move.note]) <= ways_through(style, wishes, at, move)
   } by {
-    if fits(wishes, at.written, move.note.pitch) {
+    if at.admits(wishes, move.note) {
       progress.move_breaks_no_rule(style, wishes, so_far, at, move)
       no_tune_is_missed(style, wishes, tunes, so_far + [move.note], at.after(wishes, move))
     }

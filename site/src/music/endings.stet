@@ -2,71 +2,114 @@
 // table the composer never walks into a dead end, and knows for certain when no tune qualifies.
 import ./ceiling
 import ./counting { ways_through, ways_to_finish }
-import ./notes { Pitch, all_pitches }
+import ./notes { Eighths, Pitch, all_durations, all_pitches, longest_note }
 import ./progress { Progress, beginning, fits }
 import ./rules { Wishes, some_tune_qualifies }
 import ./style { Move, Style }
 
 data Counts { before_peak: Int, after_peak: Int }
 
-// Row n has a count for each state of the style, with n notes left to write.
-pub type Endings { rows: List<List<Counts>> }
+// A row has the counts for each state of the style, and a sheet has a row for each time on the
+// clock.
+type Row = List<Counts>
+type Sheet = List<Row>
 
-fn look_up(row: [Counts], progress: Progress) -> Int {
-  counts = row[progress.state]
+// Sheet n is for when n notes are left to write.
+pub type Endings { sheets: List<Sheet> }
+
+fn look_up(sheet: [Row], progress: Progress) -> Int {
+  counts = sheet[progress.clock][progress.state]
   if progress.has_peaked { counts.after_peak } else { counts.before_peak }
 }
 
-spec fn is_row(row: [Counts], style: Style, wishes: Wishes, written: Size) -> Bool {
+// After this many notes, the clock reads less than the result.
+fn clock_count(wishes: Wishes, written: Size) -> Size {
+  min(written * longest_note + 1, wishes.meter.cycle())
+}
+
+spec fn is_row(row: [Counts], style: Style, wishes: Wishes, written: Size, clock: Size) -> Bool {
   row.size == style.moves.size and every state in 0..row.size {
     row[state].before_peak
-        == ways_to_finish(style, wishes, Progress { written, state, has_peaked: false })
+        == ways_to_finish(style, wishes, Progress { written, clock, state, has_peaked: false })
       and row[state].after_peak
-        == ways_to_finish(style, wishes, Progress { written, state, has_peaked: true })
+        == ways_to_finish(style, wishes, Progress { written, clock, state, has_peaked: true })
   }
 }
 
+spec fn is_sheet(sheet: [Row], style: Style, wishes: Wishes, written: Size) -> Bool {
+  sheet.size == clock_count(wishes, written)
+    and every clock in 0..sheet.size { is_row(sheet[clock], style, wishes, written, clock) }
+}
+
 pub spec fn Endings.are_for(self, style: Style, wishes: Wishes) -> Bool {
-  @rows.size == wishes.note_count + 1
-    and every left in 0..@rows.size { is_row(@rows[left], style, wishes, wishes.note_count - left) }
+  @sheets.size == wishes.note_count + 1 and every left in 0..@sheets.size {
+    is_sheet(@sheets[left], style, wishes, wishes.note_count - left)
+  }
 }
 
 pub fn Endings.new(style: Style, wishes: Wishes) -> Endings {
   claim result.are_for(style, wishes)
 
   finished = List.filled(style.moves.size, Counts { before_peak: 0, after_peak: 1 })
-  var rows: List<List<Counts>> = [finished]
+  var sheets: List<Sheet> = [List.filled(clock_count(wishes, wishes.note_count), finished)]
   for left in 1..=wishes.note_count {
-    rows.push(row_before(rows[left - 1], style, wishes, wishes.note_count - left))
+    sheets.push(sheet_before(sheets[left - 1], style, wishes, wishes.note_count - left))
   }
 
-  Endings { rows }
+  Endings { sheets }
 }
 
-fn row_before(next: [Counts], style: Style, wishes: Wishes, written: Size) -> List<Counts> {
-  proved require written < wishes.note_count and is_row(next, style, wishes, written + 1)
-  claim is_row(result, style, wishes, written)
+fn sheet_before(next: [Row], style: Style, wishes: Wishes, written: Size) -> Sheet {
+  proved require written < wishes.note_count and is_sheet(next, style, wishes, written + 1)
+  claim is_sheet(result, style, wishes, written)
+
+  List.filled_by(
+    clock_count(wishes, written),
+    clock => row_before(next, style, wishes, written, clock),
+  )
+}
+
+fn row_before(next: [Row], style: Style, wishes: Wishes, written: Size, clock: Size) -> Row {
+  proved require written < wishes.note_count and is_sheet(next, style, wishes, written + 1)
+  proved require clock < clock_count(wishes, written)
+  claim is_row(result, style, wishes, written, clock)
 
   fitting = all_pitches.map(pitch => fits(wishes, written, pitch))
-  List.filled_by(next.size, state => add_up(next, style, wishes, written, state, fitting))
+  ends = all_durations.map(eighths => clock_after(wishes, written, clock, eighths))
+  List.filled_by(
+    style.moves.size,
+    state => add_up(next, style, wishes, written, clock, state, fitting, ends),
+  )
+}
+
+// What the clock reads at the end of the next note, or none if that note wouldn't keep time.
+fn clock_after(wishes: Wishes, written: Size, clock: Size, eighths: Eighths) -> Size? {
+  is_last = written == wishes.note_count - 1
+  if not wishes.meter.allows(clock, eighths, is_last) { return none }
+  (clock + eighths) % wishes.meter.cycle()
 }
 
 // Every key of every pin needs its own table, so this loop is where the page spends its time. It
-// makes both counts in one pass, and looks up which pitches fit.
+// makes both counts in one pass, and looks up which pitches fit and when each duration ends.
 fn add_up(
-  next: [Counts],
+  next: [Row],
   style: Style,
   wishes: Wishes,
   written: Size,
+  clock: Size,
   state: Size,
   fitting: [Bool],
+  ends: [Size?],
 ) -> Counts {
-  proved require written < wishes.note_count and is_row(next, style, wishes, written + 1)
-  proved require state < style.moves.size
+  proved require written < wishes.note_count and is_sheet(next, style, wishes, written + 1)
+  proved require clock < clock_count(wishes, written) and state < style.moves.size
   proved require every pitch: Pitch { fitting.get(pitch) == fits(wishes, written, pitch) }
+  proved require every eighths: Eighths {
+    ends.get(eighths - 1) == some(clock_after(wishes, written, clock, eighths))
+  }
 
-  spec before = Progress { written, state, has_peaked: false }
-  spec after = Progress { written, state, has_peaked: true }
+  spec before = Progress { written, clock, state, has_peaked: false }
+  spec after = Progress { written, clock, state, has_peaked: true }
   claim result.before_peak == ways_to_finish(style, wishes, before)
   claim result.after_peak == ways_to_finish(style, wishes, after)
   claim never panics
@@ -82,7 +125,8 @@ fn add_up(
     invariant after_peak == moves[..tried].sum(it => ways_through(style, wishes, after, it))
 
     if not fitting[move.note.pitch] { continue }
-    onward = next[move.to]
+    end = ends[move.note.eighths - 1] else continue
+    onward = next[end][move.to]
     is_peak = wishes.pins.high_point == move.note.pitch
     before_peak += if is_peak { onward.after_peak } else { onward.before_peak }
     after_peak += onward.after_peak
@@ -93,16 +137,12 @@ fn add_up(
 
 // How many ways there are to finish a tune from here.
 pub fn Endings.from(self, progress: Progress) -> Int {
-  look_up(@rows[@rows.size - 1 - progress.written], progress)
+  look_up(@sheets[@sheets.size - 1 - progress.written], progress)
 }
 
 // How many of those begin with this move.
 pub fn Endings.through(self, wishes: Wishes, progress: Progress, move: Move) -> Int {
-  if fits(wishes, progress.written, move.note.pitch) {
-    @from(progress.after(wishes, move))
-  } else {
-    0
-  }
+  if progress.admits(wishes, move.note) { @from(progress.after(wishes, move)) } else { 0 }
 }
 
 // The number of tunes that qualify, as `counting.count_is_exact` shows.

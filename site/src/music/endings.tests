@@ -1,7 +1,9 @@
-import ../fixtures { all_on }
+import ../fixtures { all_on, in_meter }
+import ./meter { Meter }
 import ./model
 import ./notes { Tune, spelled }
 import ./rules { Pins }
+import ./songbooks { Songbook }
 
 // After C comes D or E, and after either of those comes C.
 const seesaws: List<Tune> = [spelled("C2 D2 C2"), spelled("C2 E2 C2")]
@@ -36,4 +38,29 @@ test "the count is the number of tunes that the slow model lists" (seed: u32) {
   drawn = model.small_case(seed)
   style = Style.learn(drawn.repertoire(), drawn.wishes.quote_limit)
   expect count_tunes(style, drawn.wishes) == model.all_tunes(drawn).size
+}
+
+test "in every meter, the count is the number of tunes that the slow model lists" (seed: u32) {
+  drawn = model.rhythmic_case(seed)
+  style = Style.learn(drawn.repertoire(), drawn.wishes.quote_limit)
+  in_free_time = model.all_tunes(drawn)
+  for meter in model.all_meters() {
+    timed = in_meter(drawn, meter)
+    expect count_tunes(style, timed.wishes) == in_free_time.count(tune => model.obeys(timed, tune))
+  }
+}
+
+test "Front porch has its exact count in each time" {
+  (meter, expected) = each(
+    (Meter {}, 59_787),
+    (Meter { has_upbeat: true, bars: 4 }, 59_787),
+    (Meter { time: :two }, 6505),
+    (Meter { time: :three }, 3276),
+    (Meter { time: :four }, 6970),
+    (Meter { time: :four, has_upbeat: true }, 7246),
+    (Meter { time: :four, bars: 4 }, 983),
+  )
+
+  porch = in_meter(Songbook.front_porch.setup(), meter)
+  expect count_tunes(Style.learn(porch.repertoire(), 4), porch.wishes) == expected
 }

@@ -7,8 +7,13 @@ pub type Pitch = Int where 0 <= it < pitch_count
 
 pub const all_pitches: List<Pitch> = List.filled_by(pitch_count, at => Pitch(at))
 
-// How long a note lasts, in eighth notes. Two of them make a beat.
-pub type Eighths = Int where 1 <= it <= 4
+// Durations are counted in eighth notes.
+pub const beat = 2
+pub const longest_note = 4
+
+pub type Eighths = Int where 1 <= it <= longest_note
+
+pub const all_durations: List<Eighths> = [1, 2, 3, 4]
 
 // Two notes are the same only if both their pitch and their duration are.
 pub data Note { pitch: Pitch, eighths: Eighths }

@@ -2,14 +2,15 @@
 // that a move never breaks a rule, and that each note of a tune that qualifies has a move.
 import ./echo { echo_is_enough, echo_of, echoes_decide, is_echo }
 import ./notes { Note, Pitch }
-import ./rules { Wishes, has_taught_pairs, honors, is_copied, melody_of, quotes_at_most }
+import ./rules { Wishes, eighths_in, has_taught_pairs, honors, is_copied, melody_of, quotes_at_most }
 import ./style { Move, Style }
 
-// All that matters about the notes that have been written so far.
-pub data Progress { written: Size, state: Size, has_peaked: Bool }
+// All that matters about the notes that have been written so far. `clock` is how many eighths they
+// last, counted round the meter's cycle.
+pub data Progress { written: Size, clock: Size, state: Size, has_peaked: Bool }
 
 pub fn beginning(wishes: Wishes) -> Progress {
-  Progress { written: 0, state: 0, has_peaked: wishes.pins.high_point is none }
+  Progress { written: 0, clock: 0, state: 0, has_peaked: wishes.pins.high_point is none }
 }
 
 pub fn Progress.after(self, wishes: Wishes, move: Move) -> Progress {
@@ -17,7 +18,14 @@ pub fn Progress.after(self, wishes: Wishes, move: Move) -> Progress {
   claim never panics
 
   has_peaked = @has_peaked or wishes.pins.high_point == move.note.pitch
-  Progress { written: @written + 1, state: move.to, has_peaked }
+  clock = (@clock + move.note.eighths) % wishes.meter.cycle()
+  Progress { written: @written + 1, clock, state: move.to, has_peaked }
+}
+
+// Whether the pins and the meter both let this note come next.
+pub fn Progress.admits(self, wishes: Wishes, note: Note) -> Bool {
+  fits(wishes, @written, note.pitch)
+    and wishes.meter.allows(@clock, note.eighths, is_last: @written == wishes.note_count - 1)
 }
 
 // Whether the pins let this pitch stand at this position.
@@ -38,6 +46,7 @@ pub spec fn has_reached(style: Style, wishes: Wishes, tune: [Note], progress: Pr
     and has_taught_pairs(style.known.lessons, tune)
     and quotes_at_most(style.known.jingles, style.limit, melody_of(tune))
     and all_fit(wishes, tune)
+    and progress.clock == eighths_in(tune) % wishes.meter.cycle()
     and progress.has_peaked == has_peak(wishes, tune)
 }
 
@@ -65,7 +74,7 @@ pub proof fn move_breaks_no_rule(
   move: Move,
 ) {
   require has_reached(style, wishes, tune, progress) and tune.size < wishes.note_count
-  require style.moves[progress.state].has(move) and fits(wishes, tune.size, move.note.pitch)
+  require style.moves[progress.state].has(move) and progress.admits(wishes, move.note)
   claim has_reached(style, wishes, tune + [move.note], progress.after(wishes, move))
 
   (melody, pitch) = (melody_of(tune), move.note.pitch)

@@ -1,6 +1,7 @@
 // What the owner can ask of the bell, and what it means for a tune to obey. The definitions here
 // never run. They are what the composer is proved against.
-import ./notes { Note, Pitch, Tune }
+import ./meter { Meter }
+import ./notes { Note, Pitch, Tune, beat }
 
 pub const longest_opening = 4
 pub const fewest_notes = 8
@@ -18,7 +19,7 @@ pub type NoteCount = Int where fewest_notes <= it <= most_notes
 pub data Pins { opening: List<Pitch> = [], high_point: Pitch? = none, last: Pitch? = none }
   where opening.size <= longest_opening
 
-pub data Wishes { note_count: NoteCount, quote_limit: QuoteLimit, pins: Pins = Pins {} }
+pub data Wishes { note_count: NoteCount, quote_limit: QuoteLimit, pins: Pins = Pins {}, meter: Meter = Meter {} }
 
 // The tunes that the bell knows. Its lessons teach it pairs, and are the jingles that are switched
 // on. The quotation limit covers all its jingles, on or off.
@@ -84,11 +85,42 @@ pub spec fn honors(pins: Pins, tune: [Note]) -> Bool {
   opens and peaks and closes
 }
 
+pub spec fn eighths_in(tune: [Note]) -> Int { tune.sum(note => Int(note.eighths)) }
+
+// When a note begins, in eighths from the first beat of bar 1. An upbeat is the beat before that.
+spec fn onset(meter: Meter, tune: [Note], at: Int) -> Int {
+  require 0 <= at < tune.size
+
+  eighths_in(tune[..at]) - if meter.has_upbeat { beat } else { 0 }
+}
+
+pub spec fn keeps_time(meter: Meter, tune: [Note]) -> Bool {
+  every at in 0..tune.size {
+    is_in_time(meter, onset(meter, tune, at), tune[at].eighths, at == tune.size - 1)
+  }
+}
+
+pub spec fn is_in_time(meter: Meter, begins: Int, eighths: Int, is_last: Bool) -> Bool {
+  bar = match meter.time {
+    :free => return true
+    :two => 2 * beat
+    :three => 3 * beat
+    :four => 4 * beat
+  }
+
+  crosses_no_line = every held in 1..eighths { (begins + held) % bar != 0 }
+  is_on_a_beat = if eighths >= beat { begins % beat == 0 }
+  is_strong = begins % bar == 0 or (meter.time is :four and begins % bar == 2 * beat)
+  is_in_last_bar = if meter.bars is some(bars) { (bars - 1) * bar <= begins < bars * bar }
+  crosses_no_line and is_on_a_beat and if is_last { is_strong and is_in_last_bar }
+}
+
 pub spec fn qualifies(known: Repertoire, wishes: Wishes, tune: [Note]) -> Bool {
   tune.size == wishes.note_count
     and has_taught_pairs(known.lessons, tune)
     and quotes_at_most(known.jingles, wishes.quote_limit, melody_of(tune))
     and honors(wishes.pins, tune)
+    and keeps_time(wishes.meter, tune)
 }
 
 pub spec fn some_tune_qualifies(known: Repertoire, wishes: Wishes) -> Bool {

@@ -1,0 +1,46 @@
+// The time that a tune keeps, and where that lets a note begin.
+import ./notes { Eighths, beat, longest_note }
+import ./rules { most_notes }
+
+pub table Time | title: Str | beats: Int? {
+  free | "Free" | none
+  two | "Two" | 2
+  three | "Three" | 3
+  four | "Four" | 4
+}
+
+pub const fewest_bars = 2
+pub const most_bars = 8
+
+pub type BarCount = Int where fewest_bars <= it <= most_bars
+
+// With no `bars`, any number will do. In Free time the other two fields are kept, but do nothing.
+pub data Meter { time: Time = :free, has_upbeat: Bool = false, bars: BarCount? = none }
+
+// A bar, with the eighths of it that are gone and that are left. An upbeat is the end of bar 0.
+data Place { bar: Int, gone: Int, left: Int }
+
+// Where a tune has got to after so many eighths. Free time has no bars.
+fn Meter.place(self, elapsed: Size) -> Place? {
+  bar_size = (try @time.beats) * beat
+  since_bar_zero = bar_size + elapsed - if @has_upbeat { beat } else { 0 }
+  gone = since_bar_zero % bar_size
+  Place { bar: since_bar_zero / bar_size, gone, left: bar_size - gone }
+}
+
+// Whether a note of this length may begin after so many eighths.
+pub fn Meter.allows(self, elapsed: Size, eighths: Eighths, is_last: Bool) -> Bool {
+  Place { bar, gone, left } = @place(elapsed) else return true
+  if eighths > left or (eighths >= beat and gone % beat != 0) { return false }
+  if not is_last { return true }
+
+  is_strong_beat = gone == 0 or (@time is :four and gone == 2 * beat)
+  is_strong_beat and (@bars is none or @bars == bar)
+}
+
+// The composer's clock counts eighths, and goes back to 0 after this many, when the same notes are
+// allowed again. If the bars are counted they never are, so the cycle outlasts any tune.
+pub fn Meter.cycle(self) -> Size {
+  beats = @time.beats else return 1
+  if @bars is none { beats * beat } else { most_notes * longest_note + 1 }
+}
