@@ -1,5 +1,6 @@
-// The panel where the owner sets the pins, the quotation limit and the length of a tune.
+// The panel where the owner sets the pins, the quotation limit, and a tune's length and time.
 import icons { Icon }
+import ../music/meter { Meter, Time, fewest_bars, most_bars }
 import ../music/notes { pitch_name }
 import ../music/pinning { Pin }
 import ../music/rules { Wishes }
@@ -16,6 +17,7 @@ pub view WishesPanel() {
     </header>
     for pin in Pin.all { <PinRow pin={pin}/> }
     <Limits/>
+    <MeterControls/>
   </section>
 }
 
@@ -83,5 +85,41 @@ view Limits() {
       on.input={owner.set_wishes(Wishes { ..@wishes, note_count: value }, burst: :note_count)}
     />
     <span class="set">"{@wishes.note_count} notes"</span>
+  </div>
+}
+
+view MeterControls() {
+  live chosen = owner.wishes.meter
+
+  fn choose(changed: Meter) { owner.set_wishes(Wishes { ..owner.wishes, meter: changed }) }
+
+  <div class="meter">
+    <label>
+      "Time"
+      <select value={@chosen.time} on.change={choose(Meter { ..@chosen, time: value })}>
+        for time in Time.all { <option value={time.name}>{time.title}</option> }
+      </select>
+    </label>
+    <label>
+      "Upbeat"
+      <input
+        type="checkbox"
+        role="switch"
+        disabled={@chosen.time is :free}
+        checked={@chosen.has_upbeat}
+        on.change={choose(Meter { ..@chosen, has_upbeat: checked })}
+      />
+    </label>
+    <label>
+      "Bars"
+      <select
+        disabled={@chosen.time is :free}
+        value={@chosen.bars}
+        on.change={choose(Meter { ..@chosen, bars: value })}
+      >
+        <option value="">"Any"</option>
+        for bars in fewest_bars..=most_bars { <option value={bars}>{bars}</option> }
+      </select>
+    </label>
   </div>
 }

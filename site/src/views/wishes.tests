@@ -1,7 +1,13 @@
+import json
 import test_tabs { css, open_tab, wait }
 import ../audio/speaker { Speaker }
-import ../fixtures { Ear, hill, letters, open_with, played, round_beside, tune_shown }
+import ../fixtures {
+  Ear, hill, in_meter, letters, only_jingle, open_with, played, round_beside, round_in, saved_setup,
+  tune_shown,
+}
+import ../music/meter { Meter }
 import ../music/notes { spelled }
+import ../music/songbooks { Songbook }
 
 with test_tabs, Speaker = Ear {}
 
@@ -83,4 +89,93 @@ test "the arrows move along a row of keys" {
   tab.press_in("High point: G", "right")
   tab.press("enter")
   expect tab.texts(css(".pinned"))[1] == "A"
+}
+
+test "in Free time, Upbeat and Bars are disabled and do nothing, but keep their values" {
+  tab = open_with(round_in(Meter {}))
+  expect tab.value("Time") == "free" and not tab.is_checked("Upbeat") and tab.value("Bars") == ""
+  expect letters(tab, ".meter option") == "FreeTwoThreeFourAny2345678"
+  tab.type("Time", "Four")
+  expect tune_shown(tab) == "CDECDECD" and tab.is_visible("This is the only tune that qualifies.")
+  tab.click("Upbeat")
+  expect tab.is_visible("One of 2 that qualify.")
+  tab.type("Bars", "4")
+  expect tab.is_visible("No tune qualifies")
+
+  tab.type("Time", "Free")
+  tab.reload()
+  expect tab.is_disabled("Upbeat") and tab.is_disabled("Bars")
+  expect tab.is_checked("Upbeat") and tab.value("Bars") == "4"
+  expect tab.is_visible("One of 3 that qualify.")
+  tab.type("Time", "Four")
+  tab.type("Bars", "Any")
+  expect tab.is_visible("One of 2 that qualify.")
+}
+
+test "each change of time, upbeat or bars is a step to undo" {
+  tab = open_with(round_in(Meter {}))
+  for time in ["Two", "Four"] { tab.type("Time", time) }
+  tab.click("Upbeat")
+  tab.type("Bars", "3")
+  for earlier in [
+    Meter { time: :four, has_upbeat: true },
+    Meter { time: :four },
+    Meter { time: :two },
+    Meter {},
+  ] {
+    tab.click("Undo")
+    expect saved_setup(tab) == round_in(earlier)
+    expect tab.value("Time") == earlier.time.name and tab.value("Bars") == ""
+    expect tab.is_checked("Upbeat") == earlier.has_upbeat
+  }
+}
+
+test "Front porch as it was saved before the bell kept time opens in Free time" {
+  porch = in_meter(Songbook.front_porch.setup(), Meter {})
+  (jingles, _) = json.encode(porch).cut_text(`"wishes"`)
+  tab = open_tab("/")
+  tab.store(
+    each(:unsent, :local),
+    "doorbell",
+    jingles + `"wishes":{"note_count":12,"quote_limit":4,"pins":{"opening":[],"last":3}}}`,
+  )
+  tab.reload()
+  expect tab.value("Time") == "free" and tab.is_visible("One of 59,787 that qualify.")
+  expect saved_setup(tab) == porch
+
+  for (control, choice, count) in [
+    ("Time", "Four", "6,970"), ("Bars", "4", "983"), ("Time", "Free", "59,787"),
+  ] {
+    tab.type(control, choice)
+    expect tab.is_visible("One of {count} that qualify.")
+  }
+
+  tab.click("Undo")
+  expect tab.is_visible("One of 983 that qualify.")
+  tab.reload()
+  expect tab.is_visible("One of 983 that qualify.")
+}
+
+test "a key is hollow if its only tune would begin a long note between beats" {
+  tab = open_with(only_jingle("C1 D2 E1 C1", 10, Meter {}))
+  expect tab.is_visible("One of 3 that qualify.")
+  expect letters(tab, ".keyboard-opening :not(.dead-end)") == "CDE"
+  tab.type("Time", "Two")
+  expect tab.is_visible("One of 2 that qualify.")
+  expect letters(tab, ".keyboard-opening :not(.dead-end)") == "DE"
+}
+
+test "four bars of Front porch can't open on B" {
+  tab = open_with(in_meter(Songbook.front_porch.setup(), Meter { time: :four }))
+  hollow_b = css(`.dead-end[aria-label="Opening: B"]`)
+  expect tab.count(hollow_b) == 0
+  tab.type("Bars", "4")
+  expect tab.count(hollow_b) == 1
+}
+
+test "a change of time takes the rung tune off show, and cuts it short" {
+  tab = open_with(round_in(Meter { time: :four }))
+  for label in ["Ring the bell", "Upbeat"] { tab.click(label) }
+  expect tune_shown(tab) is "ECDECDEC" | "DECDECDE"
+  expect tab.is_visible("Ready for Grandma") and Speaker.hush.calls.size == 2
 }
