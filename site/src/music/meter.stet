@@ -3,10 +3,10 @@ import ./notes { Eighths, beat, longest_note }
 import ./rules { most_notes }
 
 pub table Time | title: Str | beats: Int? {
-  free | "Free" | none
-  two | "Two" | 2
-  three | "Three" | 3
-  four | "Four" | 4
+  free         | "Free"     | none
+  two          | "Two"      | 2
+  three        | "Three"    | 3
+  four         | "Four"     | 4
 }
 
 pub const fewest_bars = 2

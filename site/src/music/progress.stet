@@ -2,7 +2,9 @@
 // that a move never breaks a rule, and that each note of a tune that qualifies has a move.
 import ./echo { echo_is_enough, echo_of, echoes_decide, is_echo }
 import ./notes { Note, Pitch }
-import ./rules { Wishes, eighths_in, has_taught_pairs, honors, is_copied, melody_of, quotes_at_most }
+import ./rules {
+  Wishes, eighths_in, has_taught_pairs, honors, is_copied, melody_of, quotes_at_most,
+}
 import ./style { Move, Style }
 
 // All that matters about the notes that have been written so far. `clock` is how many eighths they

@@ -1,5 +1,6 @@
 // When no tune qualifies, finds the changes that would give the bell something to ring.
 import ./endings { count_tunes }
+import ./meter { Meter, Time }
 import ./notes { Tune }
 import ./pinning { Pin }
 import ./rules {
@@ -10,7 +11,14 @@ import ./style { Style }
 
 pub data Remedy { key advice: Text, wishes: Wishes, tune_count: Int }
 
-pub const loosest = Wishes { note_count: fewest_notes, quote_limit: loosest_limit }
+// Upbeat and Bars do nothing in Free time, so they keep their values.
+pub fn loosest(wishes: Wishes) -> Wishes {
+  Wishes {
+    note_count: fewest_notes,
+    quote_limit: loosest_limit,
+    meter: Meter { ..wishes.meter, time: :free },
+  }
+}
 
 pub fn find(learned: Style, wishes: Wishes) -> List<Remedy> {
   require learned.limit == wishes.quote_limit
@@ -18,7 +26,7 @@ pub fn find(learned: Style, wishes: Wishes) -> List<Remedy> {
 
   // Taking an offer costs one pin or one limit, unless the only offer is to loosen everything.
   claim every remedy in result {
-    is_one_change(wishes, remedy.wishes) or (result.size == 1 and remedy.wishes == loosest)
+    is_one_change(wishes, remedy.wishes) or (result.size == 1 and remedy.wishes == loosest(wishes))
   }
 
   // The owner is told to change the jingles only if no wishes at all would do.
@@ -35,11 +43,12 @@ pub fn find(learned: Style, wishes: Wishes) -> List<Remedy> {
 
   if looser_limit(learned.known, wishes) is some(remedy) { found.push(remedy) }
   if nearest_length(learned, wishes) is some(remedy) { found.push(remedy) }
+  found.append(other_meters(learned, wishes))
   if not found.is_empty() { return found }
 
-  proof nothing_is_looser(learned.known)
+  proof nothing_is_looser(learned.known, wishes)
   freest = Style.learn(learned.known, loosest_limit)
-  if attempt(freest, loosest, "Loosen everything") is some(remedy) { [remedy] } else { [] }
+  if attempt(freest, loosest(wishes), "Loosen everything") is some(remedy) { [remedy] } else { [] }
 }
 
 // Whether a tune would qualify if the jingles that are switched off were deleted.
@@ -60,23 +69,26 @@ spec fn is_one_change(from: Wishes, to: Wishes) -> Bool {
     to.pins.opening != from.pins.opening,
     to.pins.high_point != from.pins.high_point,
     to.pins.last != from.pins.last,
+    to.meter.time != from.meter.time,
+    to.meter.has_upbeat != from.meter.has_upbeat,
+    to.meter.bars != from.meter.bars,
   ]
 
   changes.count(is_changed => is_changed) <= 1
 }
 
-proof fn nothing_is_looser(known: Repertoire) {
+proof fn nothing_is_looser(known: Repertoire, wishes: Wishes) {
   claim every other: Wishes {
-    if some_tune_qualifies(known, other) { some_tune_qualifies(known, loosest) }
+    if some_tune_qualifies(known, other) { some_tune_qualifies(known, loosest(wishes)) }
   }
 
   prove every other: Wishes {
     every tune: Tune {
-      if qualifies(known, other, tune) { some_tune_qualifies(known, loosest) }
+      if qualifies(known, other, tune) { some_tune_qualifies(known, loosest(wishes)) }
     }
   } by {
     // The start of any tune that qualifies under any wishes qualifies under the loosest.
-    prove qualifies(known, loosest, tune[..fewest_notes])
+    prove qualifies(known, loosest(wishes), tune[..fewest_notes])
   }
 }
 
@@ -107,6 +119,32 @@ fn nearest_length(learned: Style, wishes: Wishes) -> Remedy? {
 
   nearest = try workable.min_by(other => (other.note_count - wishes.note_count).abs())
   attempt(learned, nearest, "Make it {nearest.note_count} notes long")
+}
+
+fn other_meters(learned: Style, wishes: Wishes) -> List<Remedy> {
+  claim every remedy in result { is_one_change(wishes, remedy.wishes) }
+
+  // Free time has every tune that any other has.
+  now = wishes.meter
+  if now.time is :free { return [] }
+
+  var changes = List<(Text, Meter)>()
+  if now.bars is not none {
+    changes.push(("Allow any number of bars", Meter { ..now, bars: none }))
+  }
+
+  switch = if now.has_upbeat { "Drop the upbeat" } else { "Add an upbeat" }
+  changes.push((switch, Meter { ..now, has_upbeat: not now.has_upbeat }))
+  for time in [Time.two, Time.three, Time.four] {
+    if time != now.time {
+      changes.push(("Keep time in {time.name}", Meter { ..now, time }))
+    }
+  }
+
+  changes.push(("Play in Free time", Meter { ..now, time: :free }))
+  changes.filter_map(
+    ((advice, changed)) => attempt(learned, Wishes { ..wishes, meter: changed }, advice)
+  )
 }
 
 fn attempt(learned: Style, wishes: Wishes, advice: Str) -> Remedy? {

@@ -19,7 +19,12 @@ pub type NoteCount = Int where fewest_notes <= it <= most_notes
 pub data Pins { opening: List<Pitch> = [], high_point: Pitch? = none, last: Pitch? = none }
   where opening.size <= longest_opening
 
-pub data Wishes { note_count: NoteCount, quote_limit: QuoteLimit, pins: Pins = Pins {}, meter: Meter = Meter {} }
+pub data Wishes {
+  note_count: NoteCount,
+  quote_limit: QuoteLimit,
+  pins: Pins = Pins {},
+  meter: Meter = Meter {},
+}
 
 // The tunes that the bell knows. Its lessons teach it pairs, and are the jingles that are switched
 // on. The quotation limit covers all its jingles, on or off.

@@ -22,7 +22,7 @@ pub view Stumped() {
         "The bell has tried every way through your jingles, and none keeps all the pins and limits. "
         "It could ring again if you choose to:"
       </p>
-    } else if @is_any_off and lessons_alone_have_a_tune(@lessons, loosest) {
+    } else if @is_any_off and lessons_alone_have_a_tune(@lessons, loosest(owner.wishes)) {
       <p>
         "These jingles join up, but no change to the pins and limits is enough by itself. "
         "Delete the jingles that are switched off, and the bell will have a change to offer."

@@ -1,6 +1,9 @@
 import test_tabs { css }
-import ../fixtures { hill, open_with, round_beside, tune_shown }
+import ../fixtures { hill, in_meter, open_with, round_beside, round_in, saved_setup, tune_shown }
+import ../music/meter { Meter }
+import ../music/notes { spelled }
 import ../music/rules { Pins }
+import ../music/setup { Jingle }
 import ../music/songbooks { Songbook }
 
 with test_tabs
@@ -75,4 +78,55 @@ test "if a switched-off jingle and a pin each rule out every tune, the bell says
   expect tab.has_text(css(".stumped"), "These jingles join up, but")
   tab.click("Delete Stale")
   expect tab.texts(css(".offers button")) == ["Unpin the last note 3 tunes"]
+}
+
+test "the round has no tune in three, so each other time is offered" {
+  tab = open_with(round_in(Meter { time: :three }))
+  expect tab.texts(css(".offers button"))
+    == ["Keep time in two 1 tune", "Keep time in four 1 tune", "Play in Free time 3 tunes"]
+  tab.click("Keep time in two 1 tune")
+  expect saved_setup(tab) == round_in(Meter { time: :two }) and tune_shown(tab) == "CDECDECD"
+}
+
+test "any number of bars is offered, and a length that fills the chosen bars" {
+  tab = open_with(round_in(Meter { time: :four, has_upbeat: true, bars: 4 }))
+  expect tab.texts(css(".offers button")) == [
+    "Make it 11 notes long 2 tunes",
+    "Allow any number of bars 2 tunes",
+    "Play in Free time 3 tunes",
+  ]
+  tab.click("Allow any number of bars 2 tunes")
+  expect saved_setup(tab) == round_in(Meter { time: :four, has_upbeat: true })
+}
+
+test "Fairground has no tune in four bars of three, and the offers have exact counts" {
+  tab = open_with(in_meter(Songbook.fairground.setup(), Meter { time: :three, bars: 4 }))
+  expect tab.texts(css(".offers button")) == [
+    "Make it 13 notes long 2 tunes", "Allow any number of bars 367 tunes",
+    "Keep time in two 367 tunes", "Play in Free time 3,309 tunes",
+  ]
+}
+
+test "a switched-off jingle is blamed for ruling out the only tune that keeps time" {
+  var bell = round_in(Meter { time: :four })
+  stale = spelled("C2 D2 E2 C2 D2 E2 C2 D2")
+  bell.put(Jingle { ink: :coral, name: "Stale", notes: stale, is_taught: false })
+  tab = open_with(bell)
+  expect tab.is_visible("No tune qualifies") and tab.has_text(css(".stumped"), in_the_way)
+  expect tab.texts(css(".offers button"))
+    == ["Make it 9 notes long 1 tune", "Add an upbeat 2 tunes", "Play in Free time 2 tunes"]
+}
+
+test "an upbeat that's in the way can be dropped" {
+  tab = open_with(round_in(Meter { time: :four, has_upbeat: true, bars: 3 }))
+  for label in ["Last note: D", "Drop the upbeat 1 tune"] { tab.click(label) }
+  expect saved_setup(tab).wishes.meter == Meter { time: :four, bars: 3 }
+}
+
+test "loosening everything frees the time, and leaves Upbeat and Bars their values" {
+  tight = hill(note_count: 16, quote_limit: 2, pins: Pins { last: 0 })
+  tab = open_with(in_meter(tight, Meter { time: :three, has_upbeat: true, bars: 2 }))
+  expect tab.texts(css(".offers button")) == ["Loosen everything 2 tunes"]
+  tab.click("Loosen everything 2 tunes")
+  expect saved_setup(tab).wishes.meter == Meter { time: :free, has_upbeat: true, bars: 2 }
 }
