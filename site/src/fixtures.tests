@@ -75,6 +75,24 @@ pub fn letters(tab: BrowserTab, selector: Str) -> Text { tab.texts(css(selector)
 
 pub fn tune_shown(tab: BrowserTab) -> Text { letters(tab, ".score .bar") }
 
+// The letters of a tune, with a | wherever a bar line is drawn at a note's left edge.
+pub fn barred(tab: BrowserTab, within: Str) -> Text {
+  line_count = tab.count(css("{within} .bar-line"))
+  lines = List.filled_by(line_count, at => left_edge(tab, within, ".bar-line", at))
+  var drawn = ""
+  for at, letter in tab.texts(css("{within} .bar")) {
+    if lines.has(left_edge(tab, within, ".bar", at)) { drawn.add("|") }
+    drawn.add(letter)
+  }
+
+  if drawn.bytes.count(it => it == '|') != line_count { panic("a bar line is at no note's edge") }
+  drawn
+}
+
+fn left_edge(tab: BrowserTab, within: Str, kind: Str, at: Size) -> Text {
+  style_of(tab, "{within} :nth-child({at + 1} of {kind})").cut(';').0
+}
+
 pub fn style_of(tab: BrowserTab, selector: Str) -> Text {
   (tab.attribute(css(selector), "style") else "").replace(" ", "")
 }

@@ -1,5 +1,5 @@
 // The time that a tune keeps, and where that lets a note begin.
-import ./notes { Eighths, beat, longest_note }
+import ./notes { Eighths, Note, beat, longest_note, total_eighths }
 import ./rules { most_notes }
 
 pub table Time | title: Str | beats: Int? {
@@ -36,6 +36,16 @@ pub fn Meter.allows(self, elapsed: Size, eighths: Eighths, is_last: Bool) -> Boo
 
   is_strong_beat = gone == 0 or (@time is :four and gone == 2 * beat)
   is_strong_beat and (@bars is none or @bars == bar)
+}
+
+// The positions of the notes that begin on a bar's first beat.
+pub fn Meter.downbeats(self, tune: [Note]) -> List<Size> {
+  var found = List<Size>()
+  for at in 0..tune.size {
+    if @place(total_eighths(tune[..at]))?.gone == 0 { found.push(at) }
+  }
+
+  found
 }
 
 // The composer's clock counts eighths, and goes back to 0 after this many, when the same notes are

@@ -1,5 +1,6 @@
 // A piece is a new tune as the page shows it, with the credit for each of its fragments.
 import ./composer
+import ./meter { Meter }
 import ./notes { Tune }
 import ./quotes
 import ./rules { is_new_if_possible, melody_of, occurs_at, qualifies, quotes_at_most }
@@ -9,13 +10,17 @@ import ./style { Style }
 // The piece's `size` notes from `start` are the jingle's notes from `source_start`.
 pub data Quote { start: Size, size: Size, jingle: Jingle, source_start: Size }
 
-pub data Piece { notes: Tune, quotes: List<Quote> }
+pub data Piece { notes: Tune, quotes: List<Quote>, meter: Meter }
+
+// These notes are stressed, and each has a bar line before it unless it opens the tune.
+pub fn Piece.downbeats(self) -> List<Size> { @meter.downbeats(@notes) }
 
 // A piece has to keep every rule, and there may be none only if no tune at all would.
 pub spec fn is_right_for(setup: Setup, answer: Piece?) -> Bool {
   match answer {
     some(piece) => {
       qualifies(setup.repertoire(), setup.wishes, piece.notes)
+        and piece.meter == setup.wishes.meter
         and brings_no_jingle_back(piece, setup)
         and is_fully_credited(piece, setup)
     }
@@ -46,7 +51,9 @@ pub fn compose(setup: Setup, style: Style, heard: [Tune], seed: Int) -> Piece? {
 
 pub fn with_credits(setup: Setup, tune: Tune) -> Piece {
   proved require qualifies(setup.repertoire(), setup.wishes, tune)
-  claim result.notes == tune and is_fully_credited(result, setup)
+  claim result.notes == tune
+    and result.meter == setup.wishes.meter
+    and is_fully_credited(result, setup)
 
   teachers = setup.teachers()
   credits = quotes.trace_fragments(setup.repertoire().lessons, tune).map(fragment => Quote {
@@ -56,7 +63,7 @@ pub fn with_credits(setup: Setup, tune: Tune) -> Piece {
     source_start: fragment.source.start,
   })
 
-  Piece { notes: tune, quotes: credits }
+  Piece { notes: tune, quotes: credits, meter: setup.wishes.meter }
 }
 
 // The quotes are true, and run from the first note to the last, each sharing a note with the next.

@@ -1,3 +1,5 @@
+.bar-line { position: absolute; inset-block: 0; margin-left: -1px; border-left: 2px solid #ffffff5c; }
+
 .underlines { position: relative; height: 3.5rem; margin: 0.6rem 0 0 1.1rem; padding: 0; list-style: none; }
 
 /* Neighboring fragments share a note, so they take turns between two lanes. */

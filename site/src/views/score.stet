@@ -12,7 +12,7 @@ pub view Score(shown: Piece) {
   live room = total_eighths(shown.notes)
 
   <div class="score">
-    <Paper role="img" aria-label={shown.notes.map(note => note.name()).join("; ")}>
+    <Paper role="img" aria-label={describe(shown)}>
       <ColoredNotes shown={shown} pins={owner.wishes.pins} lit={spotlight.position_in_tune}/>
     </Paper>
     <ol class="underlines" aria-label="Where each fragment was learned">
@@ -30,7 +30,21 @@ pub view Score(shown: Piece) {
   </div>
 }
 
+fn after_bar_lines(shown: Piece) -> List<Size> { shown.downbeats().filter(at => at > 0) }
+
+fn describe(shown: Piece) -> Text {
+  var parts = shown.notes.map(note => note.name())
+  for at in reverse after_bar_lines(shown) { parts.insert(at, "bar line") }
+  parts.join("; ")
+}
+
 pub view ColoredNotes(shown: Piece, pins: Pins = Pins {}, lit: Size?) {
+  for at in after_bar_lines(shown) {
+    <span
+      class="bar-line"
+      style.left="{span(shown.notes, at, 1, total_eighths(shown.notes)).left}%"
+    ></span>
+  }
   for at, note in shown.notes key at {
     inks = shown.quotes_at(at).map(quote => quote.jingle.ink)
     <Bar

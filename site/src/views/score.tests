@@ -1,5 +1,6 @@
 import test_tabs { css, open_tab }
-import ../fixtures { hill, letters, open_with, style_of, tune_shown }
+import ../fixtures { barred, hill, letters, open_with, round_in, style_of, tune_shown }
+import ../music/meter { Meter }
 
 with test_tabs
 
@@ -35,4 +36,25 @@ test "each underline spans its fragment, and names its jingle" {
 test "when no tune qualifies, the bell says so and shows none" {
   tab = open_with(hill(quote_limit: 4))
   expect tab.is_visible("No tune qualifies") and tune_shown(tab) == ""
+}
+
+test "the bar lines follow the time at once, and Free time has none" {
+  tab = open_with(round_in(Meter { time: :four }))
+  expect barred(tab, ".score") == "CDE|CDE|CD"
+  tab.type("Time", "Two")
+  expect barred(tab, ".score") == "C|DE|C|DE|C|D"
+  tab.type("Time", "Free")
+  expect barred(tab, ".score").size == 8
+}
+
+test "an upbeat has a bar line after it" {
+  (first, drawn) = each((5, "E|CDE|CDE|C"), (4, "D|ECD|ECD|E"))
+  var bell = round_in(Meter { time: :four, has_upbeat: true })
+  bell.wishes.pins.opening = [first]
+  expect barred(open_with(bell), ".score") == drawn
+}
+
+test "a screen reader is told where the bar lines are" {
+  expect open_with(round_in(Meter { time: :four })).attribute(css(".score .paper"), "aria-label")
+    == "C, 2 beats; D, 1 beat; E, 1 beat; bar line; ".repeat(2) + "C, 2 beats; D, 1 beat"
 }
