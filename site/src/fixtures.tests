@@ -52,11 +52,13 @@ pub fn all_on(jingles: [Tune]) -> Repertoire { Repertoire { lessons: jingles, ji
 pub data Ear {}
 
 pub Ear is Speaker {
-  fn play(self, _tune: [Note], _sound: Sound) {}
+  fn play(self, _tune: [Note], _sound: Sound, _stressed: [Size]) {}
   fn hush(self) {}
 }
 
 pub fn played() -> List<Tune> { Speaker.play.calls.map(call => call.args.tune) }
+
+pub fn stresses() -> List<List<Size>> { Speaker.play.calls.map(call => call.args.stressed) }
 
 // This saves where earlier releases did, since `:unsent` can't be written before the page is open.
 pub fn open_with(saved: Setup) -> BrowserTab {

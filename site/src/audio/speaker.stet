@@ -4,14 +4,14 @@ import ../music/notes { Note }
 import ./synth { Sound, sample_rate }
 
 pub port Speaker {
-  play(tune: [Note], sound: Sound)
+  play(tune: [Note], sound: Sound, stressed: [Size])
   hush()
 }
 
 pub data WebAudio {}
 
 pub WebAudio is Speaker {
-  fn play(self, tune: [Note], sound: Sound) { start(tune, sound) }
+  fn play(self, tune: [Note], sound: Sound, stressed: [Size]) { start(tune, sound, stressed) }
   fn hush(self) { fade_out() }
 }
 
@@ -21,12 +21,12 @@ var audio: AudioContext? = none
 // Everything since the last hush plays through this, so that it can all be faded at once.
 var fader: GainNode? = none
 
-fn start(tune: [Note], sound: Sound) {
+fn start(tune: [Note], sound: Sound, stressed: [Size]) {
   if @audio is none and window.supports("AudioContext") { @audio = AudioContext() }
   context = @audio else return
   wake(context)
 
-  samples = synth.render(tune, sound)
+  samples = synth.render(tune, sound, stressed)
   buffer = AudioBuffer(length: samples.size, sample_rate: sample_rate)
   buffer.copy_to_channel(Float32Array(samples), 0)
   source = AudioBufferSourceNode(context, buffer: buffer)

@@ -48,21 +48,36 @@ fn frequency(pitch: Pitch) -> F64 { 440.0 * 2.0.pow(F64(semitones_above_a4[pitch
 const strike_size = 2 * sample_rate
 const loudness = 0.25
 
-pub fn render(tune: [Note], sound: Sound) -> List<F32> {
+// `stressed` has positions in the tune.
+pub fn render(tune: [Note], sound: Sound, stressed: [Size] = []) -> List<F32> {
   var mix = List.filled(samples_in(sound.time_of(tune)) + strike_size, 0.0)
   var strikes = Map<Pitch, List<F64>>()
   for at, note in tune {
     if not strikes.has(note.pitch) { strikes[note.pitch] = strike(note.pitch, sound.voice) }
     onset = samples_in(sound.time_of(tune[..at]))
     for offset, sample in strikes[note.pitch] { mix[onset + offset] += sample }
+    if stressed.has(at) { stress(edit mix[onset..], strikes[note.pitch]) }
     if at == tune.size - 1 { damp(edit mix[onset..], note.eighths, sound.voice) }
   }
 
-  // Quick notes can pile up, and then the whole tune is turned down so that it doesn't clip.
+  // Quick or stressed notes can pile up, and then the whole tune is turned down so as not to clip.
   var peak = 1.0
   for sample in mix { peak = max(peak, sample.abs()) }
   gain = min(loudness, 0.95 / peak)
   mix.map(sample => F32(sample * gain))
+}
+
+const extra_force = 2.5
+const extra_force_seconds = 0.1
+
+// Strikes a note harder. The extra force soon dies away, or it would drown the notes that follow.
+fn stress(edit from_onset: [F64], plain: [F64]) {
+  fade = (-1.0 / (extra_force_seconds * F64(sample_rate))).exp()
+  var force = extra_force
+  for offset, sample in plain {
+    from_onset[offset] += force * sample
+    force *= fade
+  }
 }
 
 // No note follows the last one to mark its end, so its duration is heard in how long the chimes

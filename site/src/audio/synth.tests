@@ -84,3 +84,28 @@ test "a last note rings for about as much longer as it lasts" {
 
   expect rings.map(size => (4.0 * F64(size) / F64(rings[3])).round()) == [1.0, 2.0, 3.0, 4.0]
 }
+
+// Of the next twentieth of a second, including whatever still rings from the notes before.
+fn power_after(samples: [F32], time: Duration) -> F64 {
+  samples[samples_in(time)..samples_in(time + 50ms)].sum(sample => F64(sample * sample))
+}
+
+test "in every voice, each stressed note is at least 3 dB louder than any other" {
+  sound = Sound { voice: Voice.all[each(0..3)], tempo: each(slowest, 150, fastest) }
+  tune = spelled("E2 C4 D2 E1 D1 C1 D1 E2 G4 C1")
+  stressed: List<Size> = [1, 5, 9]
+  samples = render(tune, sound, stressed: stressed)
+  powers = List.filled_by(tune.size, at => power_after(samples, sound.time_of(tune[..at])))
+  for at, power in powers {
+    expect stressed.has(at) or stressed.all(strong => powers[strong] > 2.0 * power)
+  }
+}
+
+test "a stress stands out from a chime that's already ringing, and doesn't clip" {
+  hammered = List.filled(16, Note { pitch: each(0..12), eighths: 1 })
+  sound = Sound { voice: Voice.all[each(0..3)], tempo: fastest }
+  samples = render(hammered, sound, stressed: [0, 4, 8, 12])
+  powers = List.filled_by(16, at => power_after(samples, sound.time_of(hammered[..at])))
+  expect [4, 8, 12].all(at => powers[at] > 1.25 * max(powers[at - 1], powers[at + 1]))
+  expect samples.all(sample => sample.abs() < 1.0) and samples.any(sample => sample > 0.2)
+}

@@ -23,7 +23,7 @@ pub fn ring() {
   @visits.insert(0, Visit { number: @ring_count, piece: rung })
   @visits.truncate(visits_kept)
   @ring_count += 1
-  player.play(:ring, rung.notes)
+  player.perform(:ring, rung)
 }
 
 pub fn toggle_parade() {

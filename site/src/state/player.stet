@@ -1,6 +1,7 @@
 // Plays one tune at a time, and keeps track of the note that's sounding so that views can light it.
 import ../audio/speaker { Speaker }
 import ../music/notes { Note, Pitch, Tune }
+import ../music/piece { Piece }
 import ../music/setup { Ink }
 import ./owner
 
@@ -15,13 +16,16 @@ pub fn position_in(part: Part) -> Size? {
   if @sounding is some(now) and now.part == part { now.position } else { none }
 }
 
+// Plays a tune of the bell's, in the time that it was written for.
+pub fn perform(part: Part, piece: Piece) { play(part, piece.notes, stressed: piece.downbeats()) }
+
 // `first` is the position of the tune's first note, if it's an excerpt.
-pub action play(part: Part, tune: Tune, first: Size = 0) {
+pub action play(part: Part, tune: Tune, first: Size = 0, stressed: List<Size> = []) {
   restart if running
 
   sound = owner.sound
   Speaker.hush()
-  Speaker.play(tune, sound)
+  Speaker.play(tune, sound, stressed)
 
   // Each wait is measured from the start, so that late timers don't add up.
   began = Clock.monotonic()
@@ -36,7 +40,7 @@ pub action play(part: Part, tune: Tune, first: Size = 0) {
 // Strikes one chime and lets it ring, as when a key is pressed. Earlier taps go on ringing.
 pub fn tap(pitch: Pitch) {
   stop()
-  Speaker.play([Note { pitch, eighths: 4 }], owner.sound)
+  Speaker.play([Note { pitch, eighths: 4 }], owner.sound, [])
 }
 
 pub fn stop() {

@@ -3,7 +3,7 @@ import browser
 import icons
 import ../audio/synth
 import ../audio/wav
-import ../music/notes { Note }
+import ../music/piece { Piece }
 import ../state/door { Visit }
 import ../state/owner
 import ../state/player
@@ -38,13 +38,13 @@ view Entry(visit: Visit) {
         icon={icons.play}
         verb="Play"
         object={@name}
-        on.click={player.play(:visit(visit.number), visit.piece.notes)}
+        on.click={player.perform(:visit(visit.number), visit.piece)}
       />
       <IconButton
         icon={icons.download}
         verb="Save"
         object={@name}
-        on.click={save_sound(visit.piece.notes)}
+        on.click={save_sound(visit.piece)}
       />
     </header>
     <div class="miniature" aria-hidden="true">
@@ -53,7 +53,10 @@ view Entry(visit: Visit) {
   </li>
 }
 
-pub fn save_sound(tune: [Note]) {
-  bytes = wav.encode(synth.render(tune, owner.sound), synth.sample_rate)
+pub fn save_sound(piece: Piece) {
+  bytes = wav.encode(
+    synth.render(piece.notes, owner.sound, stressed: piece.downbeats()),
+    synth.sample_rate,
+  )
   Files.download(File([Uint8Array(bytes)], "doorbell.wav", type: "audio/wav"))
 }

@@ -1,7 +1,9 @@
 import test_tabs { css, open_tab, wait }
 import ../audio/speaker { Speaker }
 import ../audio/synth { Sound }
-import ../fixtures { Ear, hill, letters, open_with, played, tune_shown }
+import ../fixtures { Ear, barred, hill, letters, open_with, played, round_in, stresses, tune_shown }
+import ../music/meter { Meter }
+import ../music/notes { Note, spelled }
 
 with test_tabs, Speaker = Ear {}
 
@@ -40,6 +42,10 @@ test "a tune is saved as a sound file, at the tempo that's chosen" {
   expect file.name == "doorbell.wav" and file.body.size == 44 + 12 * 32_000 * 2
 }
 
+fn recording(tune: [Note], sound: Sound, stressed: [Size]) -> List<u8> {
+  wav.encode(synth.render(tune, sound, stressed: stressed), 32_000)
+}
+
 test "each Save button saves the tune that it stands beside, in the voice that's chosen" {
   tab = open_tab("/")
   for _ in 0..3 { tab.click("Ring the bell") }
@@ -53,6 +59,44 @@ test "each Save button saves the tune that it stands beside, in the voice that's
 
   for label in ["Save tune 1", "Save tune 2", "Save tune 3", "Save sound"] { tab.click(label) }
   sound = Sound { voice: :marimba, tempo: 200 }
-  recordings = played().map(tune => wav.encode(synth.render(tune, sound), 32_000))
+  recordings = Speaker.play.calls.map(call => recording(call.args.tune, sound, call.args.stressed))
   expect tab.downloads().map(file => recordings.find(file.body)) == [0, 1, 2, 3]
+}
+
+test "the first beat of each bar is stressed, whether the tune is rung, listened to or saved" {
+  tab = open_with(round_in(Meter { time: :four, has_upbeat: true }))
+  for label in ["Listen", "Ring the bell", "Save sound"] { tab.click(label) }
+  expect stresses() == [[1, 4, 7], [1, 4, 7]]
+  expect tab.downloads().map(file => file.body == recording(played()[0], Sound {}, [1, 4, 7]))
+    == [true]
+}
+
+test "jingles, fragments and keys have no stresses" {
+  tab = open_with(round_in(Meter { time: :four }))
+  tab.click(css(".underlines li:first-child button"))
+  for label in ["Play Round", "Opening: C", "Edit Round", "Play"] { tab.click(label) }
+  expect stresses().map(stressed => stressed.size) == [0, 0, 0, 0]
+}
+
+test "a tune keeps the bar lines and stresses that it was rung with, and isn't new in Free time" {
+  tab = open_with(round_in(Meter { time: :four }))
+  tab.click("Ring the bell")
+  tab.type("Time", "Free")
+  for _ in 0..2 { tab.click("Ring the bell") }
+  drawn = [1, 2, 3].map(row => barred(tab, ".visit:nth-child({row})"))
+  expect drawn[..2].sorted() == ["DECDECDE", "ECDECDEC"] and drawn[2] == "CDE|CDE|CD"
+
+  for label in ["Play tune 1", "Save tune 1"] { tab.click(label) }
+  expect stresses() == [[0, 3, 6], [], [], [0, 3, 6]]
+  as_rung = recording(spelled("C4 D2 E2 C4 D2 E2 C4 D2"), Sound {}, [0, 3, 6])
+  expect tab.downloads().map(file => file.body == as_rung) == [true]
+}
+
+test "a rung tune that's still on show takes the new time there, but not in the guest book" {
+  tab = open_with(round_in(Meter { time: :four }))
+  tab.click("Ring the bell")
+  tab.type("Time", "Two")
+  expect barred(tab, ".score") == "C|DE|C|DE|C|D" and barred(tab, ".visit") == "CDE|CDE|CD"
+  for label in ["Listen", "Play tune 1"] { tab.click(label) }
+  expect stresses()[1..] == [[0, 1, 3, 4, 6, 7], [0, 3, 6]]
 }

@@ -23,10 +23,10 @@ pub view Stage() {
     if bell.current is some(shown) {
       <Score shown={shown}/>
       <footer>
-        <button class="ghost small" on.click={player.play(:replay, shown.notes)}>
+        <button class="ghost small" on.click={player.perform(:replay, shown)}>
           <Icon name={icons.play}/>"Listen"
         </button>
-        <button class="ghost small" on.click={save_sound(shown.notes)}>
+        <button class="ghost small" on.click={save_sound(shown)}>
           <Icon name={icons.download}/>"Save sound"
         </button>
         <SoundControls/>
