@@ -29,14 +29,15 @@ def jingles(tab):
 def change_every_field(tab):
     tab.run("""for (const field of document.querySelectorAll('[type=range], select')) {
       if (field.type === 'range') field.stepUp()
-      else field.selectedIndex += 1
+      else field.selectedIndex = field.selectedIndex === 1 ? 2 : 1
       for (const name of ['input', 'change']) field.dispatchEvent(new Event(name, { bubbles: true }))
     }""")
+    tab.run("document.querySelector('[role=switch]').click()")
 
 
 def settings(tab):
-    return tab.run("""[...document.querySelectorAll('[type=range], select, .pinned')]
-      .map(it => it.value ?? it.textContent)""")
+    return tab.run("""[...document.querySelectorAll('[type=range], select, [role=switch], .pinned')]
+      .map(it => it.role === 'switch' ? it.checked : it.value ?? it.textContent)""")
 
 
 with serve(os.environ["SITE"]) as open_site:

@@ -49,6 +49,11 @@ view HouseRules() {
     "A quotation is the same pitches in a row as in any of your jingles, switched on or off, "
     "whatever the durations. A run in another key or octave isn't one. "
     "No more than {owner.wishes.quote_limit} notes in a row are quoted, and every pin is honored. "
+    "In any time but Free, a tune keeps time too. It begins on the first beat of bar 1, "
+    "or one beat earlier with an upbeat, which isn't a bar. No note is held across a bar line, "
+    "and every note of a beat or more begins on a beat. The last note begins on a bar's first beat, "
+    "though in four the third will do. If you choose a number of bars, that note is in the last one. "
+    "The bell never stretches a note or adds a rest, and your jingles needn't keep time. "
     "Each underline names the jingle that taught it and counts its notes. "
     "Point at one to see where it came from, or click to hear it."
   </p>

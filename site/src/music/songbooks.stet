@@ -1,4 +1,5 @@
 // Sets of jingles to start from. Those in a set share notes, so the bell can cross between them.
+import ./meter { Meter }
 import ./notes { Pitch, spelled }
 import ./rules { Pins, Wishes }
 import ./setup { Ink, Jingle, Setup }
@@ -15,9 +16,9 @@ const high_c = 10
 
 pub fn Songbook.setup(self) -> Setup {
   match self {
-    :front_porch => ending_on(c, front_porch)
-    :haunted_house => ending_on(low_a, haunted_house)
-    :fairground => ending_on(high_c, fairground)
+    :front_porch => ending_on(c, front_porch, Meter { time: :four })
+    :haunted_house => ending_on(low_a, haunted_house, Meter { time: :three, has_upbeat: true })
+    :fairground => ending_on(high_c, fairground, Meter { time: :free })
   }
 }
 
@@ -52,6 +53,6 @@ fn jingle(ink: Ink, name: Str, shorthand: Str) -> Jingle {
   Jingle { ink, name, notes: spelled(shorthand) }
 }
 
-fn ending_on(last: Pitch, jingles: [Jingle]) -> Setup {
-  Setup { jingles, wishes: Wishes { note_count: 12, quote_limit: 4, pins: Pins { last } } }
+fn ending_on(last: Pitch, jingles: [Jingle], meter: Meter) -> Setup {
+  Setup { jingles, wishes: Wishes { note_count: 12, quote_limit: 4, pins: Pins { last }, meter } }
 }

@@ -9,6 +9,7 @@ with test_tabs, Speaker = Ear {}
 
 test "Westminster doesn't get past the limit by shortening its last note" {
   tab = open_with(Songbook.front_porch.setup())
+  tab.type("Time", "Free")
   tab.type("Tune length", "8")
   tab.type("Quote at most", "7")
   for key in ["E", "C", "D", "low G"] { tab.click("Opening: {key}") }
@@ -20,12 +21,18 @@ test "Westminster doesn't get past the limit by shortening its last note" {
   expect tab.is_visible("This is the only tune that qualifies.")
 }
 
-test "each songbook opens with its exact count" {
+test "each songbook opens with its own time, and its exact count" {
   tab = open_tab("/")
-  expect tab.is_visible("One of 59,787 that qualify.")
-  for (title, count) in [("Haunted house", "25,596"), ("Fairground", "3,309")] {
+  expect tab.is_visible("One of 6,970 that qualify.")
+  for (title, time, has_upbeat, count) in [
+    ("Haunted house", "three", true, "3,204"),
+    ("Fairground", "free", false, "3,309"),
+    ("Front porch", "four", false, "6,970"),
+  ] {
     for label in ["Songbooks", title] { tab.click(label) }
     expect tab.is_visible("One of {count} that qualify.")
+    expect tab.value("Time") == time and tab.value("Bars") == ""
+    expect tab.is_checked("Upbeat") == has_upbeat
   }
 }
 

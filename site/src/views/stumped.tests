@@ -41,6 +41,8 @@ test "if the jingles are at fault, the bell says that instead" {
 
 test "a limit of 2 leaves Haunted house no tune, and the offers have exact counts" {
   tab = open_with(Songbook.haunted_house.setup())
+  tab.type("Time", "Free")
+  expect tab.is_visible("One of 25,596 that qualify.")
   tab.type("Quote at most", "2")
   expect tab.is_visible("No tune qualifies")
   expect tab.texts(css(".offers button"))

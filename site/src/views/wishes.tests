@@ -179,3 +179,14 @@ test "a change of time takes the rung tune off show, and cuts it short" {
   expect tune_shown(tab) is "ECDECDEC" | "DECDECDE"
   expect tab.is_visible("Ready for Grandma") and Speaker.hush.calls.size == 2
 }
+
+test "the house rules say what keeping time means" {
+  tab = open_tab("/")
+  for rule in [
+    "one beat earlier with an upbeat",
+    "across a bar line",
+    "in four the third will do",
+  ] {
+    expect tab.has_text(css(".house-rules"), rule)
+  }
+}
