@@ -10,7 +10,7 @@ Teach a doorbell a few jingles, and it rings a new one in their style for every 
 ## Using it
 
 - **Ring the bell** for one visitor, or **start the parade**.
-- The **underlines** say which jingle taught each fragment. Point at one to see its notes in that jingle, or click to hear them. A two-colored note is where the bell crossed from one jingle to another. A key below them gives each color's jingle in full.
+- The **underlines** say which jingle taught each fragment. Point at one to see its notes in that jingle, or click to hear them. A two-colored note is where the bell crossed from one jingle to another. A legend below them gives each color's jingle in full.
 - **Pin** an opening, a high point or a last note, and set the quotation limit and the tune's length. A hollow key would leave no tune. If none qualifies, the bell says so, and offers changes that would help. If one would qualify without the switched-off jingles, it says that they stand in the way.
 - Choose a **time** of two, three or four beats to a bar, with or without an upbeat, and from 2 to 8 bars or any number. The tune then has bar lines, and the first beat of each bar is struck harder. In Free time, Upbeat and Bars are disabled and have no effect, but keep their values.
 - **Write a jingle**, change one, switch one off, or open another songbook, which asks before it replaces anything of yours. The bell holds six jingles of up to 16 notes, and drops one that's left with none.
@@ -37,7 +37,7 @@ The brief leaves some words open, and the page reads them like this.
 - When no tune qualifies, the offers include any number of bars, switching the upbeat and each other time, wherever that alone leaves a tune. Loosening everything frees the time too, and leaves Upbeat and Bars their values.
 - Front porch opens in four, Haunted house in three with an upbeat, and Fairground in Free time. Whatever was saved before the bell kept time opens in Free time. So a Front porch or Haunted house from then counts as yours, and a songbook asks before it replaces it.
 - Jingles and fragments are played with no stresses.
-- The key has every jingle that's switched on, in any time and on any screen, so it doesn't move the page from one tune to the next.
+- The legend has every jingle that's switched on, in any time and on any screen, so it doesn't move the page from one tune to the next.
 - When it would take both deleting the switched-off jingles and changing the pins or limits to get a tune, the page says that, and not that the jingles don't join up.
 - A tune that was rung stays on show until the notes of any jingle, on or off, the switches, the pins or the limits change. Then the next visitor's tune is shown, unless they're changed back. The guest book keeps a tune that no longer qualifies.
 - A reload forgets the rung tunes and the guest book, and each tab has its own.

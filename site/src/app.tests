@@ -29,6 +29,17 @@ test "the largest setup rings, and fits a phone" {
   expect not tab.overflows_horizontally(css("dialog"))
 }
 
+test "on a phone, the longest names can be read in full by the tune, and the time's controls fit" {
+  tab = open_with(largest())
+  tab.resize(320, 640)
+  tab.type("Tune length", "13")
+  tab.type("Time", "Three")
+  expect tab.texts(css(".legend li")) == List.filled(6, "W".repeat(24))
+  for part in ["html", ".legend", ".legend li:first-child", ".meter"] {
+    expect not tab.overflows_horizontally(css(part))
+  }
+}
+
 test "random use breaks nothing" {
   set_time_limit(120s)
   open_tab("/").run_random_steps(80)

@@ -22,3 +22,10 @@
 
 .credit span { overflow: hidden; text-overflow: ellipsis; }
 .credit small { color: var(--muted-foreground); font-size: 0.7rem; }
+
+.legend { display: flex; flex-wrap: wrap; gap: 0.1rem 1rem; margin: 0.4rem 0 0.4rem 1.1rem; padding: 0; list-style: none; }
+.legend li { display: flex; align-items: center; gap: 0.4rem; margin: 0; color: var(--ink); font-size: 0.8rem; overflow-wrap: anywhere; }
+.legend li::before { content: ""; flex: none; width: 0.6rem; height: 0.6rem; border-radius: 50%; background: var(--ink); }
+
+/* With no tune it only keeps its place, so that the controls below it stay where they are. */
+:global(.stumped) ~ .legend { visibility: hidden; }

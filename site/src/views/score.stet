@@ -30,6 +30,14 @@ pub view Score(shown: Piece) {
   </div>
 }
 
+// An underline may be too short for its name. This has every jingle that could get one, so that it
+// stays the same size from tune to tune.
+pub view Legend() {
+  <ul class="legend" aria-label="The jingle that each color stands for">
+    for jingle in owner.setup.teachers() { <li class="ink-{jingle.ink.name}">{jingle.title()}</li> }
+  </ul>
+}
+
 fn after_bar_lines(shown: Piece) -> List<Size> { shown.downbeats().filter(at => at > 0) }
 
 fn describe(shown: Piece) -> Text {

@@ -58,3 +58,14 @@ test "a screen reader is told where the bar lines are" {
   expect open_with(round_in(Meter { time: :four })).attribute(css(".score .paper"), "aria-label")
     == "C, 2 beats; D, 1 beat; E, 1 beat; bar line; ".repeat(2) + "C, 2 beats; D, 1 beat"
 }
+
+test "the legend names each jingle that's switched on, in its color" {
+  tab = open_tab("/")
+  expect tab.texts(css(".legend li")) == ["Westminster", "Hopscotch", "Fanfare", "Lullaby"]
+  tab.click("Teach Hopscotch")
+  expect ["amber", "coral", "mint", "sky"].map(ink => letters(tab, ".legend .ink-{ink}"))
+    == ["Westminster", "", "Fanfare", "Lullaby"]
+  expect tab.is_visible(css(".legend"))
+  tab.type("Bars", "8")
+  expect tab.is_visible("No tune qualifies") and not tab.is_visible(css(".legend"))
+}

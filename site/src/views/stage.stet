@@ -7,7 +7,7 @@ import ../state/owner
 import ../state/player
 import ../state/visitors { visitor }
 import ./guest_book { save_sound }
-import ./score { Score }
+import ./score { Legend, Score }
 import ./stumped { Stumped }
 
 pub view Stage() {
@@ -22,6 +22,7 @@ pub view Stage() {
     </header>
     if bell.current is some(shown) {
       <Score shown={shown}/>
+      <Legend/>
       <footer>
         <button class="ghost small" on.click={player.perform(:replay, shown)}>
           <Icon name={icons.play}/>"Listen"
@@ -33,6 +34,7 @@ pub view Stage() {
       </footer>
     } else {
       <Stumped/>
+      <Legend/>
     }
   </section>
 }
