@@ -89,8 +89,8 @@ fn clock_after(wishes: Wishes, written: Size, clock: Size, eighths: Eighths) -> 
   (clock + eighths) % wishes.meter.cycle()
 }
 
-// Every key of every pin needs its own table, so this loop is where the page spends its time. It
-// makes both counts in one pass, and looks up which pitches fit and when each duration ends.
+// This loop is where a count spends its time. It makes both counts in one pass, and looks up which
+// pitches fit and when each duration ends.
 fn add_up(
   next: [Row],
   style: Style,

@@ -1,6 +1,6 @@
 // Putting pins in and taking them out.
-import ./endings { count_tunes }
 import ./notes { Note, Pitch, all_pitches }
+import ./prospects { has_a_tune }
 import ./rules { Pins, Wishes, longest_opening, some_tune_qualifies }
 import ./style { Style }
 
@@ -75,7 +75,7 @@ pub fn Pin.dead_ends(self, style: Style, wishes: Wishes) -> List<Pitch> {
   claim never panics
   claim terminates
 
-  all_pitches.filter(pitch => count_tunes(style, @put(copy wishes, pitch)) == 0)
+  all_pitches.filter(pitch => not has_a_tune(style, @put(copy wishes, pitch)))
 }
 
 // Whether a note of a tune that honors the pins is one that a pin asked for.

@@ -3,6 +3,7 @@ import ./endings { count_tunes }
 import ./meter { Meter, Time }
 import ./notes { Tune }
 import ./pinning { Pin }
+import ./prospects { has_a_tune }
 import ./rules {
   Repertoire, Wishes, fewest_notes, loosest_limit, most_notes, qualifies, some_tune_qualifies,
 }
@@ -59,7 +60,7 @@ pub fn lessons_alone_have_a_tune(lessons: List<Tune>, wishes: Wishes) -> Bool {
   claim terminates
 
   alone = Repertoire { lessons, jingles: lessons }
-  count_tunes(Style.learn(alone, wishes.quote_limit), wishes) > 0
+  has_a_tune(Style.learn(alone, wishes.quote_limit), wishes)
 }
 
 spec fn is_one_change(from: Wishes, to: Wishes) -> Bool {
@@ -114,7 +115,7 @@ fn nearest_length(learned: Style, wishes: Wishes) -> Remedy? {
     invariant every other in workable { other == Wishes { ..wishes, note_count: other.note_count } }
 
     changed = Wishes { ..wishes, note_count }
-    if count_tunes(learned, changed) > 0 { workable.push(changed) }
+    if has_a_tune(learned, changed) { workable.push(changed) }
   }
 
   nearest = try workable.min_by(other => (other.note_count - wishes.note_count).abs())
@@ -148,6 +149,6 @@ fn other_meters(learned: Style, wishes: Wishes) -> List<Remedy> {
 }
 
 fn attempt(learned: Style, wishes: Wishes, advice: Str) -> Remedy? {
-  tune_count = count_tunes(learned, wishes)
-  if tune_count > 0 { Remedy { advice, wishes, tune_count } } else { none }
+  if not has_a_tune(learned, wishes) { return none }
+  Remedy { advice, wishes, tune_count: count_tunes(learned, wishes) }
 }

@@ -1,0 +1,47 @@
+// A tune's lag is how many eighths longer it has lasted than if each of its notes were an eighth.
+// A set of lags is kept as bits, so that one step can move them all at once.
+import ./notes { longest_note }
+import ./rules { most_notes }
+
+pub const most_lag_per_note = longest_note - 1
+
+// A browser is quickest with numbers of up to 30 bits, so a set is kept in two halves.
+const half = most_notes * most_lag_per_note / 2 + 1
+const low_bits: u32 = (1 << half) - 1
+
+pub type Lag = Int where 0 <= it < 2 * half
+
+pub type Lags { low: u32, high: u32 }
+
+pub const no_lags = Lags { low: 0, high: 0 }
+
+pub fn Lags.is_empty(self) -> Bool { @low == 0 and @high == 0 }
+
+pub fn Lags.add(edit self, lag: Lag) {
+  if lag < half { @low |= u32(1) << lag } else { @high |= u32(1) << (lag - half) }
+}
+
+// Keeps the lags that are `allowed`, and adds `step` to each.
+pub fn Lags.grown(self, allowed: Lags, step: Int) -> Lags {
+  require 0 <= step <= most_lag_per_note
+
+  low = (@low & allowed.low & low_bits) << step
+  high = (@high & allowed.high & low_bits) << step
+  Lags { low: low & low_bits, high: (high | (low >> half)) & low_bits }
+}
+
+// A list of sets. As two lists of numbers, it takes a browser no time to make.
+pub type LagSets { lows: List<u32>, highs: List<u32> }
+
+pub fn LagSets.new(size: Size) -> LagSets {
+  LagSets { lows: List.filled(size, u32(0)), highs: List.filled(size, u32(0)) }
+}
+
+pub fn LagSets.size(self) -> Size { @lows.size }
+
+pub fn LagSets.get(self, at: Size) -> Lags { Lags { low: @lows[at], high: @highs[at] } }
+
+pub fn LagSets.add(edit self, at: Size, more: Lags) {
+  @lows[at] |= more.low
+  @highs[at] |= more.high
+}
