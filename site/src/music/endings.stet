@@ -10,7 +10,8 @@ import ./style { Move, Style }
 data Counts { before_peak: Int, after_peak: Int }
 
 // A row has the counts for each state of the style, and a sheet has a row for each time on the
-// clock.
+// clock. If the bars are counted, most times are too early or too late to finish, and their rows
+// are left empty.
 type Row = List<Counts>
 type Sheet = List<Row>
 
@@ -18,7 +19,9 @@ type Sheet = List<Row>
 pub type Endings { sheets: List<Sheet> }
 
 fn look_up(sheet: [Row], progress: Progress) -> Int {
-  counts = sheet[progress.clock][progress.state]
+  row = sheet[progress.clock]
+  if row.is_empty() { return 0 }
+  counts = row[progress.state]
   if progress.has_peaked { counts.after_peak } else { counts.before_peak }
 }
 
@@ -28,6 +31,14 @@ fn clock_count(wishes: Wishes, written: Size) -> Size {
 }
 
 spec fn is_row(row: [Counts], style: Style, wishes: Wishes, written: Size, clock: Size) -> Bool {
+  if row.is_empty() {
+    return every state in 0..style.moves.size {
+      every has_peaked: Bool {
+        ways_to_finish(style, wishes, Progress { written, clock, state, has_peaked }) == 0
+      }
+    }
+  }
+
   row.size == style.moves.size and every state in 0..row.size {
     row[state].before_peak
         == ways_to_finish(style, wishes, Progress { written, clock, state, has_peaked: false })
@@ -74,19 +85,22 @@ fn row_before(next: [Row], style: Style, wishes: Wishes, written: Size, clock: S
   proved require clock < clock_count(wishes, written)
   claim is_row(result, style, wishes, written, clock)
 
+  ends = all_durations.map(eighths => clock_after(next, wishes, written, clock, eighths))
+  if ends.all(end => end is none) { return [] }
   fitting = all_pitches.map(pitch => fits(wishes, written, pitch))
-  ends = all_durations.map(eighths => clock_after(wishes, written, clock, eighths))
   List.filled_by(
     style.moves.size,
     state => add_up(next, style, wishes, written, clock, state, fitting, ends),
   )
 }
 
-// What the clock reads at the end of the next note, or none if that note wouldn't keep time.
-fn clock_after(wishes: Wishes, written: Size, clock: Size, eighths: Eighths) -> Size? {
+// What the clock reads at the end of the next note, or none if that note wouldn't keep time or
+// would lead to an empty row.
+fn clock_after(next: [Row], wishes: Wishes, written: Size, clock: Size, eighths: Eighths) -> Size? {
   is_last = written == wishes.note_count - 1
   if not wishes.meter.allows(clock, eighths, is_last) { return none }
-  (clock + eighths) % wishes.meter.cycle()
+  end = (clock + eighths) % wishes.meter.cycle()
+  if next[end].is_empty() { none } else { end }
 }
 
 // This loop is where a count spends its time. It makes both counts in one pass, and looks up which
@@ -105,7 +119,7 @@ fn add_up(
   proved require clock < clock_count(wishes, written) and state < style.moves.size
   proved require every pitch: Pitch { fitting.get(pitch) == fits(wishes, written, pitch) }
   proved require every eighths: Eighths {
-    ends.get(eighths - 1) == some(clock_after(wishes, written, clock, eighths))
+    ends.get(eighths - 1) == some(clock_after(next, wishes, written, clock, eighths))
   }
 
   spec before = Progress { written, clock, state, has_peaked: false }
