@@ -3,7 +3,6 @@
 // the rules about pairs and quotations.
 import ./echo { echo_after, echo_of }
 import ./notes { Note, Pitch, Tune }
-import ./quotes
 import ./rules { QuoteLimit, Repertoire, is_copied, is_quotation }
 import ./setup { can_hold, fit_in_the_bell, longest_jingle, most_jingles }
 
@@ -132,6 +131,7 @@ fn explore(
   }
 
   var moves = List<Move>()
+  taught = taught_after(known.lessons, from.last)
   candidates = every_note()
   for tried, note in candidates {
     invariant every move in moves { candidates[..tried].has(move.note) }
@@ -139,7 +139,7 @@ fn explore(
       is_offered(known, limit, from, moves, earlier)
     }
 
-    if not was_taught(known.lessons, from.last, note) { continue }
+    if not taught.has(note) { continue }
     next = echo_after(known.jingles, from.echo, note.pitch)
     if next.size <= limit {
       to = find_or_add(edit states, State { last: note, echo: next })
@@ -150,11 +150,19 @@ fn explore(
   moves
 }
 
-fn was_taught(lessons: [Tune], last: Note?, note: Note) -> Bool {
-  claim result == may_follow(lessons, last, note)
+// The notes that the lessons play after this one, which may be listed more than once.
+fn taught_after(lessons: [Tune], last: Note?) -> List<Note> {
+  proved require fit_in_the_bell(lessons)
+  claim every note: Note { result.has(note) == may_follow(lessons, last, note) }
 
-  run: Tune = if last is some(before) { [before, note] } else { [note] }
-  quotes.find_source(lessons, run) is not none
+  var found = List<Note>()
+  for lesson in lessons {
+    for at, note in lesson {
+      if last is none or lesson.get(at - 1) == last { found.push(note) }
+    }
+  }
+
+  found
 }
 
 fn find_or_add(edit states: List<State>, wanted: State) -> Size {
