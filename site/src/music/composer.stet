@@ -3,7 +3,7 @@ import random { Rng }
 import ./counting { are_different_and_qualify, count_starting, no_tune_is_missed, ways_to_finish }
 import ./endings { Endings }
 import ./notes { Note, Tune }
-import ./progress { beginning, has_reached, move_breaks_no_rule }
+import ./progress { Progress, beginning, has_reached, move_breaks_no_rule }
 import ./rules { Wishes, is_new_if_possible, qualifies }
 import ./style { Move, Style }
 
@@ -27,7 +27,7 @@ pub fn compose(style: Style, wishes: Wishes, heard: [Tune], seed: Int) -> Tune? 
   claim terminates
 
   ways = Endings(style, wishes)
-  tune_count = ways.from(beginning(wishes))
+  tune_count = ways.from(style, wishes, beginning(wishes))
   if tune_count == 0 {
     prove every tune: Tune { not qualifies(style.known, wishes, tune) } by {
       if qualifies(style.known, wishes, tune) {
@@ -56,6 +56,7 @@ fn draft(style: Style, wishes: Wishes, ways: Endings, avoided: [Tune], edit rng:
   proved require avoided.size < ways_to_finish(style, wishes, beginning(wishes))
   claim qualifies(style.known, wishes, result) and not avoided.has(result)
   claim never panics
+  claim terminates
 
   var tune = List<Note>(), at = beginning(wishes)
   while tune.size < wishes.note_count {
@@ -63,17 +64,38 @@ fn draft(style: Style, wishes: Wishes, ways: Endings, avoided: [Tune], edit rng:
     invariant count_starting(avoided, tune) < ways_to_finish(style, wishes, at)
 
     proof counting.some_move_is_open(style, wishes, avoided, tune, at)
-    open = style.moves[at.state].filter(move => {
-      is_open(tune, move, ways.through(wishes, at, move), avoided)
-    })
-
-    chosen = choose(open, edit rng)
+    chosen = choose(open_moves(style, wishes, ways, avoided, tune, at), edit rng)
     proof move_breaks_no_rule(style, wishes, tune, at, chosen)
     tune.push(chosen.note)
     at = at.after(wishes, chosen)
   }
 
   tune
+}
+
+fn open_moves(
+  style: Style,
+  wishes: Wishes,
+  ways: Endings,
+  avoided: [Tune],
+  so_far: [Note],
+  at: Progress,
+) -> List<Move> {
+  proved require ways.are_for(style, wishes) and at.state < style.moves.size
+  proved require so_far.size == at.written < wishes.note_count
+    and at.clock <= at.written * notes.longest_note
+  claim every move: Move {
+    result.has(move)
+      == (style.moves[at.state].has(move)
+        and count_starting(avoided, so_far + [move.note])
+          < counting.ways_through(style, wishes, at, move))
+  }
+
+  claim never panics
+
+  style.moves[at.state].filter(
+    move => is_open(so_far, move, ways.through(style, wishes, at, move), avoided)
+  )
 }
 
 // Whether a move leads to any tune that isn't avoided.
@@ -139,6 +161,7 @@ fn could_write(style: Style, wishes: Wishes, tune: [Note]) -> Bool {
 
     proof if qualifies(style.known, wishes, tune) {
       progress.next_note_has_a_move(style, tune, written, at.state)
+      progress.next_note_is_in_time(wishes.meter, tune, written)
     }
 
     move = style.moves[at.state].first_where(it => it.note == note) else return false
@@ -153,6 +176,9 @@ fn could_write(style: Style, wishes: Wishes, tune: [Note]) -> Bool {
 // A tune limps if its long notes fall between beats, dithers if it plays the same pair again, and
 // sounds cut off if its last note is short.
 fn awkwardness(tune: [Note]) -> Int {
+  require 1 <= tune.size <= rules.most_notes
+  claim never panics
+
   var elapsed = 0, limps = 0, pairs = Set<(Note, Note)>()
   for at, note in tune {
     if note.eighths > 1 and elapsed % 2 == 1 { limps += 1 }

@@ -108,6 +108,7 @@ pub proof fn no_tune_is_missed(
     }
   } by {
     progress.next_note_has_a_move(style, tune, at.written, at.state)
+    progress.next_note_is_in_time(wishes.meter, tune, at.written)
   }
 
   moves_divide_tunes(tunes, so_far, moves)

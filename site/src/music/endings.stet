@@ -150,13 +150,29 @@ fn add_up(
 }
 
 // How many ways there are to finish a tune from here.
-pub fn Endings.from(self, progress: Progress) -> Int {
+pub fn Endings.from(self, style: Style, wishes: Wishes, progress: Progress) -> Int {
+  proved require @are_for(style, wishes) and progress.state < style.moves.size
+  proved require progress.written <= wishes.note_count
+  proved require progress.clock < clock_count(wishes, progress.written)
+  claim result == ways_to_finish(style, wishes, progress)
+  claim never panics
+
   look_up(@sheets[@sheets.size - 1 - progress.written], progress)
 }
 
 // How many of those begin with this move.
-pub fn Endings.through(self, wishes: Wishes, progress: Progress, move: Move) -> Int {
-  if progress.admits(wishes, move.note) { @from(progress.after(wishes, move)) } else { 0 }
+pub fn Endings.through(self, style: Style, wishes: Wishes, progress: Progress, move: Move) -> Int {
+  proved require @are_for(style, wishes) and move.to < style.moves.size
+  proved require progress.written < wishes.note_count
+    and progress.clock <= progress.written * longest_note
+  claim result == ways_through(style, wishes, progress, move)
+  claim never panics
+
+  if progress.admits(wishes, move.note) {
+    @from(style, wishes, progress.after(wishes, move))
+  } else {
+    0
+  }
 }
 
 // The number of tunes that qualify, as `counting.count_is_exact` shows.
@@ -168,5 +184,5 @@ pub fn count_tunes(style: Style, wishes: Wishes) -> Int {
   claim terminates
 
   proof counting.count_is_exact(style, wishes, [])
-  Endings(style, wishes).from(beginning(wishes))
+  Endings(style, wishes).from(style, wishes, beginning(wishes))
 }

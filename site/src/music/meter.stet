@@ -1,6 +1,6 @@
 // The time that a tune keeps, and where that lets a note begin.
 import ./notes { Eighths, Note, beat, longest_note, total_eighths }
-import ./rules { most_notes }
+import ./rules { is_in_time, most_notes }
 
 pub table Time | title: Str | beats: Int? {
   free         | "Free"     | none
@@ -30,7 +30,12 @@ fn Meter.place(self, elapsed: Size) -> Place? {
 
 // Whether a note of this length may begin after so many eighths.
 pub fn Meter.allows(self, elapsed: Size, eighths: Eighths, is_last: Bool) -> Bool {
+  spec begins = if @has_upbeat { elapsed - beat } else { elapsed }
+  claim result == is_in_time(self, begins, eighths, is_last)
+
   Place { bar, gone, left } = @place(elapsed) else return true
+  prove if @time.beats is some(beats) { (begins + left) % (beats * beat) == 0 }
+  prove if eighths > left { not is_in_time(self, begins, eighths, is_last) }
   if eighths > left or (eighths >= beat and gone % beat != 0) { return false }
   if not is_last { return true }
 
@@ -51,6 +56,16 @@ pub fn Meter.downbeats(self, tune: [Note]) -> List<Size> {
 // The composer's clock counts eighths, and goes back to 0 after this many, when the same notes are
 // allowed again. If the bars are counted they never are, so the cycle outlasts any tune.
 pub fn Meter.cycle(self) -> Size {
+  claim 1 <= result <= most_notes * longest_note + 1
+
   beats = @time.beats else return 1
   if @bars is none { beats * beat } else { most_notes * longest_note + 1 }
+}
+
+pub proof fn clock_is_enough(meter: Meter, elapsed: Size, eighths: Eighths, is_last: Bool) {
+  require elapsed <= most_notes * longest_note
+
+  spec clock = elapsed % meter.cycle()
+  claim meter.allows(clock, eighths, is_last) == meter.allows(elapsed, eighths, is_last)
+  claim (clock + eighths) % meter.cycle() == (elapsed + eighths) % meter.cycle()
 }

@@ -1,9 +1,11 @@
 // Writing a tune is a walk through a style's graph, one move for each note. The lemmas here show
 // that a move never breaks a rule, and that each note of a tune that qualifies has a move.
 import ./echo { echo_is_enough, echo_of, echoes_decide, is_echo }
+import ./meter { Meter, clock_is_enough }
 import ./notes { Note, Pitch }
 import ./rules {
-  Wishes, eighths_in, has_taught_pairs, honors, is_copied, melody_of, quotes_at_most,
+  Wishes, eighths_in, has_taught_pairs, honors, is_copied, is_in_time, keeps_time, melody_of, onset,
+  quotes_at_most,
 }
 import ./style { Move, Style }
 
@@ -48,6 +50,8 @@ pub spec fn has_reached(style: Style, wishes: Wishes, tune: [Note], progress: Pr
     and has_taught_pairs(style.known.lessons, tune)
     and quotes_at_most(style.known.jingles, style.limit, melody_of(tune))
     and all_fit(wishes, tune)
+    and has_kept_time(wishes, tune)
+    and progress.clock <= progress.written * notes.longest_note
     and progress.clock == eighths_in(tune) % wishes.meter.cycle()
     and progress.has_peaked == has_peak(wishes, tune)
 }
@@ -60,6 +64,17 @@ spec fn is_in_state(style: Style, tune: [Note], state: Size) -> Bool {
 
 spec fn all_fit(wishes: Wishes, tune: [Note]) -> Bool {
   every at in 0..tune.size { fits(wishes, at, tune[at].pitch) }
+}
+
+spec fn has_kept_time(wishes: Wishes, tune: [Note]) -> Bool {
+  every at in 0..tune.size {
+    is_in_time(
+      wishes.meter,
+      onset(wishes.meter, tune, at),
+      tune[at].eighths,
+      at == wishes.note_count - 1,
+    )
+  }
 }
 
 spec fn has_peak(wishes: Wishes, tune: [Note]) -> Bool {
@@ -87,6 +102,31 @@ pub proof fn move_breaks_no_rule(
   // Any new quotation ends on the new note, so it's no longer than the echo that the move leads to.
   echoes_decide(style.known.jingles, style.limit, melody, pitch, after)
   prove melody_of(tune + [move.note]) == melody + [pitch]
+  move_keeps_time(wishes, tune, progress, move)
+}
+
+proof fn move_keeps_time(wishes: Wishes, tune: [Note], progress: Progress, move: Move) {
+  require tune.size == progress.written < wishes.note_count and has_kept_time(wishes, tune)
+  require progress.clock == eighths_in(tune) % wishes.meter.cycle()
+  require progress.admits(wishes, move.note)
+  claim has_kept_time(wishes, tune + [move.note])
+  claim progress.after(wishes, move).clock == eighths_in(tune + [move.note]) % wishes.meter.cycle()
+  claim progress.after(wishes, move).clock <= (progress.written + 1) * notes.longest_note
+
+  clock_is_enough(
+    wishes.meter,
+    eighths_in(tune),
+    move.note.eighths,
+    tune.size == wishes.note_count - 1,
+  )
+  prove every at in 0..=tune.size { (tune + [move.note])[..at] == tune[..at] }
+}
+
+pub proof fn next_note_is_in_time(meter: Meter, tune: [Note], at: Size) {
+  require at < tune.size <= rules.most_notes and keeps_time(meter, tune)
+  claim meter.allows(eighths_in(tune[..at]) % meter.cycle(), tune[at].eighths, at == tune.size - 1)
+
+  clock_is_enough(meter, eighths_in(tune[..at]), tune[at].eighths, at == tune.size - 1)
 }
 
 pub proof fn fitting_honors_the_pins(wishes: Wishes, tune: [Note]) {

@@ -1,7 +1,7 @@
 // What the owner can ask of the bell, and what it means for a tune to obey. The definitions here
 // never run. They are what the composer is proved against.
 import ./meter { Meter }
-import ./notes { Note, Pitch, Tune, beat }
+import ./notes { Note, Pitch, Tune, beat, longest_note }
 
 pub const longest_opening = 4
 pub const fewest_notes = 8
@@ -90,10 +90,14 @@ pub spec fn honors(pins: Pins, tune: [Note]) -> Bool {
   opens and peaks and closes
 }
 
-pub spec fn eighths_in(tune: [Note]) -> Int { tune.sum(note => Int(note.eighths)) }
+pub spec fn eighths_in(tune: [Note]) -> Int {
+  claim tune.size <= result <= tune.size * longest_note
+
+  tune.sum(note => Int(note.eighths))
+}
 
 // When a note begins, in eighths from the first beat of bar 1. An upbeat is the beat before that.
-spec fn onset(meter: Meter, tune: [Note], at: Int) -> Int {
+pub spec fn onset(meter: Meter, tune: [Note], at: Int) -> Int {
   require 0 <= at < tune.size
 
   eighths_in(tune[..at]) - if meter.has_upbeat { beat } else { 0 }
@@ -106,6 +110,8 @@ pub spec fn keeps_time(meter: Meter, tune: [Note]) -> Bool {
 }
 
 pub spec fn is_in_time(meter: Meter, begins: Int, eighths: Int, is_last: Bool) -> Bool {
+  opaque
+
   bar = match meter.time {
     :free => return true
     :two => 2 * beat
@@ -113,7 +119,10 @@ pub spec fn is_in_time(meter: Meter, begins: Int, eighths: Int, is_last: Bool) -
     :four => 4 * beat
   }
 
-  crosses_no_line = every held in 1..eighths { (begins + held) % bar != 0 }
+  crosses_no_line = every held in 1..longest_note {
+    if held < eighths { (begins + held) % bar != 0 }
+  }
+
   is_on_a_beat = if eighths >= beat { begins % beat == 0 }
   is_strong = begins % bar == 0 or (meter.time is :four and begins % bar == 2 * beat)
   is_in_last_bar = if meter.bars is some(bars) { (bars - 1) * bar <= begins < bars * bar }

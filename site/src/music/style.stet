@@ -3,7 +3,7 @@
 // the rules about pairs and quotations.
 import ./echo { echo_after, echo_of }
 import ./notes { Note, Pitch, Tune }
-import ./rules { QuoteLimit, Repertoire, is_copied, is_quotation }
+import ./rules { QuoteLimit, Repertoire, is_copied, is_quotation, occurs_at }
 import ./setup { can_hold, fit_in_the_bell, longest_jingle, most_jingles }
 
 // The last note decides which pairs were taught, and the echo which pitches would quote too much.
@@ -21,7 +21,7 @@ pub type Style {
   pub readonly moves: List<List<Move>>,
 }
   claim can_hold(@known)
-  claim @moves.size == @states.size and @states.size > 0
+  claim @moves.size == @states.size and 0 < @states.size <= most_states
   claim @states[0].last is none and @states[0].echo.is_empty()
   claim every state in 0..@moves.size {
     are_the_moves(@known, @limit, @states, @states[state], @moves[state])
@@ -156,13 +156,49 @@ fn taught_after(lessons: [Tune], last: Note?) -> List<Note> {
   claim every note: Note { result.has(note) == may_follow(lessons, last, note) }
 
   var found = List<Note>()
-  for lesson in lessons {
+  for done, lesson in lessons {
+    invariant every note: Note {
+      found.has(note) == any earlier in lessons[..done] { plays_after(earlier, last, note) }
+    }
+
+    spec before = found
     for at, note in lesson {
+      invariant every other: Note {
+        found.has(other) == (before.has(other) or plays_after(lesson[..at], last, other))
+      }
+
       if last is none or lesson.get(at - 1) == last { found.push(note) }
     }
   }
 
+  prove every note: Note {
+    may_follow(lessons, last, note) == any lesson in lessons { plays_after(lesson, last, note) }
+  } by {
+    playing_teaches(lessons, last, note)
+  }
+
   found
+}
+
+spec fn plays_after(lesson: [Note], last: Note?, note: Note) -> Bool {
+  any at in 0..lesson.size {
+    lesson[at] == note and (last is none or lesson.get(at - 1) == last)
+  }
+}
+
+proof fn playing_teaches(lessons: [Tune], last: Note?, note: Note) {
+  claim may_follow(lessons, last, note) == any lesson in lessons { plays_after(lesson, last, note) }
+
+  prove every lesson in lessons {
+    every at in 0..lesson.size {
+      if last is some(before) {
+        occurs_at([before, note], lesson, at - 1)
+          == (lesson[at] == note and lesson.get(at - 1) == last)
+      } else {
+        occurs_at([note], lesson, at) == (lesson[at] == note)
+      }
+    }
+  }
 }
 
 fn find_or_add(edit states: List<State>, wanted: State) -> Size {
