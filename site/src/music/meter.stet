@@ -1,6 +1,6 @@
 // The time that a tune keeps, and where that lets a note begin.
 import ./notes { Eighths, Note, beat, longest_note, total_eighths }
-import ./rules { is_in_time, most_notes }
+import ./rules { eighths_in, is_bar_line, is_in_time, most_notes }
 
 pub table Time | title: Str | beats: Int? {
   free         | "Free"     | none
@@ -45,8 +45,17 @@ pub fn Meter.allows(self, elapsed: Size, eighths: Eighths, is_last: Bool) -> Boo
 
 // The positions of the notes that begin on a bar's first beat.
 pub fn Meter.downbeats(self, tune: [Note]) -> List<Size> {
+  require tune.size <= most_notes
+  claim every at: Size {
+    result.has(at) == (at < tune.size and is_bar_line(self, eighths_in(tune[..at])))
+  }
+
   var found = List<Size>()
   for at in 0..tune.size {
+    invariant every other: Size {
+      found.has(other) == (other < at and is_bar_line(self, eighths_in(tune[..other])))
+    }
+
     if @place(total_eighths(tune[..at]))?.gone == 0 { found.push(at) }
   }
 

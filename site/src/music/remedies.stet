@@ -30,6 +30,11 @@ pub fn find(learned: Style, wishes: Wishes) -> List<Remedy> {
     is_one_change(wishes, remedy.wishes) or (result.size == 1 and remedy.wishes == loosest(wishes))
   }
 
+  // No other time, upbeat or freeing of the bars would help, unless it's offered.
+  claim if not some_tune_qualifies(learned.known, wishes) {
+    offers_each_meter(learned.known, wishes, result)
+  }
+
   // The owner is told to change the jingles only if no wishes at all would do.
   claim if result.is_empty() {
     every other: Wishes { not some_tune_qualifies(learned.known, other) }
@@ -122,12 +127,51 @@ fn nearest_length(learned: Style, wishes: Wishes) -> Remedy? {
   attempt(learned, nearest, "Make it {nearest.note_count} notes long")
 }
 
+spec fn offers_each_meter(known: Repertoire, wishes: Wishes, offers: [Remedy]) -> Bool {
+  now = wishes.meter
+  is_offered_if_it_helps(known, wishes, offers, Meter { ..now, bars: none })
+    and is_offered_if_it_helps(known, wishes, offers, Meter {
+      ..now,
+      has_upbeat: not now.has_upbeat,
+    })
+    and every time: Time {
+      is_offered_if_it_helps(known, wishes, offers, Meter { ..now, time })
+    }
+}
+
+spec fn is_offered_if_it_helps(
+  known: Repertoire,
+  wishes: Wishes,
+  offers: [Remedy],
+  other: Meter,
+) -> Bool {
+  changed = Wishes { ..wishes, meter: other }
+  if some_tune_qualifies(known, changed) {
+    any offer in offers { offer.wishes == changed }
+  }
+}
+
+// Keeping time only ever rules tunes out.
+proof fn free_time_has_every_tune(known: Repertoire, free: Wishes) {
+  require free.meter.time is :free
+  claim every other: Meter {
+    every tune: Tune {
+      if qualifies(known, Wishes { ..free, meter: other }, tune) { qualifies(known, free, tune) }
+    }
+  }
+}
+
 fn other_meters(learned: Style, wishes: Wishes) -> List<Remedy> {
   claim every remedy in result { is_one_change(wishes, remedy.wishes) }
+  claim if not some_tune_qualifies(learned.known, wishes) {
+    offers_each_meter(learned.known, wishes, result)
+  }
 
-  // Free time has every tune that any other has.
   now = wishes.meter
-  if now.time is :free { return [] }
+  if now.time is :free {
+    proof free_time_has_every_tune(learned.known, wishes)
+    return []
+  }
 
   var changes = List<(Text, Meter)>()
   if now.bars is not none {

@@ -1,6 +1,6 @@
 // What the owner can ask of the bell, and what it means for a tune to obey. The definitions here
 // never run. They are what the composer is proved against.
-import ./meter { Meter }
+import ./meter { BarCount, Meter }
 import ./notes { Note, Pitch, Tune, beat, longest_note }
 
 pub const longest_opening = 4
@@ -163,4 +163,44 @@ pub spec fn is_new_if_possible(
 pub proof fn is_never_a_jingle(known: Repertoire, wishes: Wishes, jingle: Size, tune: Tune) {
   require jingle < known.jingles.size and melody_of(tune) == melody_of(known.jingles[jingle])
   claim not qualifies(known, wishes, tune)
+}
+
+// Whether a bar begins this many eighths after the tune does.
+pub spec fn is_bar_line(meter: Meter, elapsed: Int) -> Bool {
+  meter.time.beats is some(beats)
+    and elapsed % (beats * beat) == if meter.has_upbeat { beat } else { 0 }
+}
+
+// Somebody who taps along should hear a note struck as each bar begins, for as long as the tune
+// lasts.
+pub proof fn no_bar_begins_unheard(meter: Meter, tune: [Note], elapsed: Size) {
+  require keeps_time(meter, tune) and elapsed < eighths_in(tune) and is_bar_line(meter, elapsed)
+  claim any at in 0..tune.size { eighths_in(tune[..at]) == elapsed }
+
+  at = note_sounding(tune, elapsed)
+  prove is_in_time(meter, onset(meter, tune, at), tune[at].eighths, at == tune.size - 1)
+  prove eighths_in(tune[..at]) == elapsed by { cases meter.time }
+}
+
+spec fn note_sounding(tune: [Note], elapsed: Size) -> Int {
+  require elapsed < eighths_in(tune)
+  claim 0 <= result < tune.size
+  claim 0 <= elapsed - eighths_in(tune[..result]) < tune[result].eighths
+
+  others = tune[..tune.size - 1]
+  if elapsed < eighths_in(others) { note_sounding(others, elapsed) } else { others.size }
+}
+
+// Somebody who asks for four bars should get neither three nor a bit of a fifth.
+pub proof fn lasts_the_chosen_bars(meter: Meter, tune: [Note], beats: Int, bars: BarCount) {
+  require keeps_time(meter, tune)
+    and tune.size > 0
+    and meter.time.beats == beats
+    and meter.bars == bars
+
+  spec after_upbeat = eighths_in(tune) - if meter.has_upbeat { beat } else { 0 }
+  claim (bars - 1) * beats * beat < after_upbeat <= bars * beats * beat
+
+  last = tune.size - 1
+  prove is_in_time(meter, onset(meter, tune, last), tune[last].eighths, true)
 }
