@@ -61,6 +61,8 @@ fn draft(style: Style, wishes: Wishes, ways: Endings, avoided: [Tune], edit rng:
   var tune = List<Note>(), at = beginning(wishes)
   while tune.size < wishes.note_count {
     invariant has_reached(style, wishes, tune, at)
+
+    // Some way to finish is always left that isn't an avoided tune.
     invariant count_starting(avoided, tune) < ways_to_finish(style, wishes, at)
 
     proof counting.some_move_is_open(style, wishes, avoided, tune, at)

@@ -71,6 +71,7 @@ pub fn Meter.cycle(self) -> Size {
   if @bars is none { beats * beat } else { most_notes * longest_note + 1 }
 }
 
+// The clock decides as much as the time that has really elapsed, and goes on doing so.
 pub proof fn clock_is_enough(meter: Meter, elapsed: Size, eighths: Eighths, is_last: Bool) {
   require elapsed <= most_notes * longest_note
 

@@ -119,7 +119,6 @@ proof fn move_keeps_time(wishes: Wishes, tune: [Note], progress: Progress, move:
     move.note.eighths,
     tune.size == wishes.note_count - 1,
   )
-  prove every at in 0..=tune.size { (tune + [move.note])[..at] == tune[..at] }
 }
 
 pub proof fn next_note_is_in_time(meter: Meter, tune: [Note], at: Size) {

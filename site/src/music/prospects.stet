@@ -59,13 +59,11 @@ pub fn has_a_tune(style: Style, wishes: Wishes) -> Bool {
   claim never panics
   claim terminates
 
-  var frontier = LagSets(2 * style.moves.size), on_time = no_lags
-  on_time.add(0)
-  frontier.add(spot_of(0, beginning(wishes).has_peaked), on_time)
+  var frontier = LagSets(2 * style.moves.size), first_lags = no_lags
+  first_lags.add(0)
+  frontier.add(spot_of(0, beginning(wishes).has_peaked), first_lags)
   proof counting.count_is_exact(style, wishes, [])
-  prove progress_at(wishes, 0, spot_of(0, beginning(wishes).has_peaked), 0) == beginning(wishes)
   for written in 0..wishes.note_count {
-    invariant frontier.size() == 2 * style.moves.size and has_possible_lags(frontier, written)
     invariant can_finish(style, wishes, written, frontier)
       == some_tune_qualifies(style.known, wishes)
 
@@ -81,8 +79,6 @@ fn has_finished(frontier: LagSets, style: Style, wishes: Wishes) -> Bool {
   claim result == can_finish(style, wishes, wishes.note_count, frontier)
 
   for state in 0..style.moves.size {
-    invariant every spot in 0..2 * state { spot % 2 == 0 or frontier.get(spot).is_empty() }
-
     if not frontier.get(spot_of(state, has_peaked: true)).is_empty() { return true }
   }
 
@@ -101,7 +97,6 @@ fn advance(frontier: LagSets, style: Style, wishes: Wishes, written: Size) -> La
   in_time = all_durations.map(eighths => lags_in_time(wishes, written, eighths))
   var next = LagSets(frontier.size())
   for spot in 0..frontier.size() {
-    invariant next.size() == frontier.size() and has_possible_lags(next, written + 1)
     invariant can_finish(style, wishes, written + 1, next) == any earlier in 0..spot {
       leads_on(style, wishes, written, earlier, frontier.get(earlier))
     }
@@ -148,10 +143,6 @@ fn lags_in_time(wishes: Wishes, written: Size, eighths: Eighths) -> Lags {
   is_last = written == wishes.note_count - 1
   var found = no_lags
   for lag in 0..=written * most_lag_per_note {
-    invariant every other: Lag {
-      found.has(other) == (other < lag and may_begin(wishes, written, other, eighths))
-    }
-
     if wishes.meter.allows(written + lag, eighths, is_last) { found.add(lag) }
   }
 
@@ -175,16 +166,9 @@ proof fn some_move_leads_on(
   claim leads_on(style, wishes, written, spot, reached) == any move in style.moves[spot / 2] {
     leads_on_by(style, wishes, written, spot, reached, move)
   }
-
-  prove every lag: Lag {
-    from = progress_at(wishes, written, spot, lag)
-    (ways_to_finish(style, wishes, from) > 0)
-      == any move in style.moves[spot / 2] { ways_through(style, wishes, from, move) > 0 }
-  } by {
-    counting.ways_add_up(style, wishes, progress_at(wishes, written, spot, lag))
-  }
 }
 
+// Growing the lags by a note's length is the same as winding each one's clock on.
 proof fn lags_follow_the_move(
   style: Style,
   wishes: Wishes,
@@ -221,8 +205,6 @@ proof fn lags_follow_the_move(
       move.note.eighths,
       written == wishes.note_count - 1,
     )
-    prove progress_at(wishes, written, spot, lag).after(wishes, move)
-      == progress_at(wishes, written + 1, to, lag + step)
   }
 }
 

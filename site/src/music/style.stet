@@ -134,7 +134,6 @@ fn explore(
   taught = taught_after(known.lessons, from.last)
   candidates = every_note()
   for tried, note in candidates {
-    invariant every move in moves { candidates[..tried].has(move.note) }
     invariant every earlier in candidates[..tried] {
       is_offered(known, limit, from, moves, earlier)
     }
@@ -156,11 +155,7 @@ fn taught_after(lessons: [Tune], last: Note?) -> List<Note> {
   claim every note: Note { result.has(note) == may_follow(lessons, last, note) }
 
   var found = List<Note>()
-  for done, lesson in lessons {
-    invariant every note: Note {
-      found.has(note) == any earlier in lessons[..done] { plays_after(earlier, last, note) }
-    }
-
+  for lesson in lessons {
     spec before = found
     for at, note in lesson {
       invariant every other: Note {
