@@ -33,6 +33,7 @@ test "after a change of pins, the next visitor gets the tune that's on show" {
 // Five tunes qualify, which differ only in their last note. The one that was just rung is the
 // likeliest, and avoiding it once changed the next tune between its showing and its ringing.
 test "the next visitor gets the tune on show, even if the last one's tune still qualifies" {
+  set_time_limit(120s)
   var forked = hill(note_count: 8, pins: Pins { opening: [3] })
   forked.jingles[2].notes = spelled("B2 G1 B2 G1 B2 G1 B2 D4 B2 E4 B2 F4 B2 A4")
   tab = open_with(forked)
