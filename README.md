@@ -51,6 +51,7 @@ These hold for any jingles, pins and limits that the bell can hold, whatever it 
 - Every two neighboring notes are neighbors in a jingle that's switched on.
 - No tune has more pitches in a row than the limit from any jingle in the bell, on or off, in any rhythm, however the underlines happen to fall. A tune is never one of those jingles in another rhythm, or in its own.
 - Every pin is honored, and the tune has the length that was asked for.
+- The tune keeps the chosen time, upbeat and bars, by the five rules above, as well as every other rule. So while it lasts, no bar begins without a note, and if Bars is a number, it ends within that bar.
 - The composer always answers. Learning, counting and composing never panic, overflow or go on forever, and the answer is "no tune" only if no tune at all would qualify.
 - The next visitor gets the tune that's on show, unless the last visitor had it. The tune that's rung is then the one on show.
 - No tune that the bell remembers comes again while one that it doesn't remember qualifies.
@@ -61,6 +62,8 @@ These are proved of the functions behind the controls.
 
 - Putting a pin in or taking it out changes just that pin. The pitches that are listed as dead ends for a pin are just those that would leave no tune.
 - Each change that's offered leaves a tune to ring, and touches only one pin or limit, unless the one offer is to loosen everything. There's no offer only if no pins, limit or length would do.
+- When no tune qualifies, any number of bars, switching the upbeat and each other time are offered whenever that change alone would leave one.
+- The notes that are listed for stresses and bar lines are just those that begin a bar.
 - The bell finds that deleting the switched-off jingles would leave a tune just when it would.
 - Adding, changing or deleting a jingle loses none of the others.
 
@@ -73,11 +76,13 @@ The proofs stop at the edge of music/. They say nothing of what the page draws, 
 
 ### Only tested
 
-- That the page draws and plays the tune that was composed, that its controls set the pins that they name, and that it says when there's no tune, and why.
+- That the page draws and plays the tune that was composed, with its bar lines, stresses and legend, that its controls set the pins and the time that they name, and that it says when there's no tune, and why.
 - That the bell makes a sound. [test/listen.py](test/listen.py) records what the built page sends to Chromium's audio output. A ring has to match its WAV file sample for sample, and stopping the parade has to silence it.
 - That the keys which leave no tune are painted hollow, and no others ([test/hollow.py](test/hollow.py)).
 - That jingles and settings outlast a crash of the browser. [test/crash.py](test/crash.py) kills Chromium two seconds after a change.
 - The sound's tuning and timing, that changing any note changes it, and that each Save button's file holds its own tune, in the chosen voice and tempo.
+- That a stressed note is louder than the others in every voice, and doesn't clip.
+- That keeping time doesn't make the page much slower. [test/largest.py](test/largest.py) compares it with Free time, with six full jingles. By hand, the slowest change that was found took about a third of a second in Chromium.
 - That the bell remembers 1,000 tunes, which it does until a reload. When all that qualify have been rung, it says so, and rings the one that was heard longest ago.
 - That a pair that's taught more often is drafted more often. The bell writes eight drafts, and keeps the least awkward.
 - That each fragment goes on as far as it can.
@@ -85,7 +90,9 @@ The proofs stop at the edge of music/. They say nothing of what the page draws, 
 
 ## How it composes
 
-All that the bell has to remember of an unfinished tune is its last note and its *echo*, the longest run of pitches at its end that's a quotation. So it learns a small graph of those states (`style.stet`), counts the ways to finish from each one under the pins (`endings.stet`), and walks at random along the moves that have any (`composer.stet`). It never backtracks or gives up. `counting.stet` proves that those counts are exact, and `ceiling.stet` that they fit in an Int.
+All that the bell has to remember of an unfinished tune is its last note and its *echo*, the longest run of pitches at its end that's a quotation. So it learns a small graph of those states (`style.stet`), counts the ways to finish from each one under the pins, at each time on a clock of eighths (`endings.stet`), and walks at random along the moves that have any (`composer.stet`). It never backtracks or gives up. `counting.stet` proves that those counts are exact, and `ceiling.stet` that they fit in an Int.
+
+The clock goes round once a bar, unless the bars are counted, and stands still in Free time (`meter.stet`). A count for each key of each pin would then be too slow. So the hollow keys and the search for offers only ask whether there's any tune, and `prospects.stet` finds that for all the clock's times at once, as bits. It's proved to agree with the rules too.
 
 In site/src, music/ has those rules, with no vars or views. audio/ makes the sound, state/ has what the page remembers, and views/ draws it.
 
