@@ -1,6 +1,7 @@
 import random
 import test_tabs { css, open_tab, wait }
-import ./fixtures { open_with, tune_shown }
+import ./fixtures { in_meter, open_with, tune_shown }
+import ./music/meter { Meter }
 import ./music/notes { Note }
 import ./music/rules { Wishes }
 import ./music/setup { Ink, Jingle, Setup }
@@ -36,6 +37,17 @@ test "on a phone, the longest names can be read in full by the tune, and the tim
   tab.type("Time", "Three")
   expect tab.texts(css(".legend li")) == List.filled(6, "W".repeat(24))
   for part in ["html", ".legend", ".legend li:first-child", ".meter"] {
+    expect not tab.overflows_horizontally(css(part))
+  }
+}
+
+test "on a phone, the longest offer fits beside a count in the billions" {
+  var bell = largest()
+  bell.wishes.note_count = 13
+  tab = open_with(in_meter(bell, Meter { time: :three, bars: 8 }))
+  tab.resize(320, 640)
+  expect tab.has_text(css(".offers"), "Allow any number of bars")
+  for part in ["html", ".stumped", ".offers button:first-child"] {
     expect not tab.overflows_horizontally(css(part))
   }
 }

@@ -3,5 +3,5 @@
 .stumped p { max-width: 30rem; margin: 0; font-size: 1rem; text-align: center; }
 
 .offers { display: grid; gap: 0.5rem; }
-.offers button { justify-content: space-between; gap: 2rem; }
+.offers button { flex-wrap: wrap; justify-content: space-between; gap: 0 2rem; height: auto; }
 .offers small { color: var(--brass); }
