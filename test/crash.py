@@ -27,9 +27,10 @@ def jingles(tab):
 
 
 def change_every_field(tab):
+    """These choices leave a tune, without which the tempo and the voice wouldn't show."""
     tab.run("""for (const field of document.querySelectorAll('[type=range], select')) {
       if (field.type === 'range') field.stepUp()
-      else field.selectedIndex = field.selectedIndex === 1 ? 2 : 1
+      else field.value = [...field].find(it => ['Music box', 'Two', '5'].includes(it.text)).value
       for (const name of ['input', 'change']) field.dispatchEvent(new Event(name, { bubbles: true }))
     }""")
     tab.run("document.querySelector('[role=switch]').click()")
@@ -53,9 +54,9 @@ with serve(os.environ["SITE"]) as open_site:
 
         print("So does a change to each pin, slider and choice.")
         before = settings(tab)
+        change_every_field(tab)
         for label in ["Opening: C", "High point: A", "Last note: E"]:
             tab.click(label)
-        change_every_field(tab)
         changed = settings(tab)
         assert all(old != new for old, new in zip(before, changed, strict=True))
         pause(tab)
