@@ -16,6 +16,7 @@ Teach a doorbell a few jingles, and it rings a new one in their style for every 
 - **Write a jingle**, change one, switch one off, or open another songbook, which asks before it replaces anything of yours. The bell holds six jingles of up to 16 notes, and drops one that's left with none.
 - Jingles, pins and limits are kept in the browser. **Undo** takes back a change to them, until you reload or change them in another tab. In the editor, Undo and Redo stop at a change to anything but the open jingle.
 - The **guest book** has the last eight tunes, as they were rung, with their bar lines and stresses. Any of them can be saved as a WAV file.
+- An entry's **heart** keeps that tune for its visitor, who gets it whenever they come round, so long as it qualifies. Press it again to let the tune go, or use the line above the entries, which names everyone who has one.
 
 ## Its rules
 
@@ -40,7 +41,13 @@ The brief leaves some words open, and the page reads them like this.
 - The legend has every jingle that's switched on, in any time and on any screen, so it doesn't move the page from one tune to the next.
 - When it would take both deleting the switched-off jingles and changing the pins or limits to get a tune, the page says that, and not that the jingles don't join up.
 - A tune that was rung stays on show until the notes of any jingle, on or off, the switches, the pins or the limits change. Then the next visitor's tune is shown, unless they're changed back. The guest book keeps a tune that no longer qualifies.
-- A reload forgets the rung tunes and the guest book, and each tab has its own.
+- A visitor keeps one tune at most, so a heart on another of their tunes replaces it. Keeping or letting go never changes what another visitor has kept, doesn't stop the sound or the parade, and is nothing to undo.
+- **A kept tune is rung only while it qualifies.** The brief's rules hold for every tune that the bell rings, so they outrank a heart. While the jingles, pins, limits or time rule it out, its visitor gets a tune as anyone else would, and the line above the entries says so. It stays kept, and is rung again once it qualifies.
+- What's kept is the notes. They get the bar lines, stresses, underlines, voice and tempo of the moment.
+- "Kept for Grandma." is said of a tune that was rung because she keeps it, or that's on show as her next, until it's let go.
+- A visitor with no kept tune never gets a remembered tune while a new one qualifies. Once all have been rung, they may get one that somebody else keeps.
+- Ringing a kept tune counts as its latest hearing, and takes the place of its earlier ones, so that regulars don't crowd other tunes out of the bell's memory.
+- A reload forgets the rung tunes, the kept tunes and the guest book, and each tab has its own.
 - Delete doesn't ask first.
 - A new jingle joins the bell when it's first written in or renamed, so opening one and leaving it untouched is nothing to undo. On its blank sheet, Undo just closes the editor. Dropping a jingle that was emptied, or only named, is a step, and Undo brings back its card.
 
