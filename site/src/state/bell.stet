@@ -2,11 +2,14 @@
 // jingles or the pins.
 import ../music/endings
 import ../music/memory { Memory }
+import ../music/notes { Tune }
 import ../music/piece { Piece }
 import ../music/style { Style }
 import ./owner
+import ./visitors { Regulars, Visitor }
 
 var remembered = Memory(new_seed())
+pub var regulars = Regulars()
 
 live known = owner.setup.repertoire()
 live quote_limit = owner.wishes.quote_limit
@@ -19,5 +22,7 @@ pub live is_repeating = @current is some(shown) and @remembered.is_repeat(shown.
 
 // The piece for the next visitor. That's the one on show, unless the last visitor had it.
 pub fn next_piece() -> Piece? { @remembered.ring(owner.setup, @learned, new_seed()) }
+
+pub fn toggle_kept(who: Visitor, tune: Tune) { @regulars.toggle(who, tune) }
 
 fn new_seed() -> Int { Random.below(1_000_000_000) }

@@ -1,4 +1,5 @@
-// Who comes to the door, in the order that they loop round.
+// Who comes to the door, in the order that they loop round, and the tunes that they keep.
+import ../music/notes { Tune }
 
 pub table Visitor | title: Str {
   postie          | "the postie"
@@ -14,3 +15,22 @@ pub table Visitor | title: Str {
 
 // The first visitor is number 0.
 pub fn visitor(number: Size) -> Visitor { Visitor.all[number % Visitor.all.size] }
+
+// The visitors who have a tune of their own.
+pub type Regulars { tunes: Map<Visitor, Tune> }
+
+pub fn Regulars.new() -> Regulars {
+  claim every who: Visitor { result.tune_of(who) is none }
+
+  Regulars { tunes: Map() }
+}
+
+pub fn Regulars.tune_of(self, who: Visitor) -> Tune? { @tunes.get(who) }
+
+// Keeps this tune in place of any other, or lets it go if it's the one that's kept.
+pub fn Regulars.toggle(edit self, who: Visitor, tune: Tune) {
+  claim if (old self).tune_of(who) == tune { @tune_of(who) is none } else { @tune_of(who) == tune }
+  claim every other: Visitor { other == who or @tune_of(other) == (old self).tune_of(other) }
+
+  if @tune_of(who) == tune { _ = @tunes.swap_remove(who) } else { @tunes[who] = tune }
+}

@@ -4,10 +4,11 @@ import icons
 import ../audio/synth
 import ../audio/wav
 import ../music/piece { Piece }
+import ../state/bell
 import ../state/door { Visit }
 import ../state/owner
 import ../state/player
-import ../state/visitors { visitor }
+import ../state/visitors { Visitor, visitor }
 import ./figures { Figure }
 import ./icon_button { IconButton }
 import ./score { ColoredNotes }
@@ -19,11 +20,34 @@ pub view GuestBook() {
       <p class="panel muted">
         "Nobody has rung yet. The last {door.visits_kept} tunes will be here, to hear again or save."
       </p>
+    } else {
+      <KeptTunes/>
     }
     <ul class="tiles" tabindex="-1">
       for visit in door.visits { <Entry visit={visit}/> }
     </ul>
   </section>
+}
+
+// This has a hint while nothing is kept, so that the first heart doesn't move as it's pressed.
+view KeptTunes() {
+  live is_empty = Visitor.all.all(who => bell.regulars.tune_of(who) is none)
+
+  <p class="regulars" tabindex="-1">
+    if @is_empty { "Press a heart to keep a visitor's tune." } else { "Tunes kept for" }
+    for who in Visitor.all {
+      tune = bell.regulars.tune_of(who) else continue
+      <span class="regular">
+        {who.title}
+        <IconButton
+          icon={icons.x}
+          verb="Let go"
+          object="of the tune for {who.title}"
+          on.click={bell.toggle_kept(who, tune)}
+        />
+      </span>
+    }
+  </p>
 }
 
 view Entry(visit: Visit) {
@@ -34,6 +58,13 @@ view Entry(visit: Visit) {
     <svg viewBox="-36 -118 74 122" aria-hidden="true"><Figure who={@who}/></svg>
     <header>
       <span class="who"><b>"#{visit.number + 1}"</b>" for {@who.title}"</span>
+      <IconButton
+        icon={icons.heart}
+        verb="Keep"
+        object={@name}
+        aria-pressed={bell.regulars.tune_of(@who) == visit.piece.notes}
+        on.click={bell.toggle_kept(@who, visit.piece.notes)}
+      />
       <IconButton
         icon={icons.play}
         verb="Play"
