@@ -92,7 +92,8 @@ pub fn barred(tab: BrowserTab, within: Str) -> Text {
 }
 
 fn left_edge(tab: BrowserTab, within: Str, kind: Str, at: Size) -> Text {
-  style_of(tab, "{within} :nth-child({at + 1} of {kind})").cut(';').0
+  style = style_of(tab, "{within} :nth-child({at + 1} of {kind})")
+  style.split(';').list().first_where(it => it.starts_with("left:")) else panic("it has a place")
 }
 
 pub fn style_of(tab: BrowserTab, selector: Str) -> Text {

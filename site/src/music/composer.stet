@@ -148,7 +148,7 @@ fn tunes_to_avoid(style: Style, wishes: Wishes, tune_count: Int, heard: [Tune]) 
   avoided
 }
 
-fn could_write(style: Style, wishes: Wishes, tune: [Note]) -> Bool {
+pub fn could_write(style: Style, wishes: Wishes, tune: [Note]) -> Bool {
   proved require style.limit == wishes.quote_limit
   claim result == qualifies(style.known, wishes, tune)
   claim never panics

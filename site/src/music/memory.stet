@@ -1,4 +1,5 @@
 // What the bell remembers from one ring to the next, and so which tune it has on show.
+import ./composer
 import ./notes { Tune }
 import ./piece { Piece, is_right_for }
 import ./rules { Repertoire, Wishes, is_new_if_possible, qualifies }
@@ -7,8 +8,11 @@ import ./style { Style }
 
 const tunes_remembered = 1000
 
+// A `repeat` is rung because no new tune is left, and a `kept` tune because it's the visitor's own.
+type Reason = new_tune | repeat | kept
+
 // A tune that was rung, and what it was written for.
-type Ring { tune: Tune, known: Repertoire, wishes: Wishes, is_repeat: Bool }
+type Ring { tune: Tune, known: Repertoire, wishes: Wishes, reason: Reason }
   claim qualifies(@known, @wishes, @tune)
 
 // `heard` has the oldest tune first, and `seed` is for the tune that will be rung next.
@@ -18,15 +22,30 @@ pub type Memory { heard: List<Tune>, seed: Int, latest: Ring? }
 pub fn Memory.new(seed: Int) -> Memory { Memory { heard: [], seed, latest: none } }
 
 // The latest tune stays on show until the repertoire or the wishes change, and then the next one
-// is.
-pub fn Memory.on_show(self, setup: Setup, style: Style) -> Piece? {
+// is. Here and below, `kept` is the tune that the next visitor keeps.
+pub fn Memory.on_show(self, setup: Setup, style: Style, kept: Tune?) -> Piece? {
   require style.known == setup.repertoire() and style.limit == setup.wishes.quote_limit
   claim is_right_for(setup, result)
   claim never panics
   claim terminates
 
-  if @latest is some(ring) and ring.known == style.known and ring.wishes == setup.wishes {
+  if @latest is some(ring) and @shows_latest(style.known, setup.wishes) {
     return piece.with_credits(setup, ring.tune)
+  }
+
+  @next_piece(setup, style, kept)
+}
+
+pub fn Memory.shows_latest(self, known: Repertoire, wishes: Wishes) -> Bool {
+  @latest is some(ring) and ring.known == known and ring.wishes == wishes
+}
+
+// A kept tune has to keep the rules like any other, so it waits while it doesn't qualify.
+fn Memory.next_piece(self, setup: Setup, style: Style, kept: Tune?) -> Piece? {
+  proved require style.known == setup.repertoire() and style.limit == setup.wishes.quote_limit
+
+  if kept is some(tune) and composer.could_write(style, setup.wishes, tune) {
+    return piece.with_credits(setup, tune)
   }
 
   piece.compose(setup, style, @heard, @seed)
@@ -39,35 +58,59 @@ pub fn Memory.has_just_rung(self, tune: Tune) -> Bool {
 }
 
 pub fn Memory.is_repeat(self, tune: Tune) -> Bool {
-  if @latest is some(ring) and ring.tune == tune { ring.is_repeat } else { @heard.has(tune) }
+  if @latest is some(ring) and ring.tune == tune {
+    ring.reason is :repeat
+  } else {
+    @heard.has(tune)
+  }
 }
 
+pub fn Memory.has_just_rung_kept(self) -> Bool { @latest?.reason == Reason.kept }
+
 // Returns the piece for the next visitor.
-pub fn Memory.ring(edit self, setup: Setup, style: Style, next_seed: Int) -> Piece? {
+pub fn Memory.ring(edit self, setup: Setup, style: Style, kept: Tune?, next_seed: Int) -> Piece? {
   require style.known == setup.repertoire() and style.limit == setup.wishes.quote_limit
   claim is_right_for(setup, result)
   claim never panics
   claim terminates
 
   // The visitor gets the piece that was on show, unless the last visitor had it.
-  claim if (old self).on_show(setup, style) is some(shown) {
+  claim if (old self).on_show(setup, style, kept) is some(shown) {
     result == shown or (old self).has_just_rung(shown.notes)
   }
 
-  claim if result is some(rung) {
+  // A visitor gets their own tune whenever it qualifies, and otherwise a new one if there is one.
+  spec is_due = kept is some(tune) and qualifies(setup.repertoire(), setup.wishes, tune)
+  claim if is_due { result?.notes == kept }
+  claim if not is_due and result is some(rung) {
     is_new_if_possible(setup.repertoire(), setup.wishes, old @heard, rung.notes)
   }
 
-  // The tune that's rung is then on show, and is remembered.
+  // The tune that's rung is then on show, whoever is next, and is remembered.
+  spec earlier = if is_due { (old @heard).filter(tune => tune != kept) } else { old @heard }
   claim match result {
-    some(rung) => @on_show(setup, style)?.notes == rung.notes
-      and @heard == (old @heard + [rung.notes])[max(old @heard.size + 1 - tunes_remembered, 0)..]
+    some(rung) => (every next: Tune? { @on_show(setup, style, next)?.notes == rung.notes })
+      and @heard == (earlier + [rung.notes])[max(earlier.size + 1 - tunes_remembered, 0)..]
+      and @has_just_rung_kept() == is_due
     none => identical(self, old self)
   }
 
-  rung = try piece.compose(setup, style, @heard, @seed)
-  is_repeat = @heard.has(rung.notes)
-  @latest = Ring { tune: rung.notes, known: style.known, wishes: setup.wishes, is_repeat }
+  // However often a regular comes, hearing their tune again makes the bell forget no other.
+  claim if is_due and kept is some(own) and (old @heard).has(own) {
+    every tune in old @heard { @heard.has(tune) }
+  }
+
+  rung = try @next_piece(setup, style, kept)
+  reason: Reason = if rung.notes == kept {
+    :kept
+  } else if @heard.has(rung.notes) {
+    :repeat
+  } else {
+    :new_tune
+  }
+
+  @latest = Ring { tune: rung.notes, known: style.known, wishes: setup.wishes, reason }
+  if reason is :kept { @heard.retain(tune => tune != kept) }
   @heard.push(rung.notes)
   if @heard.size > tunes_remembered { _ = @heard.remove(0) }
   @seed = next_seed

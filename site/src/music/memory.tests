@@ -1,11 +1,18 @@
-import ../fixtures { hill }
+import ../fixtures { hill, round_in }
+import ./meter { Meter }
 import ./songbooks { Songbook }
 
-fn ring_for(edit memory: Memory, setup: Setup, visitors: Int, next_seed: Int = 0) -> List<Tune> {
+fn ring_for(
+  edit memory: Memory,
+  setup: Setup,
+  visitors: Int,
+  next_seed: Int = 0,
+  kept: Tune? = none,
+) -> List<Tune> {
   style = Style.learn(setup.repertoire(), setup.wishes.quote_limit)
   var rung = List<Tune>()
   for _ in 0..visitors {
-    rung.push(memory.ring(setup, style, next_seed)?.notes else panic("a tune qualifies"))
+    rung.push(memory.ring(setup, style, kept, next_seed)?.notes else panic("a tune qualifies"))
   }
 
   rung
@@ -18,6 +25,20 @@ test "the bell remembers its last 1,000 tunes, and no more" {
   expect memory.is_repeat(first)
   _ = ring_for(edit memory, hill(), 1)
   expect not memory.is_repeat(first)
+}
+
+test "a kept tune doesn't crowd others out of the bell's memory" {
+  var memory = Memory(0)
+  first = ring_for(edit memory, hill(note_count: 8), 2)
+  expect ring_for(edit memory, hill(note_count: 8), 1000, kept: first[1]).all(it => it == first[1])
+  expect memory.heard == first
+}
+
+test "ringing a kept tune counts as its latest hearing" {
+  var memory = Memory(0)
+  round = ring_for(edit memory, round_in(Meter {}), 3)
+  _ = ring_for(edit memory, round_in(Meter {}), 1, kept: round[0])
+  expect ring_for(edit memory, round_in(Meter {}), 3) == [round[1], round[2], round[0]]
 }
 
 test "each ring brings fresh luck for the next tune" {

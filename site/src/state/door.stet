@@ -10,19 +10,17 @@ pub const visits_kept = 8
 pub data Visit { key number: Size, piece: Piece }
 
 pub var is_parading = false
-pub var ring_count: Size = 0
 pub var visits: List<Visit> = []
 
 pub live is_ringing = player.position_in(:ring) is not none
 
 // The number of the visitor at the head of the queue, who goes in as soon as the tune ends.
-pub live at_the_bell: Size = if @is_ringing { @ring_count - 1 } else { @ring_count }
+pub live at_the_bell: Size = if @is_ringing { bell.ring_count - 1 } else { bell.ring_count }
 
 pub fn ring() {
   rung = bell.next_piece() else return
-  @visits.insert(0, Visit { number: @ring_count, piece: rung })
+  @visits.insert(0, Visit { number: bell.ring_count - 1, piece: rung })
   @visits.truncate(visits_kept)
-  @ring_count += 1
   player.perform(:ring, rung)
 }
 

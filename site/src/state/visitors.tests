@@ -1,6 +1,10 @@
-import test_tabs { BrowserTab, css, open_blank_tab, open_tab, wait }
+import test_tabs { BrowserTab, becomes_true, css, open_blank_tab, open_tab, wait }
 import ../audio/speaker { Speaker }
-import ../fixtures { Ear, hill, letters, open_with, played }
+import ../audio/synth { Sound }
+import ../audio/wav
+import ../fixtures { Ear, barred, hill, letters, open_with, played, round_in, stresses }
+import ../music/meter { Meter }
+import ../music/notes { Tune }
 
 with test_tabs, Speaker = Ear {}
 
@@ -14,6 +18,52 @@ fn hearted(tab: BrowserTab) -> List<Text> {
   tab.texts(css(".visit:has([aria-pressed=true]) .who b"))
 }
 
+fn tally(tab: BrowserTab) -> Text { letters(tab, ".tally") }
+
+// These go by the numbers in the guest book, so long as nothing but the bell has sounded.
+fn tune(number: Size) -> Tune { played()[number - 1] }
+
+fn is_new(number: Size) -> Bool { not played()[..number - 1].has(tune(number)) }
+
+fn drawn(tab: BrowserTab) -> (Text, List<Text>) {
+  (barred(tab, ".score"), tab.texts(css(".underlines li")))
+}
+
+test "Grandma gets her tune each time she comes, and everyone else gets a new one" {
+  set_time_limit(120s)
+  tab = open_tab("/")
+  ring_to(tab, 1)
+  expect tally(tab) == "One of 6,970 that qualify."
+  ring_to(tab, 2)
+  tab.click("Keep tune 2")
+  hers = drawn(tab)
+  for number in 3..=20 {
+    tab.click("Ring the bell")
+    if number is 11 | 20 {
+      expect tune(number) == tune(2) and stresses()[number - 1] == stresses()[1]
+      expect drawn(tab) == hers and hearted(tab) == ["#{number}"]
+      expect tab.is_visible("Ringing for Grandma")
+      expect tally(tab) == "Kept for Grandma. One of 6,970 that qualify."
+    } else {
+      expect is_new(number) and tally(tab) == "One of 6,970 that qualify."
+    }
+  }
+
+  expect Set.of(played()).size == 18
+}
+
+test "keeping a tune and letting one go don't stop the sound or the parade" {
+  tab = open_tab("/")
+  tab.click("Start the parade")
+  wait(500ms)
+  hushes = Speaker.hush.calls.size
+  for _ in 0..3 { tab.click("Keep tune 1") }
+  wait(Sound {}.time_of(tune(1)) - 600ms)
+  expect tab.is_visible("Ringing for the postie") and Speaker.hush.calls.size == hushes
+  expect becomes_true(2m, () => played().size == 10)
+  expect tune(10) == tune(1) and tab.is_visible("Stop the parade")
+}
+
 test "each heart keeps and lets go of its own visitor's tune" {
   tab = open_tab("/")
   ring_to(tab, 3)
@@ -22,6 +72,8 @@ test "each heart keeps and lets go of its own visitor's tune" {
   expect named(tab) == ["the postie", "Grandma", "a goose"] and hearted(tab) == ["#3", "#2", "#1"]
   tab.click("Keep tune 1")
   expect named(tab) == ["Grandma", "a goose"] and hearted(tab) == ["#3", "#2"]
+  ring_to(tab, 12)
+  expect is_new(10) and tune(11) == tune(2) and tune(12) == tune(3)
 }
 
 test "a tune can be let go after its entry has left the book" {
@@ -32,6 +84,65 @@ test "a tune can be let go after its entry has left the book" {
   expect hearted(tab).is_empty() and named(tab) == ["Grandma"]
   tab.click("Let go of the tune for Grandma")
   expect named(tab).is_empty()
+  ring_to(tab, 11)
+  expect is_new(11) and tally(tab) == "One of 6,970 that qualify."
+}
+
+test "a kept tune is rung even if the last visitor had it, and isn't called a repeat" {
+  tab = open_with(round_in(Meter { time: :four, has_upbeat: true }))
+  all_rung = "All 2 tunes that qualify have been rung, so they're coming round again."
+  ring_to(tab, 2)
+  tab.click("Keep tune 2")
+  ring_to(tab, 10)
+  expect tally(tab) == all_rung and tab.is_visible("Ringing for the postie")
+  ring_to(tab, 11)
+  expect tally(tab) == "Kept for Grandma. One of 2 that qualify."
+  ring_to(tab, 12)
+  expect tally(tab) == all_rung
+  expect tune(1) != tune(2) and played()[9..] == [tune(2), tune(2), tune(1)]
+}
+
+test "a kept tune is rung and saved in the voice and tempo that are chosen now" {
+  tab = open_tab("/")
+  for label in ["Ring the bell", "Keep tune 1"] { tab.click(label) }
+  tab.type("Voice", "Marimba")
+  tab.type("Tempo", "100")
+  ring_to(tab, 10)
+  tab.click(each("Save tune 10", "Save sound"))
+  sound = Sound { voice: :marimba, tempo: 100 }
+  expect tune(10) == tune(1) and Speaker.play.calls[9].args.sound == sound
+  recording = wav.encode(synth.render(tune(1), sound, stressed: stresses()[0]), 32_000)
+  expect tab.downloads().map(file => file.body == recording) == [true]
+}
+
+test "a tune that's let go while it's on show stays there, and is no longer called kept" {
+  tab = open_tab("/")
+  for label in ["Ring the bell", "Keep tune 1"] { tab.click(label) }
+  ring_to(tab, 10)
+  shown = drawn(tab)
+  tab.click("Keep tune 10")
+  expect tally(tab) == "One of 6,970 that qualify." and drawn(tab) == shown
+}
+
+test "after a change, the next visitor's kept tune is on show as theirs, in the new time" {
+  tab = open_with(round_in(Meter { time: :four, has_upbeat: true }))
+  ring_to(tab, 2)
+  tab.click("Keep tune 2")
+  ring_to(tab, 10)
+  tab.type("Time", "Free")
+  expect tab.is_visible("Ready for Grandma")
+  expect tally(tab) == "Kept for Grandma. One of 3 that qualify."
+  promised = drawn(tab)
+  ring_to(tab, 11)
+  expect tune(11) == tune(2) and drawn(tab) == promised
+  expect stresses()[10].is_empty() and hearted(tab) == ["#11"]
+}
+
+test "the only tune that qualifies can be kept" {
+  tab = open_with(hill())
+  for label in ["Ring the bell", "Keep tune 1"] { tab.click(label) }
+  ring_to(tab, 10)
+  expect tally(tab) == "Kept for the postie. This is the only tune that qualifies."
 }
 
 test "a heart isn't pressed for another visitor who had the same tune" {

@@ -40,19 +40,20 @@ pub view Stage() {
 }
 
 fn heading() -> Text {
-  if not bell.has_rung_current { return "Ready for {visitor(door.ring_count).title}" }
-  who = visitor(door.ring_count - 1).title
+  if not bell.has_rung_current { return "Ready for {visitor(bell.ring_count).title}" }
+  who = visitor(bell.ring_count - 1).title
   if door.is_ringing { "Ringing for {who}" } else { "Rung for {who}" }
 }
 
 fn tally() -> Text {
   count = bell.tune_count.with_commas()
-  if bell.tune_count == 1 { return "This is the only tune that qualifies." }
-  if bell.is_repeating {
+  kept = if bell.kept_for is some(who) { "Kept for {who.title}. " } else { "" }
+  if bell.tune_count == 1 { return "{kept}This is the only tune that qualifies." }
+  if bell.is_repeating and bell.kept_for is none {
     return "All {count} tunes that qualify have been rung, so they're coming round again."
   }
 
-  "One of {count} that qualify."
+  "{kept}One of {count} that qualify."
 }
 
 view RingButtons() {
