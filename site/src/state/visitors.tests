@@ -1,10 +1,15 @@
+import random
 import test_tabs { BrowserTab, becomes_true, css, open_blank_tab, open_tab, wait }
 import ../audio/speaker { Speaker }
 import ../audio/synth { Sound }
 import ../audio/wav
-import ../fixtures { Ear, barred, hill, letters, open_with, played, round_in, stresses }
+import ../fixtures {
+  Ear, barred, hill, letters, open_with, played, round_beside, round_in, saved_setup, stresses,
+}
 import ../music/meter { Meter }
+import ../music/model
 import ../music/notes { Tune }
+import ../music/rules { Pins }
 
 with test_tabs, Speaker = Ear {}
 
@@ -138,6 +143,79 @@ test "after a change, the next visitor's kept tune is on show as theirs, in the 
   expect stresses()[10].is_empty() and hearted(tab) == ["#11"]
 }
 
+test "a kept tune that would break a rule waits, and is rung again once it qualifies" {
+  set_time_limit(120s)
+  tab = open_tab("/")
+  for label in ["Ring the bell", "Keep tune 1"] { tab.click(label) }
+  ring_to(tab, 9)
+  match each("pin", "length", "time", "jingles") {
+    "pin" => tab.click("Last note: E")
+    "length" => tab.type("Tune length", "8")
+    "time" => tab.click("Upbeat")
+    else => for label in ["Songbooks", "Fairground"] { tab.click(label) }
+  }
+
+  expect not model.obeys(saved_setup(tab), tune(1))
+  expect named(tab) == ["the postie (doesn't qualify now)"]
+  expect tab.is_visible("Ready for the postie") and tally(tab).starts_with("One of")
+  ring_to(tab, 10)
+  expect is_new(played().size) and model.obeys(saved_setup(tab), tune(played().size))
+  expect tally(tab).starts_with("One of") and hearted(tab).is_empty()
+
+  tab.click("Undo")
+  ring_to(tab, 19)
+  expect named(tab) == ["the postie"] and played().last() == tune(1)
+}
+
+test "a kept tune waits while it would quote too much, and while no tune qualifies" {
+  tab = open_with(round_beside("C1 D1 E1 C1 D1 E1 C1", pins: Pins { opening: [3] }))
+  for label in ["Ring the bell", "Keep tune 1"] { tab.click(label) }
+  ring_to(tab, 9)
+  for label in ["Edit Stale", "Write: D", "Done"] { tab.click(label) }
+  expect tab.is_visible("No tune qualifies") and tab.is_disabled("Ring the bell")
+  expect named(tab) == ["the postie (doesn't qualify now)"]
+}
+
+test "a heart on a visitor's later tune takes the place of the one that they kept" {
+  tab = open_tab("/")
+  for label in ["Ring the bell", "Keep tune 1"] { tab.click(label) }
+  tab.type("Tune length", "8")
+  ring_to(tab, 10)
+  for label in ["Keep tune 10", "Undo"] { tab.click(label) }
+  expect named(tab) == ["the postie (doesn't qualify now)"] and hearted(tab) == ["#10"]
+}
+
+// Three tunes qualify in Free time and one in four, so kept tunes often wait or come round again.
+test "any mix of rings, hearts and times gives each visitor the tune that a plain model does" {
+  set_time_limit(120s)
+  var rng = random.new(each(1, 2))
+  tab = open_with(round_in(Meter {}))
+  var kept: List<Tune?> = List.filled(9, none)
+  ring_to(tab, 1)
+  for _ in 0..70 {
+    rung = played()
+    if rng.chance(0.2) {
+      tab.type("Time", if rng.chance(0.6) { "Free" } else { "Four" })
+    }
+
+    if rng.chance(0.4) {
+      at = rng.between(max(rung.size - 8, 0), rung.size - 1)
+      tab.click("Keep tune {at + 1}")
+      kept[at % 9] = if kept[at % 9] == rung[at] { none } else { rung[at] }
+    }
+
+    lawful = model.all_tunes(saved_setup(tab))
+    own = lawful.filter(it => it == kept[rung.size % 9])
+    fresh = lawful.filter(it => not rung.has(it))
+    oldest = lawful.sorted_by(it => rung.find_last_where(heard => heard == it) else -1)[..1]
+    allowed = if not own.is_empty() { own } else if not fresh.is_empty() { fresh } else { oldest }
+    tab.click("Ring the bell")
+    expect allowed.has(tune(rung.size + 1))
+    expect tally(tab).starts_with("Kept for") == not own.is_empty()
+    expect named(tab).size == kept.count(it => it is not none)
+  }
+}
+
 test "the only tune that qualifies can be kept" {
   tab = open_with(hill())
   for label in ["Ring the bell", "Keep tune 1"] { tab.click(label) }
@@ -188,7 +266,8 @@ test "the hearts and all nine names fit a phone, and the first heart stays under
     for label in ["Ring the bell", "Keep tune {number}"] { tab.click(label) }
   }
 
-  expect named(tab).size == 9
+  tab.type("Tune length", "8")
+  expect named(tab).count(name => name.ends_with("(doesn't qualify now)")) == 9
   for part in ["html", ".regulars", ".visit:first-child header", ".visit:first-child .who"] {
     expect not tab.overflows_horizontally(css(part))
   }

@@ -38,7 +38,10 @@ view KeptTunes() {
     for who in Visitor.all {
       tune = bell.regulars.tune_of(who) else continue
       <span class="regular">
-        {who.title}
+        <span>
+          {who.title}
+          if not bell.can_ring(tune) { <small class="muted">" (doesn't qualify now)"</small> }
+        </span>
         <IconButton
           icon={icons.x}
           verb="Let go"
