@@ -6,7 +6,7 @@ import ../music/setup { Ink }
 import ./owner
 
 // What's being played. A `ring` is the bell's tune for a visitor, and a `replay` is for the owner.
-pub type Part = ring | replay | jingle(Ink) | visit(Size)
+pub type Part = ring | replay(Tune) | jingle(Ink) | visit(Size)
 
 pub data Sounding { part: Part, position: Size, pitch: Pitch }
 

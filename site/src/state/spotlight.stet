@@ -18,7 +18,9 @@ task let_go {
 
 live traced: Quote? = if @pointed_at is some(at) { bell.current?.quotes.get(at) } else { none }
 
-pub live position_in_tune = player.position_in(:ring) else player.position_in(:replay)
+// Letting a kept tune go can take it off show while it's still being replayed.
+pub live position_in_tune =
+  player.position_in(:ring) else player.position_in(:replay(bell.current?.notes else []))
 
 // The color of the jingle that taught the note that's sounding.
 pub live sounding_ink = find_sounding_ink() else Ink.amber

@@ -216,6 +216,17 @@ test "any mix of rings, hearts and times gives each visitor the tune that a plai
   }
 }
 
+test "letting go of the tune on show lets Listen finish, and lights no note of the next tune" {
+  tab = open_tab("/")
+  for label in ["Ring the bell", "Keep tune 1"] { tab.click(label) }
+  ring_to(tab, 9)
+  for label in ["Unpin: Last note", "Listen"] { tab.click(label) }
+  expect played().last() == tune(1) and tab.count(css(".score .lit")) == 1
+  tab.click("Let go of the tune for the postie")
+  expect tab.is_visible("Ready for the postie") and tally(tab).starts_with("One of")
+  expect tab.count(css(".chime.struck")) == 1 and tab.count(css(".bar.lit")) == 0
+}
+
 test "the only tune that qualifies can be kept" {
   tab = open_with(hill())
   for label in ["Ring the bell", "Keep tune 1"] { tab.click(label) }

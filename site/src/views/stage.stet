@@ -24,7 +24,7 @@ pub view Stage() {
       <Score shown={shown}/>
       <Legend/>
       <footer>
-        <button class="ghost small" on.click={player.perform(:replay, shown)}>
+        <button class="ghost small" on.click={player.perform(:replay(shown.notes), shown)}>
           <Icon name={icons.play}/>"Listen"
         </button>
         <button class="ghost small" on.click={save_sound(shown)}>
