@@ -43,18 +43,30 @@ view Page() {
 }
 
 view HouseRules() {
-  <p class="house-rules">
-    <b>"House rules. "</b>
-    "Every two neighboring notes are neighbors in a switched-on jingle, in both pitch and duration. "
-    "A quotation is the same pitches in a row as in any of your jingles, switched on or off, "
-    "whatever the durations. A run in another key or octave isn't one. "
-    "No more than {owner.wishes.quote_limit} notes in a row are quoted, and every pin is honored. "
-    "In any time but Free, a tune keeps time too. It begins on the first beat of bar 1, "
-    "or one beat earlier with an upbeat, which isn't a bar. No note is held across a bar line, "
-    "and every note of a beat or more begins on a beat. The last note begins on a bar's first beat, "
-    "though in four the third will do. If you choose a number of bars, that note is in the last one. "
-    "The bell never stretches a note or adds a rest, and your jingles needn't keep time. "
-    "Each underline names the jingle that taught it and counts its notes. "
-    "Point at one to see where it came from, or click to hear it."
-  </p>
+  <section class="house-rules" aria-labelledby="house-rules-title">
+    <h2 id="house-rules-title">"House rules"</h2>
+    <ul>
+      <li>
+        <b>"Pairs"</b>" of neighboring notes come from a switched-on jingle, in pitch and duration."
+      </li>
+      <li>
+        <b>"Quotations."</b>
+        " No more than {owner.wishes.quote_limit} notes in a row have the pitches of any jingle, "
+        "switched on or off, whatever the durations. Other keys and octaves don't count."
+      </li>
+      <li><b>"Pins"</b>" are all honored."</li>
+      <li>
+        <b>"Time,"</b>
+        " unless Free. A tune begins on beat 1, or one beat earlier with an upbeat, which isn't a bar. "
+        "No note is held across a bar line, and notes of a beat or more begin on a beat. "
+        "The last begins on beat 1 (in four the third will do), in the last bar if you chose a number."
+      </li>
+      <li><b>"Jingles"</b>" needn't keep time. The bell stretches no note and adds no rest."</li>
+      <li>
+        <b>"Underlines"</b>
+        " name a fragment's jingle and count its notes. Point to see its source, or click to hear it."
+      </li>
+      <li><b>"Kept tunes."</b>" A heart keeps one for its visitor, to ring while it qualifies."</li>
+    </ul>
+  </section>
 }

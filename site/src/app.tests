@@ -52,6 +52,14 @@ test "on a phone, the longest offer fits beside a count in the billions" {
   }
 }
 
+test "the house rules are a short list that mentions kept tunes, and fits a phone" {
+  tab = open_tab("/")
+  tab.resize(320, 640)
+  rules = tab.texts(css(".house-rules li"))
+  expect rules.size == 7 and rules[6].starts_with("Kept tunes.")
+  expect not tab.overflows_horizontally(css(".house-rules"))
+}
+
 test "random use breaks nothing" {
   set_time_limit(120s)
   open_tab("/").run_random_steps(80)
