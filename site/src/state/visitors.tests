@@ -156,7 +156,7 @@ test "a kept tune that would break a rule waits, and is rung again once it quali
   }
 
   expect not model.obeys(saved_setup(tab), tune(1))
-  expect named(tab) == ["the postie (doesn't qualify now)"]
+  expect named(tab) == ["the postie (tune doesn't qualify)"]
   expect tab.is_visible("Ready for the postie") and tally(tab).starts_with("One of")
   ring_to(tab, 10)
   expect is_new(played().size) and model.obeys(saved_setup(tab), tune(played().size))
@@ -173,7 +173,7 @@ test "a kept tune waits while it would quote too much, and while no tune qualifi
   ring_to(tab, 9)
   for label in ["Edit Stale", "Write: D", "Done"] { tab.click(label) }
   expect tab.is_visible("No tune qualifies") and tab.is_disabled("Ring the bell")
-  expect named(tab) == ["the postie (doesn't qualify now)"]
+  expect named(tab) == ["the postie (tune doesn't qualify)"]
 }
 
 test "a heart on a visitor's later tune takes the place of the one that they kept" {
@@ -182,7 +182,7 @@ test "a heart on a visitor's later tune takes the place of the one that they kep
   tab.type("Tune length", "8")
   ring_to(tab, 10)
   for label in ["Keep tune 10", "Undo"] { tab.click(label) }
-  expect named(tab) == ["the postie (doesn't qualify now)"] and hearted(tab) == ["#10"]
+  expect named(tab) == ["the postie (tune doesn't qualify)"] and hearted(tab) == ["#10"]
 }
 
 // Three tunes qualify in Free time and one in four, so kept tunes often wait or come round again.
@@ -278,8 +278,20 @@ test "the hearts and all nine names fit a phone, and the first heart stays under
   }
 
   tab.type("Tune length", "8")
-  expect named(tab).count(name => name.ends_with("(doesn't qualify now)")) == 9
+  expect named(tab).count(name => name.ends_with("(tune doesn't qualify)")) == 9
   for part in ["html", ".regulars", ".visit:first-child header", ".visit:first-child .who"] {
     expect not tab.overflows_horizontally(css(part))
   }
+}
+
+test "on a phone, saying that a tune is kept doesn't move the buttons" {
+  set_time_limit(120s)
+  tab = open_tab("/")
+  tab.resize(320, 640)
+  ring_to(tab, 5)
+  tab.click("Keep tune 5")
+  usual = tab.bounding_box(css(".stage hgroup")).height
+  ring_to(tab, 14)
+  expect tally(tab) == "Kept for the kid next door. One of 6,970 that qualify."
+  expect tab.bounding_box(css(".stage hgroup")).height == usual
 }

@@ -40,7 +40,7 @@ view KeptTunes() {
       <span class="regular">
         <span>
           {who.title}
-          if not bell.can_ring(tune) { <small class="muted">" (doesn't qualify now)"</small> }
+          if not bell.can_ring(tune) { <small class="muted">" (tune doesn't qualify)"</small> }
         </span>
         <IconButton
           icon={icons.x}
