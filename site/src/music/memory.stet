@@ -41,12 +41,17 @@ pub fn Memory.shows_latest(self, known: Repertoire, wishes: Wishes) -> Bool {
 }
 
 // A kept tune has to keep the rules like any other, so it waits while it doesn't qualify.
+pub fn can_ring(setup: Setup, style: Style, tune: Tune) -> Bool {
+  require style.known == setup.repertoire() and style.limit == setup.wishes.quote_limit
+  claim result == qualifies(setup.repertoire(), setup.wishes, tune)
+
+  composer.could_write(style, setup.wishes, tune)
+}
+
 fn Memory.next_piece(self, setup: Setup, style: Style, kept: Tune?) -> Piece? {
   proved require style.known == setup.repertoire() and style.limit == setup.wishes.quote_limit
 
-  if kept is some(tune) and composer.could_write(style, setup.wishes, tune) {
-    return piece.with_credits(setup, tune)
-  }
+  if kept is some(tune) and can_ring(setup, style, tune) { return piece.with_credits(setup, tune) }
 
   piece.compose(setup, style, @heard, @seed)
 }

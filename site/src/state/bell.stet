@@ -1,6 +1,5 @@
 // The tune on the bell. It's worked out from the setup, so it can't fall out of step with the
 // jingles or the pins.
-import ../music/composer
 import ../music/endings
 import ../music/memory { Memory }
 import ../music/notes { Tune }
@@ -48,6 +47,6 @@ pub fn next_piece() -> Piece? {
 
 pub fn toggle_kept(who: Visitor, tune: Tune) { @regulars.toggle(who, tune) }
 
-pub fn can_ring(tune: Tune) -> Bool { composer.could_write(@learned, owner.wishes, tune) }
+pub fn can_ring(tune: Tune) -> Bool { memory.can_ring(owner.setup, @learned, tune) }
 
 fn new_seed() -> Int { Random.below(1_000_000_000) }
