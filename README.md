@@ -53,7 +53,7 @@ The brief leaves some words open, and the page reads them like this.
 
 ### Proved
 
-These hold for any jingles, pins and limits that the bell can hold, whatever it has rung before. [rules.stet](site/src/music/rules.stet) defines the rules, and [memory.stet](site/src/music/memory.stet) claims them of the tunes that the page is given to show and to ring.
+These hold for any jingles, pins and limits that the bell can hold, whatever it has rung before, and for kept tunes too. [rules.stet](site/src/music/rules.stet) defines the rules, and [memory.stet](site/src/music/memory.stet) claims them of the tunes that the page is given to show and to ring.
 
 - Every two neighboring notes are neighbors in a jingle that's switched on.
 - No tune has more pitches in a row than the limit from any jingle in the bell, on or off, in any rhythm, however the underlines happen to fall. A tune is never one of those jingles in another rhythm, or in its own.
@@ -61,7 +61,8 @@ These hold for any jingles, pins and limits that the bell can hold, whatever it 
 - The tune keeps the chosen time, upbeat and bars, by the five rules above, as well as every other rule. So while it lasts, no bar begins without a note, and if Bars is a number, it ends within that bar.
 - The composer always answers. Learning, counting and composing never panic, overflow or go on forever, and the answer is "no tune" only if no tune at all would qualify.
 - The next visitor gets the tune that's on show, unless the last visitor had it. The tune that's rung is then the one on show.
-- No tune that the bell remembers comes again while one that it doesn't remember qualifies.
+- A visitor gets their kept tune whenever it qualifies. It's then the latest that the bell remembers, and if the bell remembered it already, no other tune is forgotten to make room.
+- Any other visitor never gets a tune that the bell remembers while one that it doesn't remember qualifies.
 - The number of tunes that qualify is exact.
 - Each fragment is in the jingle that it's credited to, at the place that's given, and the fragments cover the whole tune.
 
@@ -73,23 +74,26 @@ These are proved of the functions behind the controls.
 - The notes that are listed for stresses and bar lines are just those that begin a bar.
 - The bell finds that deleting the switched-off jingles would leave a tune just when it would.
 - Adding, changing or deleting a jingle loses none of the others.
+- A heart keeps its tune in place of any other, or lets it go if it was kept, and never changes what another visitor has kept.
+- The bell finds that a kept tune doesn't qualify just when it doesn't.
 
-The proofs stop at the edge of music/. They say nothing of what the page draws, plays or stores, or of whether it passes those functions the right values. Nor do they cover how long a call takes, or running out of memory. `stet prove` lists as assumed that `Memory.on_show` returns, which is proved never to panic and always to end.
+The proofs stop at the edge of music/ and state/visitors.stet. They say nothing of what the page draws, plays or stores, or of whether it passes those functions the right values. Nor do they cover how long a call takes, or running out of memory. `stet prove` lists as assumed that `Memory.on_show` returns, which is proved never to panic and always to end.
 
 ### Checked as the page runs
 
-- That what the bell has learned is from the jingles and the limit that it has now. That's checked whenever it composes, and a mismatch would panic.
+- That what the bell has learned is from the jingles and the limit that it has now. That's checked whenever it composes or looks at a kept tune, and a mismatch would panic.
 - That a setup keeps the limits on its jingles, notes and pins. A saved one that doesn't is set aside, and the page says so.
 
 ### Only tested
 
 - That the page draws and plays the tune that was composed, with its bar lines, stresses and legend, that its controls set the pins and the time that they name, and that it says when there's no tune, and why.
+- That each heart and each ring goes by the right visitor, what the page says of kept tunes, and that keeping one leaves the sound, the parade, Undo and other tabs alone. [visitors.tests](site/src/state/visitors.tests) also compares a mix of rings, hearts and times with a plain model.
 - That the bell makes a sound. [test/listen.py](test/listen.py) records what the built page sends to Chromium's audio output. A ring has to match its WAV file sample for sample, and stopping the parade has to silence it.
 - That the keys which leave no tune are painted hollow, and no others ([test/hollow.py](test/hollow.py)).
 - That jingles and settings outlast a crash of the browser. [test/crash.py](test/crash.py) kills Chromium two seconds after a change.
 - The sound's tuning and timing, that changing any note changes it, and that each Save button's file holds its own tune, in the chosen voice and tempo.
 - That a stressed note is louder than the others in every voice, and doesn't clip.
-- That keeping time doesn't make the page much slower. [test/largest.py](test/largest.py) compares it with Free time, with six full jingles. By hand, the slowest change that was found took about a third of a second in Chromium.
+- That keeping time, or nine kept tunes, doesn't make the page much slower. [test/largest.py](test/largest.py) compares each with Free time, with six full jingles. By hand, the slowest change that was found took about a third of a second in Chromium.
 - That the bell remembers 1,000 tunes, which it does until a reload. When all that qualify have been rung, it says so, and rings the one that was heard longest ago.
 - That a pair that's taught more often is drafted more often. The bell writes eight drafts, and keeps the least awkward.
 - That each fragment goes on as far as it can.

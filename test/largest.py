@@ -94,3 +94,15 @@ for time, beats, has_upbeat, bars in [
         taken = milliseconds_for_a_pin_and_a_ring(tab)
         print(f"In {time}, the count is exact, and they take {taken:.0f} ms.")
         assert taken < MOST_TIMES_SLOWER * in_free_time
+
+with serve(os.environ["SITE"]) as open_site, open_site() as tab:
+    load(tab, {"time": "free"})
+    for number in range(1, 10):
+        for label in ["Ring the bell", f"Keep tune {number}"]:
+            tab.click(label)
+    tab.click("Ring the bell")
+    tally = tab.run("document.querySelector('.tally').textContent")
+    assert tally.startswith("Kept for the postie. One of "), tally
+    taken = milliseconds_for_a_pin_and_a_ring(tab)
+    print(f"With nine kept tunes, they take {taken:.0f} ms.")
+    assert taken < MOST_TIMES_SLOWER * in_free_time
