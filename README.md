@@ -53,31 +53,32 @@ The brief leaves some words open, and the page reads them like this.
 
 ### Proved
 
-These hold for any jingles, pins and limits that the bell can hold, whatever it has rung before, and for kept tunes too. [rules.stet](site/src/music/rules.stet) defines the rules, and [memory.stet](site/src/music/memory.stet) claims them of the tunes that the page is given to show and to ring.
+These hold for any jingles, pins and limits, whatever the bell has rung before, and for kept tunes too. The rules are in [rules.stet](site/src/music/rules.stet), and the main claims in [memory.stet](site/src/music/memory.stet).
 
 - Every two neighboring notes are neighbors in a jingle that's switched on.
-- No tune has more pitches in a row than the limit from any jingle in the bell, on or off, in any rhythm, however the underlines happen to fall. A tune is never one of those jingles in another rhythm, or in its own.
+- No run of pitches that's copied from a jingle is longer than the limit, in any rhythm, whether that jingle is on or off. So a tune is never just one of the jingles, though it may be one in another key or octave.
 - Every pin is honored, and the tune has the length that was asked for.
-- The tune keeps the chosen time, upbeat and bars, by the five rules above, as well as every other rule. So while it lasts, no bar begins without a note, and if Bars is a number, it ends within that bar.
+- The tune keeps the chosen time, upbeat and bars, by the five rules above. So each of its bars begins with a note, and if Bars is a number, the tune ends within that bar.
 - The composer always answers. Learning, counting and composing never panic, overflow or go on forever, and the answer is "no tune" only if no tune at all would qualify.
-- The next visitor gets the tune that's on show, unless the last visitor had it. The tune that's rung is then the one on show.
-- A visitor gets their kept tune whenever it qualifies. It's then the latest that the bell remembers, and if the bell remembered it already, no other tune is forgotten to make room.
-- Any other visitor never gets a tune that the bell remembers while one that it doesn't remember qualifies.
+- The next visitor gets the tune that's on show, unless the last visitor had it. A tune that has just been rung is on show.
+- A visitor gets their kept tune whenever it qualifies, and that counts as its latest hearing. If the bell still remembers that tune, ringing it pushes no other out of its memory.
+- A visitor with no kept tune, or one that doesn't qualify, gets a new tune whenever a new one qualifies. *New* means that it isn't among the last 1,000 rings, counting repeats. An older tune can come back with no notice.
 - The number of tunes that qualify is exact.
 - Each fragment is in the jingle that it's credited to, at the place that's given, and the fragments cover the whole tune.
 
 These are proved of the functions behind the controls.
 
-- Putting a pin in or taking it out changes just that pin. The pitches that are listed as dead ends for a pin are just those that would leave no tune.
-- Each change that's offered leaves a tune to ring, and touches only one pin or limit, unless the one offer is to loosen everything. There's no offer only if no pins, limit or length would do.
-- When no tune qualifies, any number of bars, switching the upbeat and each other time are offered whenever that change alone would leave one.
-- The notes that are listed for stresses and bar lines are just those that begin a bar.
-- The bell finds that deleting the switched-off jingles would leave a tune just when it would.
+- Putting a pin in or taking it out changes just that pin.
+- The bell finds exactly which keys would leave no tune.
+- When no tune qualifies, the bell has an offer if any choice of pins and limits would give one. Every offer leaves a tune to ring, and changes just one pin or limit, unless the only offer is to loosen everything.
+- It offers any number of bars, switching the upbeat or another time whenever that alone would help. Finding the pin, quotation limit or length that would help is only tested.
+- It finds exactly which notes begin a bar, for the stresses and bar lines.
+- It's always right about whether deleting the switched-off jingles would leave a tune.
 - Adding, changing or deleting a jingle loses none of the others.
 - A heart keeps its tune in place of any other, or lets it go if it was kept, and never changes what another visitor has kept.
-- The bell finds that a kept tune doesn't qualify just when it doesn't.
+- The bell is always right about whether a kept tune qualifies.
 
-The proofs stop at the edge of music/ and state/visitors.stet. They say nothing of what the page draws, plays or stores, or of whether it passes those functions the right values. Nor do they cover how long a call takes, or running out of memory. `stet prove` lists as assumed that `Memory.on_show` returns, which is proved never to panic and always to end.
+The proofs stop at the edge of music/ and state/visitors.stet. They say nothing of what the page draws, plays or stores, or of whether it passes those functions the right values. Nor do they cover how long a call takes, or running out of memory. `stet prove` lists it as an assumption that `Memory.on_show` returns, but that function's own claims prove it.
 
 ### Checked as the page runs
 
@@ -94,7 +95,7 @@ The proofs stop at the edge of music/ and state/visitors.stet. They say nothing 
 - The sound's tuning and timing, that changing any note changes it, and that each Save button's file holds its own tune, in the chosen voice and tempo.
 - That a stressed note is louder than the others in every voice, and doesn't clip.
 - That keeping time, or nine kept tunes, doesn't make the page much slower. [test/largest.py](test/largest.py) compares each with Free time, with six full jingles. By hand, the slowest change that was found took about a third of a second in Chromium.
-- That the bell remembers 1,000 tunes, which it does until a reload. When all that qualify have been rung, it says so, and rings the one that was heard longest ago.
+- That when the bell remembers every tune that qualifies, it says that all have been rung, and rings the one that was heard longest ago.
 - That a pair that's taught more often is drafted more often. The bell writes eight drafts, and keeps the least awkward.
 - That each fragment goes on as far as it can.
 - The wording of the offered changes and the counts beside them, the parade, the editor, undo and saving.
