@@ -1,4 +1,4 @@
-import test_tabs { BrowserTab, css }
+import test_tabs { BrowserTab, css, open_blank_tab, wait }
 import ../audio/speaker { Speaker }
 import ../fixtures { Ear, hill, letters, open_with }
 
@@ -69,4 +69,42 @@ test "erasing a note in the middle of its drag leaves its neighbor alone" {
   tab.press("backspace")
   tab.pointer_up()
   expect letters(tab, ".manuscript .bar") == "DEFG"
+}
+
+// This has E2 C2 D2 G,4 G,2 D2 E2 C4, on a roll that's 28 eighths wide.
+fn edit_westminster_by_touch(width: Int, height: Int) -> BrowserTab {
+  tab = open_blank_tab()
+  tab.add_touch_screen()
+  tab.resize(width, height)
+  tab.visit("/")
+  tab.tap("Edit Westminster")
+  wait(1s)
+  tab
+}
+
+// Slides a finger from a point of the paper. Returns how far the editor scrolled, and scrolls back.
+fn swipe(tab: BrowserTab, from: (F64, F64), right: F64, down: F64) -> F64 {
+  top = tab.bounding_box("Notes").y
+  tab.finger_down("Notes", from.0, from.1)
+  if (right, down) != (0.0, 0.0) { tab.finger_move("Notes", from.0 + right, from.1 + down) }
+  tab.finger_up()
+  scrolled = top - tab.bounding_box("Notes").y
+  if scrolled != 0.0 { tab.scroll_by(css(".editor"), 0.0, -1000.0) }
+  scrolled
+}
+
+test "on a phone, a swipe on empty paper scrolls, and a finger still drags and adds notes" {
+  set_time_limit(120s)
+  (width, height) = each((740, 340), (568, 320), (320, 568))
+  tab = edit_westminster_by_touch(width, height)
+  paper = tab.bounding_box("Notes")
+  for from in [spot(tab, 8.0, 10), (paper.width * 24.0 / 28.0, paper.height / 2.0)] {
+    scrolled = [-60.0, 60.0].map(down => swipe(tab, from, 0.0, down))
+    expect letters(tab, ".written") == "ECDGGDEC" and tab.is_disabled("Undo")
+    expect scrolled[0] > 0.0 and tab.is_visible("Add note 9")
+  }
+
+  expect swipe(tab, spot(tab, 5.0, 4), 0.0, -paper.height / 6.0) == 0.0
+  _ = swipe(tab, spot(tab, 24.0, 7), 0.0, 0.0)
+  expect letters(tab, ".written") == "ECFGGDECG"
 }
