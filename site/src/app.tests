@@ -1,6 +1,7 @@
+import json
 import random
-import test_tabs { css, open_tab, wait }
-import ./fixtures { in_meter, open_with, tune_shown }
+import test_tabs { BoundingBox, css, open_blank_tab, open_tab, wait }
+import ./fixtures { hill, in_meter, open_with, tune_shown }
 import ./music/meter { Meter }
 import ./music/notes { Note }
 import ./music/rules { Wishes }
@@ -49,6 +50,41 @@ test "on a phone, the longest offer fits beside a count in the billions" {
   expect tab.has_text(css(".offers"), "Allow any number of bars")
   for part in ["html", ".stumped", ".offers button:first-child"] {
     expect not tab.overflows_horizontally(css(part))
+  }
+}
+
+fn is_inside(box: BoundingBox, frame: BoundingBox) -> Bool {
+  frame.x <= box.x <= frame.x + frame.width - box.width
+    and frame.y <= box.y <= frame.y + frame.height - box.height
+}
+
+test "on any screen, the editor opens with its paper and Done in view, and the rest in reach" {
+  set_time_limit(120s)
+  tab = open_blank_tab()
+  if each(true, false) { tab.add_touch_screen() }
+  tab.store(:local, "doorbell", json.encode(each(largest(), hill())))
+  tab.visit("/")
+  for (width, height) in [
+    (568, 320), (740, 340), (844, 390), (1280, 450), (600, 520), (320, 568), (390, 844),
+    (1280, 800),
+  ] {
+    tab.resize(width, height)
+    tab.click(css(".jingle.ink-amber [data-tip=Edit]"))
+    wait(500ms)
+    frame = tab.bounding_box(css(".editor"))
+    (paper, done) = (tab.bounding_box("Notes"), tab.bounding_box("Done"))
+    expect is_inside(frame, BoundingBox { x: 0.0, y: 0.0, width: F64(width), height: F64(height) })
+    expect is_inside(paper, frame) and is_inside(done, frame) and paper.height >= 12.0 * 12.0
+    expect not tab.overflows_horizontally(css(".editor"))
+
+    // These steps fail if something else is in the way.
+    for y in [1.0, paper.height - 1.0] { tab.point_at("Notes", paper.width - 9.0, y) }
+    expect tab.bounding_box("Notes") == paper
+    for label in ["Previous note", "2 beats", "Erase", "Write: high D", "Play", "Name"] {
+      tab.hover(label)
+    }
+
+    tab.click("Done")
   }
 }
 

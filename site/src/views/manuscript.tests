@@ -1,4 +1,5 @@
-import test_tabs { BrowserTab, css, open_blank_tab, wait }
+import random
+import test_tabs { BoundingBox, BrowserTab, css, open_blank_tab, wait }
 import ../audio/speaker { Speaker }
 import ../fixtures { Ear, hill, letters, open_with }
 
@@ -107,4 +108,65 @@ test "on a phone, a swipe on empty paper scrolls, and a finger still drags and a
   expect swipe(tab, spot(tab, 5.0, 4), 0.0, -paper.height / 6.0) == 0.0
   _ = swipe(tab, spot(tab, 24.0, 7), 0.0, 0.0)
   expect letters(tab, ".written") == "ECFGGDECG"
+}
+
+// How many pixels a point of the window is from a box, across or up, whichever is more.
+fn gap(box: BoundingBox, x: F64, y: F64) -> F64 {
+  max(max(box.x - x, x - box.x - box.width), max(box.y - y, y - box.y - box.height))
+}
+
+test "a swipe in any direction, from anywhere that's clear of the notes, only scrolls" {
+  set_time_limit(120s)
+  (width, height) = each((740, 340), (320, 568), (1280, 800))
+  tab = edit_westminster_by_touch(width, height)
+  (paper, notes) = (tab.bounding_box("Notes"), tab.bounding_boxes(css(".written")))
+  var rng = random.new(width)
+  for (right, down) in [(0.0, -1.0), (0.0, 1.0), (1.0, 0.0), (-1.0, 0.0), (0.3, -1.0)] {
+    for length in [12.0, 30.0, 70.0] {
+      points = List.filled_by(50, _ => (rng.float() * paper.width, rng.float() * paper.height))
+      clear = points.filter(((x, y)) => notes.all(it => gap(it, paper.x + x, paper.y + y) > 24.0))
+      scrolled = swipe(tab, clear[0], right * length, down * length)
+      expect tab.is_disabled("Undo") and tab.is_visible("Add note 9")
+      if down * length < -20.0 and height < 600 { expect scrolled > 0.0 }
+    }
+  }
+}
+
+test "a finger on a note or just beside it drags that note, and doesn't scroll" {
+  set_time_limit(120s)
+  tab = edit_westminster_by_touch(320, 568)
+  row = tab.bounding_box("Notes").height / 12.0
+
+  // The last two are over the next note's column, and past the end.
+  for (eighths, pitch, rows_up, tune) in [
+    (1.0, 6, 1.0, "FCDGGDEC"), (8.0, 0, 2.0, "FCDBGDEC"), (15.0, 4, -1.0, "FCDBGDDC"),
+    (6.5, 5, 1.0, "FCEBGDDC"), (21.0, 3, 4.0, "FCEBGDDG"),
+  ] {
+    expect swipe(tab, spot(tab, eighths, pitch), 0.0, -rows_up * row) == 0.0
+    expect letters(tab, ".written") == tune
+  }
+}
+
+test "a tap goes by its column, as a click does, even if the finger slips a little" {
+  tab = edit_westminster_by_touch(320, 568)
+  for (eighths, pitch, status) in [
+    (8.0, 10, "Note 4: low G, 2 beats"), (6.5, 4, "Note 4: low G, 2 beats"),
+    (5.0, 4, "Note 3: D, 1 beat"), (21.0, 4, "Add note 10"),
+  ] {
+    _ = swipe(tab, spot(tab, eighths, pitch), 2.0, -3.0)
+    expect tab.is_visible(status)
+  }
+
+  expect letters(tab, ".written") == "ECDGGDECD"
+}
+
+test "turning the wheel doesn't move a note that the mouse is holding" {
+  tab = edit_up()
+  tab.resize(740, 340)
+  top = tab.bounding_box("Notes").y
+  pull(tab, 7.0, 7, 7)
+  tab.scroll_by(css(".held"), 0.0, 40.0)
+  wait(1s)
+  tab.pointer_up()
+  expect tab.bounding_box("Notes").y < top and tab.is_disabled("Undo")
 }
