@@ -48,6 +48,8 @@ The brief leaves some words open, and the page reads them like this.
 - A visitor with no kept tune never gets a remembered tune while a new one qualifies. Once all have been rung, they may get one that somebody else keeps.
 - Ringing a kept tune counts as its latest hearing, and takes the place of its earlier ones, so that regulars don't crowd other tunes out of the bell's memory.
 - A reload forgets the rung tunes, the kept tunes and the guest book, and each tab has its own.
+- **Scrolling the editor never changes a jingle.** A finger or a pen drags a note only if it comes down within 20 pixels of one. Anywhere else it scrolls, unless it moves no more than 10 pixels, which is a tap. A finger that stops the editor from gliding does nothing else, and the wheel doesn't move a note that the mouse is holding.
+- On any screen down to 568 by 320 or 320 by 568, the editor opens with the whole paper and Done in view. The other controls scroll under Done.
 - Delete doesn't ask first.
 - A new jingle joins the bell when it's first written in or renamed, so opening one and leaving it untouched is nothing to undo. On its blank sheet, Undo just closes the editor. Dropping a jingle that was emptied, or only named, is a step, and Undo brings back its card.
 
@@ -98,6 +100,7 @@ The proofs stop at the edge of music/ and state/visitors.stet. They say nothing 
 - That when the bell remembers every tune that qualifies, it says that all have been rung, and rings the one that was heard longest ago.
 - That a pair that's taught more often is drafted more often. The bell writes eight drafts, and keeps the least awkward.
 - That each fragment goes on as far as it can.
+- That scrolling the editor changes no jingle, and that the editor fits a small screen. The touch screens were emulated.
 - The wording of the offered changes and the counts beside them, the parade, the editor, undo and saving.
 
 ## How it composes

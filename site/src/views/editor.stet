@@ -17,6 +17,13 @@ import ./undoing { UndoButtons }
 pub view Editor(jingle: Jingle) {
   var listener = shortcuts.Listener()
 
+  // This runs while the editor is scrolling. It ends by itself, since not every browser says when.
+  action glide() {
+    restart if running
+
+    await sleep(150ms)
+  }
+
   fn hear_key(key: KeyEvent) {
     if @listener.press(key, commands) is some(stroke) { desk.write(stroke) }
     undoing.hear_key(key)
@@ -27,6 +34,8 @@ pub view Editor(jingle: Jingle) {
     aria-label="Jingle editor"
     on.close={desk.close()}
     on.keydown={hear_key(event)}
+    on.scroll={glide()}
+    on.scrollend={glide.stop()}
   >
     <div class="top">
       <input
@@ -39,7 +48,7 @@ pub view Editor(jingle: Jingle) {
       />
       <UndoButtons/>
     </div>
-    <Manuscript jingle={jingle}/>
+    <Manuscript jingle={jingle} is_scrolling={glide.running}/>
     <NoteTools/>
     <Keyboard
       name="editor"
@@ -55,7 +64,7 @@ pub view Editor(jingle: Jingle) {
         " You can also type A to G, 1 to 4 for durations, the arrows and Backspace."
       </span>
     </p>
-    <div class="row">
+    <div class="row bottom">
       <span class="outlook muted">
         "The bell has {bell.tune_count.with_noun("tune", "tunes")} to ring."
       </span>

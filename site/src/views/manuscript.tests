@@ -120,14 +120,18 @@ test "a swipe in any direction, from anywhere that's clear of the notes, only sc
   (width, height) = each((740, 340), (320, 568), (1280, 800))
   tab = edit_westminster_by_touch(width, height)
   (paper, notes) = (tab.bounding_box("Notes"), tab.bounding_boxes(css(".written")))
+  screen = BoundingBox { x: 0.0, y: 0.0, width: F64(width), height: F64(height) }
   var rng = random.new(width)
   for (right, down) in [(0.0, -1.0), (0.0, 1.0), (1.0, 0.0), (-1.0, 0.0), (0.3, -1.0)] {
     for length in [12.0, 30.0, 70.0] {
       points = List.filled_by(50, _ => (rng.float() * paper.width, rng.float() * paper.height))
       clear = points.filter(((x, y)) => notes.all(it => gap(it, paper.x + x, paper.y + y) > 24.0))
-      scrolled = swipe(tab, clear[0], right * length, down * length)
+      (across, along) = (right * length, down * length)
+      from =
+        clear.filter(((x, y)) => gap(screen, paper.x + x + across, paper.y + y + along) < 0.0)[0]
+      scrolled = swipe(tab, from, across, along)
       expect tab.is_disabled("Undo") and tab.is_visible("Add note 9")
-      if down * length < -20.0 and height < 600 { expect scrolled > 0.0 }
+      if along < -20.0 and height < 600 { expect scrolled > 0.0 }
     }
   }
 }
@@ -158,6 +162,17 @@ test "a tap goes by its column, as a click does, even if the finger slips a litt
   }
 
   expect letters(tab, ".written") == "ECDGGDECD"
+}
+
+// A test's finger can't fling, so this sends the events of a fling.
+test "a finger that stops the editor from gliding adds no note, but the next tap does" {
+  tab = edit_westminster_by_touch(568, 320)
+  tab.fire_event(css(".editor"), "scroll")
+  _ = swipe(tab, spot(tab, 24.0, 7), 0.0, 0.0)
+  expect tab.is_disabled("Undo")
+  if each(true, false) { tab.fire_event(css(".editor"), "scrollend") } else { wait(200ms) }
+  _ = swipe(tab, spot(tab, 24.0, 7), 0.0, 0.0)
+  expect letters(tab, ".written") == "ECDGGDECG"
 }
 
 test "turning the wheel doesn't move a note that the mouse is holding" {
