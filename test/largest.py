@@ -5,27 +5,19 @@ A machine may be slow or busy, so each time is compared with Free time, and not 
 """
 
 import collections
-import json
 import os
-import random
 
-from support.chromium import serve, wait_until
+from support.chromium import serve
+from support.ringing import FULL_JINGLES, load, tally
 
 NOTE_COUNT, LIMIT = 16, 7
 MOST_TIMES_SLOWER = 5  # It's under 2. With a table of counts for each key, it was over 10.
-
-# Few pitches in all four durations make the largest graph.
-draw = random.Random(1)
-JINGLES = {
-    ink: [(draw.randrange(3), draw.randint(1, 4)) for _ in range(16)]
-    for ink in ["amber", "coral", "mint", "sky", "lilac", "lime"]
-}
 
 
 def count_tunes(beats, has_upbeat, bars):
     """Counts forward, by the rules in README.md."""
     followers, quotations = collections.defaultdict(set), {()}
-    for notes in JINGLES.values():
+    for notes in FULL_JINGLES.values():
         for at, note in enumerate(notes):
             followers[None].add(note)
             followers[note].update(notes[at + 1 : at + 2])
@@ -53,17 +45,8 @@ def count_tunes(beats, has_upbeat, bars):
     return sum(ways.values())
 
 
-def load(tab, meter):
-    jingles = [
-        {"ink": ink, "name": ink, "notes": [{"pitch": p, "eighths": e} for p, e in notes]}
-        for ink, notes in JINGLES.items()
-    ]
-    wishes = {"note_count": NOTE_COUNT, "quote_limit": LIMIT, "meter": meter}
-    saved = json.dumps({"jingles": jingles, "wishes": wishes})
-    tab.run(f"localStorage.setItem('doorbell', {json.dumps(saved)}); window.isOld = true")
-    tab.send("Page.reload")
-    is_drawn = "!window.isOld && !!document.querySelector('.tally')"
-    wait_until("the jingles are loaded", lambda: tab.run(is_drawn))
+def load_largest(tab, meter):
+    load(tab, FULL_JINGLES, note_count=NOTE_COUNT, quote_limit=LIMIT, meter=meter)
 
 
 def milliseconds_for_a_pin_and_a_ring(tab):
@@ -78,7 +61,7 @@ def milliseconds_for_a_pin_and_a_ring(tab):
 
 
 with serve(os.environ["SITE"]) as open_site, open_site() as tab:
-    load(tab, {"time": "free"})
+    load_largest(tab, {"time": "free"})
     in_free_time = milliseconds_for_a_pin_and_a_ring(tab)
     print(f"In Free time, a pin and a ring take {in_free_time:.0f} ms.")
 
@@ -88,21 +71,20 @@ for time, beats, has_upbeat, bars in [
     ("two", 2, True, None),
 ]:
     with serve(os.environ["SITE"]) as open_site, open_site() as tab:
-        load(tab, {"time": time, "has_upbeat": has_upbeat, "bars": bars})
-        tally = tab.run("document.querySelector('.tally').textContent")
-        assert tally == f"One of {count_tunes(beats, has_upbeat, bars):,} that qualify.", tally
+        load_largest(tab, {"time": time, "has_upbeat": has_upbeat, "bars": bars})
+        count = count_tunes(beats, has_upbeat, bars)
+        assert tally(tab) == f"One of {count:,} that qualify.", tally(tab)
         taken = milliseconds_for_a_pin_and_a_ring(tab)
         print(f"In {time}, the count is exact, and they take {taken:.0f} ms.")
         assert taken < MOST_TIMES_SLOWER * in_free_time
 
 with serve(os.environ["SITE"]) as open_site, open_site() as tab:
-    load(tab, {"time": "free"})
+    load_largest(tab, {"time": "free"})
     for number in range(1, 10):
         for label in ["Ring the bell", f"Keep tune {number}"]:
             tab.click(label)
     tab.click("Ring the bell")
-    tally = tab.run("document.querySelector('.tally').textContent")
-    assert tally.startswith("Kept for the postie. One of "), tally
+    assert tally(tab).startswith("Kept for the postie. One of "), tally(tab)
     taken = milliseconds_for_a_pin_and_a_ring(tab)
     print(f"With nine kept tunes, they take {taken:.0f} ms.")
     assert taken < MOST_TIMES_SLOWER * in_free_time

@@ -1,4 +1,4 @@
-import ../fixtures { hill, round_in }
+import ../fixtures { hill, only_jingle, round_in }
 import ./meter { Meter }
 import ./songbooks { Songbook }
 
@@ -25,6 +25,14 @@ test "the bell remembers its last 1,000 tunes, and no more" {
   expect memory.is_repeat(first)
   _ = ring_for(edit memory, hill(), 1)
   expect not memory.is_repeat(first)
+}
+
+test "a thousand rings of three tunes don't make the bell forget three others" {
+  var memory = Memory(0)
+  first = ring_for(edit memory, round_in(Meter {}), 3)
+  _ = ring_for(edit memory, only_jingle("C4 D2 E2 C4", 9, Meter {}), 1000)
+  expect first.all(tune => memory.is_repeat(tune))
+  expect ring_for(edit memory, round_in(Meter {}), 3) == first
 }
 
 test "a kept tune doesn't crowd others out of the bell's memory" {
