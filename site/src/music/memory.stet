@@ -1,5 +1,6 @@
 // What the bell remembers from one ring to the next, and so which tune it has on show.
 import ./composer
+import ./hearings { last_different }
 import ./notes { Tune }
 import ./piece { Piece, is_right_for }
 import ./rules { Repertoire, Wishes, is_new_if_possible, qualifies }
@@ -18,8 +19,13 @@ type Ring { tune: Tune, known: Repertoire, wishes: Wishes, reason: Reason }
 // `heard` has the oldest tune first, and `seed` is for the tune that will be rung next.
 pub type Memory { heard: List<Tune>, seed: Int, latest: Ring? }
   claim @heard.size <= tunes_remembered and @heard.last() == @latest?.tune
+  claim @heard.all_distinct(tune => tune)
 
-pub fn Memory.new(seed: Int) -> Memory { Memory { heard: [], seed, latest: none } }
+pub fn Memory.new(seed: Int) -> Memory {
+  claim result.heard == last_different([])
+
+  Memory { heard: [], seed, latest: none }
+}
 
 // The latest tune stays on show until the repertoire or the wishes change, and then the next one
 // is. Here and below, `kept` is the tune that the next visitor keeps.
@@ -92,16 +98,22 @@ pub fn Memory.ring(edit self, setup: Setup, style: Style, kept: Tune?, next_seed
   }
 
   // The tune that's rung is then on show, whoever is next, and is remembered.
-  spec earlier = if is_due { (old @heard).filter(tune => tune != kept) } else { old @heard }
   claim match result {
     some(rung) => (every next: Tune? { @on_show(setup, style, next)?.notes == rung.notes })
-      and @heard == (earlier + [rung.notes])[max(earlier.size + 1 - tunes_remembered, 0)..]
+      and @heard == hearings.latest_of(hearings.heard_again(old @heard, rung.notes))
       and @has_just_rung_kept() == is_due
     none => identical(self, old self)
   }
 
-  // However often a regular comes, hearing their tune again makes the bell forget no other.
-  claim if is_due and kept is some(own) and (old @heard).has(own) {
+  // So whatever has been rung, the bell remembers just the last 10,000 different tunes of it.
+  claim if result is some(rung) {
+    every rings: List<Tune> {
+      if old @heard == last_different(rings) { @heard == last_different(rings + [rung.notes]) }
+    }
+  }
+
+  // Hearing a tune again, kept or not, makes the bell forget no other.
+  claim if result is some(rung) and (old @heard).has(rung.notes) {
     every tune in old @heard { @heard.has(tune) }
   }
 
