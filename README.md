@@ -45,8 +45,8 @@ The brief leaves some words open, and the page reads them like this.
 - **A kept tune is rung only while it qualifies.** The brief's rules hold for every tune that the bell rings, so they outrank a heart. While the jingles, pins, limits or time rule it out, its visitor gets a tune as anyone else would, and the line above the entries says so. It stays kept, and is rung again once it qualifies.
 - What's kept is the notes. They get the bar lines, stresses, underlines, voice and tempo of the moment.
 - "Kept for Grandma." is said of a tune that was rung because she keeps it, or that's on show as her next, until it's let go.
-- A visitor with no kept tune never gets a remembered tune while a new one qualifies. Once all have been rung, they may get one that somebody else keeps.
-- Ringing a kept tune counts as its latest hearing, and takes the place of its earlier ones, so that regulars don't crowd other tunes out of the bell's memory.
+- The bell remembers the last 10,000 different tunes that it rang. Ringing one again, kept or not, counts as its latest hearing and pushes no other out.
+- **A visitor with no kept tune that qualifies gets none of those tunes while another qualifies.** Once all have been rung, they may get one that somebody else keeps.
 - A reload forgets the rung tunes, the kept tunes and the guest book, and each tab has its own.
 - **Scrolling the editor never changes a jingle.** A finger or a pen drags a note only if it comes down within 20 pixels of one. Anywhere else it scrolls, unless it moves no more than 10 pixels, which is a tap. A finger that stops the editor from gliding does nothing else, and the wheel doesn't move a note that the mouse is holding.
 - On any screen down to 568 by 320 or 320 by 568, the editor opens with the whole paper and Done in view. The other controls scroll under Done.
@@ -63,8 +63,9 @@ These hold for any jingles, pins and limits, whatever the bell has rung before, 
 - The tune keeps the chosen time, upbeat and bars, by the five rules above. So each of its bars begins with a note, and if Bars is a number, the tune ends within that bar.
 - The composer always answers. Learning, counting and composing never panic, overflow or go on forever, and the answer is "no tune" only if no tune at all would qualify.
 - The next visitor gets the tune that's on show, unless the last visitor had it. A tune that has just been rung is on show.
-- A visitor gets their kept tune whenever it qualifies, and that counts as its latest hearing. If the bell still remembers that tune, ringing it pushes no other out of its memory.
-- A visitor with no kept tune, or one that doesn't qualify, gets a new tune whenever a new one qualifies. *New* means that it isn't among the last 1,000 rings, counting repeats. An older tune can come back with no notice.
+- A visitor gets their kept tune whenever it qualifies.
+- After any rings, the bell remembers just the last 10,000 different tunes, by their latest hearings ([hearings.stet](site/src/music/hearings.stet)). Ringing one of them again, kept or not, pushes no other out.
+- A visitor with no kept tune, or one that doesn't qualify, gets a new tune whenever a new one qualifies. *New* means that it isn't among those 10,000. An older tune can come back with no notice.
 - The number of tunes that qualify is exact.
 - Each fragment is in the jingle that it's credited to, at the place that's given, and the fragments cover the whole tune.
 
@@ -97,7 +98,8 @@ The proofs stop at the edge of music/ and state/visitors.stet. They say nothing 
 - The sound's tuning and timing, that changing any note changes it, and that each Save button's file holds its own tune, in the chosen voice and tempo.
 - That a stressed note is louder than the others in every voice, and doesn't clip.
 - That keeping time, or nine kept tunes, doesn't make the page much slower. [test/largest.py](test/largest.py) compares each with Free time, with six full jingles. By hand, the slowest change that was found took about a third of a second in Chromium.
-- That when the bell remembers every tune that qualifies, it says that all have been rung, and rings the one that was heard longest ago.
+- That when the bell remembers every tune that qualifies, it says that all have been rung, and rings the one that was heard longest ago. [slow/repeats.py](slow/repeats.py) rings the built page through all of 1,447 tunes.
+- That with a full memory and six full jingles, a ring or a change takes under half a second. [slow/full_memory.py](slow/full_memory.py) rings 10,100 times to get there. The scripts in slow/ are run by hand.
 - That a pair that's taught more often is drafted more often. The bell writes eight drafts, and keeps the least awkward.
 - That each fragment goes on as far as it can.
 - That scrolling the editor changes no jingle, and that the editor fits a small screen. The touch screens were emulated.
@@ -105,7 +107,7 @@ The proofs stop at the edge of music/ and state/visitors.stet. They say nothing 
 
 ## How it composes
 
-All that the bell has to remember of an unfinished tune is its last note and its *echo*, the longest run of pitches at its end that's a quotation. So it learns a small graph of those states (`style.stet`), counts the ways to finish from each one under the pins, at each time on a clock of eighths (`endings.stet`), and walks at random along the moves that have any (`composer.stet`). It never backtracks or gives up. `counting.stet` proves that those counts are exact, and `ceiling.stet` that they fit in an Int.
+All that the bell has to remember of an unfinished tune is its last note and its *echo*, the longest run of pitches at its end that's a quotation. So it learns a small graph of those states (`style.stet`), counts the ways to finish from each one under the pins, at each time on a clock of eighths (`endings.stet`), and walks at random along the moves that have any (`composer.stet`). It never backtracks or gives up. A move is closed if all its endings are remembered tunes, and `alike.stet` keeps track of the few that could be. `counting.stet` proves that those counts are exact, and `ceiling.stet` that they fit in an Int.
 
 The clock goes round once a bar, unless the bars are counted, and stands still in Free time (`meter.stet`). A count for each key of each pin would then be too slow. So the hollow keys and the search for offers only ask whether there's any tune, and `prospects.stet` finds that for all the clock's times at once, as bits. It's proved to agree with the rules too.
 

@@ -1,5 +1,6 @@
 // Writes a new tune.
 import random { Rng }
+import ./alike { Alike }
 import ./counting { are_different_and_qualify, count_starting, no_tune_is_missed, ways_to_finish }
 import ./endings { Endings }
 import ./notes { Note, Tune }
@@ -58,16 +59,17 @@ fn draft(style: Style, wishes: Wishes, ways: Endings, avoided: [Tune], edit rng:
   claim never panics
   claim terminates
 
-  var tune = List<Note>(), at = beginning(wishes)
+  var tune = List<Note>(), at = beginning(wishes), alike = Alike(avoided)
   while tune.size < wishes.note_count {
-    invariant has_reached(style, wishes, tune, at)
+    invariant has_reached(style, wishes, tune, at) and alike.are_for(avoided, tune)
 
     // Some way to finish is always left that isn't an avoided tune.
     invariant count_starting(avoided, tune) < ways_to_finish(style, wishes, at)
 
     proof counting.some_move_is_open(style, wishes, avoided, tune, at)
-    chosen = choose(open_moves(style, wishes, ways, avoided, tune, at), edit rng)
+    chosen = choose(open_moves(style, wishes, ways, avoided, alike, tune, at), edit rng)
     proof move_breaks_no_rule(style, wishes, tune, at, chosen)
+    alike = alike.after(avoided, tune, chosen.note)
     tune.push(chosen.note)
     at = at.after(wishes, chosen)
   }
@@ -80,9 +82,11 @@ fn open_moves(
   wishes: Wishes,
   ways: Endings,
   avoided: [Tune],
+  alike: Alike,
   so_far: [Note],
   at: Progress,
 ) -> List<Move> {
+  proved require alike.are_for(avoided, so_far)
   proved require ways.are_for(style, wishes) and at.state < style.moves.size
   proved require so_far.size == at.written < wishes.note_count
     and at.clock <= at.written * notes.longest_note
@@ -96,19 +100,18 @@ fn open_moves(
   claim never panics
 
   style.moves[at.state].filter(
-    move => is_open(so_far, move, ways.through(style, wishes, at, move), avoided)
+    move => is_open(so_far, move, ways.through(style, wishes, at, move), avoided, alike)
   )
 }
 
 // Whether a move leads to any tune that isn't avoided.
-fn is_open(so_far: [Note], move: Move, ending_count: Int, avoided: [Tune]) -> Bool {
-  require so_far.size < rules.most_notes
+fn is_open(so_far: [Note], move: Move, ending_count: Int, avoided: [Tune], alike: Alike) -> Bool {
+  proved require so_far.size < rules.most_notes and alike.are_for(avoided, so_far)
   claim result == (count_starting(avoided, so_far + [move.note]) < ending_count)
   claim never panics
 
   if ending_count == 0 { return false }
-  opening = so_far + [move.note]
-  avoided.count(tune => tune.starts_with(opening)) < ending_count
+  alike.size() < ending_count or alike.after(avoided, so_far, move.note).size() < ending_count
 }
 
 // A move is as likely as the lessons make it.
@@ -139,10 +142,13 @@ fn tunes_to_avoid(style: Style, wishes: Wishes, tune_count: Int, heard: [Tune]) 
     if qualifies(style.known, wishes, tune) { result.has(tune) }
   }
 
-  var avoided = List<Tune>()
+  var avoided = List<Tune>(), seen = Set<Tune>()
   for tune in reverse heard {
     if avoided.size == tune_count - 1 { break }
-    if could_write(style, wishes, tune) and not avoided.has(tune) { avoided.push(tune) }
+    if could_write(style, wishes, tune) and not seen.has(tune) {
+      seen.add(tune)
+      avoided.push(tune)
+    }
   }
 
   avoided

@@ -31,7 +31,7 @@ pub proof fn memory_is_enough(rings: [Tune], latest: Tune) {
   only_one_is_dropped(latest_of(all), latest)
 }
 
-pub proof fn only_one_is_dropped(tunes: [Tune], latest: Tune) {
+proof fn only_one_is_dropped(tunes: [Tune], latest: Tune) {
   require tunes.all_distinct(tune => tune)
   claim tunes.filter(tune => tune != latest).size == tunes.size - Int(tunes.has(latest))
 }

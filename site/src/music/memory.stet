@@ -1,13 +1,11 @@
 // What the bell remembers from one ring to the next, and so which tune it has on show.
 import ./composer
-import ./hearings { last_different }
+import ./hearings { last_different, tunes_remembered }
 import ./notes { Tune }
 import ./piece { Piece, is_right_for }
 import ./rules { Repertoire, Wishes, is_new_if_possible, qualifies }
 import ./setup { Setup }
 import ./style { Style }
-
-const tunes_remembered = 1000
 
 // A `repeat` is rung because no new tune is left, and a `kept` tune because it's the visitor's own.
 type Reason = new_tune | repeat | kept
@@ -16,7 +14,8 @@ type Reason = new_tune | repeat | kept
 type Ring { tune: Tune, known: Repertoire, wishes: Wishes, reason: Reason }
   claim qualifies(@known, @wishes, @tune)
 
-// `heard` has the oldest tune first, and `seed` is for the tune that will be rung next.
+// `heard` begins with the tune that was heard longest ago, and `seed` is for the tune that will be
+// rung next.
 pub type Memory { heard: List<Tune>, seed: Int, latest: Ring? }
   claim @heard.size <= tunes_remembered and @heard.last() == @latest?.tune
   claim @heard.all_distinct(tune => tune)
@@ -127,9 +126,16 @@ pub fn Memory.ring(edit self, setup: Setup, style: Style, kept: Tune?, next_seed
   }
 
   @latest = Ring { tune: rung.notes, known: style.known, wishes: setup.wishes, reason }
-  if reason is :kept { @heard.retain(tune => tune != kept) }
+  @heard.retain(tune => tune != rung.notes)
   @heard.push(rung.notes)
   if @heard.size > tunes_remembered { _ = @heard.remove(0) }
   @seed = next_seed
+  prove every rings: List<Tune> {
+    last_different(rings + [rung.notes])
+      == hearings.latest_of(hearings.heard_again(last_different(rings), rung.notes))
+  } by {
+    hearings.memory_is_enough(rings, rung.notes)
+  }
+
   rung
 }

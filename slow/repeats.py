@@ -1,7 +1,15 @@
 #!/usr/bin/env python3
-"""Rings the built page more often than a page test could, and reads back each tune."""
+"""Rings the built page more often than a page test could, and reads back each tune.
 
-import os
+It takes a minute or two:
+
+    stet build && slow/repeats.py site/tmp/site
+"""
+
+import sys
+from pathlib import Path
+
+sys.path.insert(0, str(Path(__file__).parent.parent / "test"))
 
 from support.chromium import serve
 from support.ringing import load, ring, set_length, tally
@@ -11,7 +19,7 @@ def all_rung(count):
     return f"All {count} tunes that qualify have been rung, so they're coming round again."
 
 
-with serve(os.environ["SITE"]) as open_site, open_site() as tab:
+with serve(sys.argv[1]) as open_site, open_site() as tab:
     print("Front porch has 1,447 tunes of 10 notes, and rings them all before any comes again.")
     set_length(tab, 10)
     tunes = ring(tab, 1447)
@@ -20,7 +28,7 @@ with serve(os.environ["SITE"]) as open_site, open_site() as tab:
     assert ring(tab, 1) == tunes[:1]
     assert tally(tab) == all_rung("1,447"), tally(tab)
 
-with serve(os.environ["SITE"]) as open_site, open_site() as tab:
+with serve(sys.argv[1]) as open_site, open_site() as tab:
     print("A thousand rings of three tunes don't make it forget three others.")
     load(tab, {"amber": [(3, 4), (4, 2), (5, 2), (3, 4)]}, note_count=8, quote_limit=7)
     tunes = ring(tab, 3)
