@@ -4,7 +4,8 @@
 import os
 
 from support.chromium import serve
-from support.pixels import paints
+from support.pixels import contrast, each, paints
+from support.ringing import FULL_JINGLES, load
 
 
 def set_contrast(tab, scheme):
@@ -33,14 +34,81 @@ def look_at_front_porch(tab):
     assert len(set(key_colors(tab))) == 3
 
 
-with serve(os.environ["SITE"]) as open_site, open_site() as tab:
+def inks(tab, selector):
+    """The one or two colors that the styles give each match, which forced colors don't change."""
+    names = "['--ink', '--next-ink'].map(name => getComputedStyle(it).getPropertyValue(name))"
+    pairs = each(tab, selector, names)
+    return [{tuple(bytes.fromhex(ink[1:])) for ink in pair if ink} for pair in pairs]
+
+
+def look_at_inks(tab, selector):
+    for paint, wanted in zip(paints(tab, selector), inks(tab, selector)):
+        assert wanted and all(paint.pixels.count(ink) >= 4 for ink in wanted), selector
+
+
+def look_at_notes(tab, within):
+    notes = f"{within} .bar b"
+    look_at_inks(tab, notes)
+    for paint in paints(tab, notes):
+        assert paint.length >= paint.width - 2, f"a note in {within} doesn't show its length"
+
+    # A sounding note has a ring of clear pixels more.
+    quiet = paints(tab, notes, margin=6)[0]
+    light = f"document.querySelector('{within} .bar').classList.toggle('lit')"
+    tab.run(light)
+    sounding = paints(tab, notes, margin=6)[0]
+    tab.run(light)
+    assert len(sounding.clear) > len(quiet.clear) + 2 * quiet.width, within
+
+
+def look_at_keys(tab, within):
+    """Keys of different kinds differ in their fill, or by a good deal in their edge."""
+    keys = f"{within} .keyboard button"
+    kinds = each(tab, keys, "['chosen', 'dead-end'].map(name => it.classList.contains(name))")
+    looks = list(zip(kinds, paints(tab, keys)))
+    for kind, paint in looks:
+        fill, is_hollow = paint.commonest(), kind[1]
+        assert is_hollow == (fill == paint.pixels[0]), "just the hollow keys are unfilled"
+        assert paint.length >= paint.width - 2, "a key's edge can't be seen"
+        assert max(contrast(fill, pixel) for pixel in paint.middle()) >= 4.5, "nor its letter"
+        for other_kind, other in looks:
+            if kind > other_kind and fill == other.commonest():
+                assert len(paint.clear) > 1.5 * len(other.clear), (kind, other_kind)
+
+
+def look_at_everything(tab):
+    for within in [".score", ".shelf", ".guest-book"]:
+        look_at_notes(tab, within)
+    for selector in [".underlines li", ".legend li"]:
+        look_at_inks(tab, selector)
+    assert all(len(pin.clear) > 30 for pin in paints(tab, ".score .pin, .pinned svg"))
+    look_at_keys(tab, ".wishes")
+
+    # A pinned key is hollow too if it leaves no tune.
+    tab.click("Last note: high D")
+    look_at_keys(tab, ".wishes")
+
+    for label in ["Undo", "Edit coral", "Previous note"]:
+        tab.click(label)
+    look_at_notes(tab, ".editor")
+    look_at_keys(tab, ".editor")
+    tab.click("Done")
+
+
+def open_wide(tab):
     window = {"width": 1280, "height": 1300, "deviceScaleFactor": 1, "mobile": False}
     tab.send("Emulation.setDeviceMetricsOverride", **window)
-    set_contrast(tab, None)
 
-    # This rings twice, and leaves no note sounding.
+
+def ring_twice_and_hush(tab):
     for label in ["Start the parade", "Stop the parade"] * 2:
         tab.click(label)
+
+
+with serve(os.environ["SITE"]) as open_site, open_site() as tab:
+    open_wide(tab)
+    set_contrast(tab, None)
+    ring_twice_and_hush(tab)
 
     print("With high contrast off, the keys have the page's own colors.")
     assert key_colors(tab) == [(0x1E, 0x1D, 0x3D), (0xF2, 0xC0, 0x63), (0x45, 0x43, 0x7A)]
@@ -49,3 +117,13 @@ with serve(os.environ["SITE"]) as open_site, open_site() as tab:
         print(f"In {scheme} high contrast, Front porch has its notes, its pin and three kinds of key.")
         set_contrast(tab, scheme)
         look_at_front_porch(tab)
+
+with serve(os.environ["SITE"]) as open_site, open_site() as tab:
+    open_wide(tab)
+    load(tab, FULL_JINGLES, note_count=12, quote_limit=4, pins={"opening": [0], "last": 1})
+    tab.run("document.querySelector('.ink-lime input').click()")
+    ring_twice_and_hush(tab)
+    for scheme in ["dark", "light"]:
+        print(f"In {scheme} high contrast, all the music of six jingles shows, wherever it's drawn.")
+        set_contrast(tab, scheme)
+        look_at_everything(tab)

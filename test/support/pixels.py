@@ -40,8 +40,10 @@ class Paint:
         self.clear = [at for at, pair in enumerate(zip(pixels, behind)) if contrast(*pair) >= 3]
         self.length = len({at % width for at in self.clear})
 
-    def share_of(self, color):
-        return self.pixels.count(color) / len(self.pixels)
+    def middle(self):
+        """The pixels that are well inside the edge."""
+        rows = [self.pixels[at : at + self.width] for at in range(0, len(self.pixels), self.width)]
+        return [pixel for row in rows[6:-6] for pixel in row[6:-6]]
 
     def commonest(self):
         return max(set(self.pixels), key=self.pixels.count)
