@@ -50,6 +50,7 @@ The brief leaves some words open, and the page reads them like this.
 - A reload forgets the rung tunes, the kept tunes and the guest book, and each tab has its own.
 - **Scrolling the editor never changes a jingle.** A finger or a pen drags a note only if it comes down within 20 pixels of one. Anywhere else it scrolls, unless it moves no more than 10 pixels, which is a tap. A finger that stops the editor from gliding does nothing else, and the wheel doesn't move a note that the mouse is holding.
 - On any screen down to 568 by 320 or 320 by 568, the editor opens with the whole paper and Done in view. The other controls scroll under Done.
+- In high contrast (forced colors), light or dark, the notes, underlines and legend keep their jingles' colors, with an edge in the color of the text. The sounding note has a thick ring. An ordinary key is solid, a hollow one is only an edge, and a pinned one has a thick edge.
 - Delete doesn't ask first.
 - A new jingle joins the bell when it's first written in or renamed, so opening one and leaving it untouched is nothing to undo. On its blank sheet, Undo just closes the editor. Dropping a jingle that was emptied, or only named, is a step, and Undo brings back its card.
 
@@ -94,6 +95,7 @@ The proofs stop at the edge of music/ and state/visitors.stet. They say nothing 
 - That each heart and each ring goes by the right visitor, what the page says of kept tunes, and that keeping one leaves the sound, the parade, Undo and other tabs alone. [visitors.tests](site/src/state/visitors.tests) also compares a mix of rings, hearts and times with a plain model.
 - That the bell makes a sound. [test/listen.py](test/listen.py) records what the built page sends to Chromium's audio output. A ring has to match its WAV file sample for sample, and stopping the parade has to silence it.
 - That the keys which leave no tune are painted hollow, and no others ([test/hollow.py](test/hollow.py)).
+- That the notes, underlines, legend, pins and keys can be seen and told apart in light and dark high contrast, as Chromium emulates them ([test/contrast.py](test/contrast.py)).
 - That jingles and settings outlast a crash of the browser. [test/crash.py](test/crash.py) kills Chromium two seconds after a change.
 - The sound's tuning and timing, that changing any note changes it, and that each Save button's file holds its own tune, in the chosen voice and tempo.
 - That a stressed note is louder than the others in every voice, and doesn't clip.

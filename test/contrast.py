@@ -5,7 +5,17 @@ import os
 
 from support.chromium import serve
 from support.pixels import contrast, each, paints
-from support.ringing import FULL_JINGLES, load
+from support.ringing import load
+
+# These have just one tune of nine notes, so the pictures are the same on every run.
+JINGLES = {
+    "amber": [(3, 2), (4, 1), (5, 1), (6, 2), (7, 2)],
+    "coral": [(8, 1), (7, 2), (10, 2), (9, 2)],
+    "mint": [(11, 1), (9, 2), (5, 4), (3, 4)],
+    "sky": [(0, 1), (1, 4)],
+    "lilac": [(2, 3), (11, 2)],
+    "lime": [(0, 2), (0, 2)],
+}
 
 
 def set_contrast(tab, scheme):
@@ -21,14 +31,14 @@ def key(tab, label):
 
 
 def key_colors(tab):
-    return [key(tab, f"Last note: {name}").commonest() for name in ["low A", "C", "D"]]
+    return [key(tab, f"Last note: {name}").fill() for name in ["low A", "C", "D"]]
 
 
 def look_at_front_porch(tab):
-    lengths = [note.length for note in paints(tab, ".jingle.ink-amber .bar b")]
+    lengths = [note.length for note in paints(tab, ".jingle.ink-amber .bar b", margin=1)]
     assert min(lengths) > 0, lengths
     assert [round(length / max(lengths) * 2) for length in lengths] == [1, 1, 1, 2, 1, 1, 1, 2]
-    assert [note.length > 4 for note in paints(tab, ".visit .bar b")] == [True] * 24
+    assert [note.length > 2 for note in paints(tab, ".visit .bar b", margin=1)] == [True] * 24
     [pin] = paints(tab, ".score .pin")
     assert len(pin.clear) > 30
     assert len(set(key_colors(tab))) == 3
@@ -49,7 +59,7 @@ def look_at_inks(tab, selector):
 def look_at_notes(tab, within):
     notes = f"{within} .bar b"
     look_at_inks(tab, notes)
-    for paint in paints(tab, notes):
+    for paint in paints(tab, notes, margin=1):
         assert paint.length >= paint.width - 2, f"a note in {within} doesn't show its length"
 
     # A sounding note has a ring of clear pixels more.
@@ -67,12 +77,12 @@ def look_at_keys(tab, within):
     kinds = each(tab, keys, "['chosen', 'dead-end'].map(name => it.classList.contains(name))")
     looks = list(zip(kinds, paints(tab, keys)))
     for kind, paint in looks:
-        fill, is_hollow = paint.commonest(), kind[1]
+        fill, is_hollow = paint.fill(), kind[1]
         assert is_hollow == (fill == paint.pixels[0]), "just the hollow keys are unfilled"
         assert paint.length >= paint.width - 2, "a key's edge can't be seen"
         assert max(contrast(fill, pixel) for pixel in paint.middle()) >= 4.5, "nor its letter"
         for other_kind, other in looks:
-            if kind > other_kind and fill == other.commonest():
+            if kind > other_kind and fill == other.fill():
                 assert len(paint.clear) > 1.5 * len(other.clear), (kind, other_kind)
 
 
@@ -120,7 +130,7 @@ with serve(os.environ["SITE"]) as open_site, open_site() as tab:
 
 with serve(os.environ["SITE"]) as open_site, open_site() as tab:
     open_wide(tab)
-    load(tab, FULL_JINGLES, note_count=12, quote_limit=4, pins={"opening": [0], "last": 1})
+    load(tab, JINGLES, note_count=9, quote_limit=5, pins={"opening": [3], "last": 3})
     tab.run("document.querySelector('.ink-lime input').click()")
     ring_twice_and_hush(tab)
     for scheme in ["dark", "light"]:

@@ -1,6 +1,7 @@
 """Finds what Chromium paints for an element, from pictures of the page with and without it."""
 
 import json
+import statistics
 
 READ_BOXES = """async (png, boxes) => {
     const bytes = Uint8Array.from(atob(png), letter => letter.charCodeAt(0));
@@ -43,10 +44,10 @@ class Paint:
     def middle(self):
         """The pixels that are well inside the edge."""
         rows = [self.pixels[at : at + self.width] for at in range(0, len(self.pixels), self.width)]
-        return [pixel for row in rows[6:-6] for pixel in row[6:-6]]
+        return [pixel for row in rows[5:-5] for pixel in row[5:-5]]
 
-    def commonest(self):
-        return max(set(self.pixels), key=self.pixels.count)
+    def fill(self):
+        return statistics.mode(self.middle())
 
 
 def paints(tab, selector, margin=0):

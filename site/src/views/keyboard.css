@@ -20,3 +20,11 @@ button.chosen.dead-end { box-shadow: inset 0 0 0 1px var(--color); color: var(--
 button:hover:enabled { box-shadow: inset 0 0 0 2px var(--color); }
 button.chosen:not(.dead-end), button:active:enabled { background: var(--color); color: var(--night); }
 button:disabled { opacity: 0.45; }
+
+/* An ordinary key is solid, a hollow one is only an edge, and a chosen one has a thick edge. */
+@media (forced-colors: active) {
+  button { forced-color-adjust: none; border: 1px solid ButtonText; outline-color: Highlight; background: ButtonText; color: ButtonFace; }
+  button.dead-end, button.chosen.dead-end { box-shadow: none; color: CanvasText; }
+  button.chosen { border: 4px double CanvasText; }
+  button.chosen.dead-end { border-style: solid; }
+}

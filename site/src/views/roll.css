@@ -55,3 +55,11 @@
 @container (height < 12px) or (width < 11px) {
   .bar b { font-size: 0; }
 }
+
+/* A note keeps its jingle's ink, and an edge in the text's color sets it off from any background. */
+@media (forced-colors: active) {
+  .rule:not(.home)::after { opacity: 0.35; }
+  .bar b { forced-color-adjust: none; box-shadow: 0 0 0 1px CanvasText; }
+  .bar.lit b { box-shadow: 0 0 0 1px Canvas, 0 0 0 4px CanvasText; }
+  .pin { color: CanvasText; fill: CanvasText; }
+}

@@ -29,3 +29,7 @@
 
 /* With no tune it only keeps its place, so that the controls below it stay where they are. */
 :global(.stumped) ~ .legend { visibility: hidden; }
+
+@media (forced-colors: active) {
+  .underlines li::before, .legend li::before { forced-color-adjust: none; outline: 1px solid CanvasText; }
+}
