@@ -1,4 +1,4 @@
-import test_tabs { css, open_tab, wait }
+import test_tabs { BrowserTab, css, open_blank_tab, open_tab, wait }
 import ../audio/speaker { Speaker }
 import ../audio/synth { Sound }
 import ../fixtures { Ear, barred, hill, letters, open_with, played, round_in, stresses, tune_shown }
@@ -99,4 +99,54 @@ test "a rung tune that's still on show takes the new time there, but not in the 
   expect barred(tab, ".score") == "C|DE|C|DE|C|D" and barred(tab, ".visit") == "CDE|CDE|CD"
   for label in ["Listen", "Play tune 1"] { tab.click(label) }
   expect stresses()[1..] == [[0, 1, 3, 4, 6, 7], [0, 3, 6]]
+}
+
+fn named(tab: BrowserTab) -> List<Text> { tab.texts(css(".regular")) }
+
+fn press_where_the_pointer_is(tab: BrowserTab) {
+  tab.pointer_down()
+  tab.pointer_up()
+}
+
+fn keep_three() -> BrowserTab {
+  tab = open_tab("/")
+  for number in 1..=3 {
+    for label in ["Ring the bell", "Keep tune {number}"] { tab.click(label) }
+  }
+
+  tab
+}
+
+test "more clicks where the postie's Let go was lose nobody else's tune" {
+  tab = keep_three()
+  tab.hover("Let go of the tune for the postie")
+  for pause in [0s, 600ms, 2s] {
+    wait(pause)
+    press_where_the_pointer_is(tab)
+    expect named(tab) == ["Grandma", "a goose"]
+  }
+}
+
+test "another visitor's Let go works at once" {
+  tab = keep_three()
+  for who in ["the postie", "Grandma"] { tab.click("Let go of the tune for {who}") }
+  expect named(tab) == ["a goose"]
+}
+
+test "on a phone, none of eight hearts moves as it's tapped" {
+  set_time_limit(120s)
+  tab = open_blank_tab()
+  tab.add_touch_screen()
+  tab.resize(390, 844)
+  tab.visit("/")
+  for _ in 0..8 { tab.click("Ring the bell") }
+  for number in 1..=8 {
+    heart = "Keep tune {number}"
+    tab.hover(heart)
+    before = tab.bounding_box(heart)
+    tab.tap(heart)
+    expect tab.bounding_box(heart) == before
+  }
+
+  expect named(tab) == Visitor.all[..8].map(who => Text(who.title))
 }
