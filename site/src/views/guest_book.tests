@@ -1,4 +1,5 @@
-import test_tabs { BrowserTab, css, open_blank_tab, open_tab, wait }
+import random
+import test_tabs { BoundingBox, BrowserTab, css, open_blank_tab, open_tab, wait }
 import ../audio/speaker { Speaker }
 import ../audio/synth { Sound }
 import ../fixtures { Ear, barred, hill, letters, open_with, played, round_in, stresses, tune_shown }
@@ -149,4 +150,44 @@ test "on a phone, none of eight hearts moves as it's tapped" {
   }
 
   expect named(tab) == Visitor.all[..8].map(who => Text(who.title))
+}
+
+// Where a control is on the page, however far that's scrolled.
+fn place_of(tab: BrowserTab, target: Str) -> BoundingBox {
+  box = tab.bounding_box(target)
+  BoundingBox { ..box, y: (box.y - tab.bounding_box(css("html")).y).round() }
+}
+
+// A change of limit puts the postie's kept tune on show, so letting it go changes the words under
+// the heading. A change of time leaves some tunes waiting, with a note beside the name.
+test "between rings, each heart and each Let go has a place of its own, whatever is pressed" {
+  set_time_limit(120s)
+  (width, height) = each((320, 568), (450, 800), (740, 340), (1000, 1600))
+  tab = open_with(round_in(Meter {}))
+  tab.resize(width, height)
+  for number in 1..=9 {
+    for label in ["Ring the bell", "Keep tune {number}"] { tab.click(label) }
+  }
+
+  tab.type("Quote at most", "6")
+  hearts = List.filled_by(8, at => "Keep tune {at + 2}")
+  let_gos = Visitor.all.map(who => "Let go of the tune for {who.title}")
+  places = Map.of(hearts + let_gos, label => (label, place_of(tab, label)))
+  var rng = random.new(width)
+  for press in 0..12 {
+    if press == 6 {
+      tab.type("Time", "Four")
+      expect named(tab).any(name => name.ends_with("qualify)"))
+    }
+
+    shown = (hearts + let_gos).filter(label => tab.is_visible(label))
+    label = if press == 0 { let_gos[0] } else { shown[rng.below(shown.size)] }
+    tab.hover(label)
+    scroll = tab.bounding_box(css("html")).y
+    press_where_the_pointer_is(tab)
+    expect tab.bounding_box(css("html")).y == scroll
+    for other, place in places {
+      expect not tab.is_visible(other) or place_of(tab, other) == place
+    }
+  }
 }
