@@ -43,6 +43,7 @@ The brief leaves some words open, and the page reads them like this.
 - A tune that was rung stays on show until the notes of any jingle, on or off, the switches, the pins or the limits change. Then the next visitor's tune is shown, unless they're changed back. The guest book keeps a tune that no longer qualifies.
 - A visitor keeps one tune at most, so a heart on another of their tunes replaces it. Keeping or letting go never changes what another visitor has kept, doesn't stop the sound or the parade, and is nothing to undo.
 - **A kept tune is rung only while it qualifies.** The brief's rules hold for every tune that the bell rings, so they outrank a heart. While the jingles, pins, limits or time rule it out, its visitor gets a tune as anyone else would, and the line above the entries says so. It stays kept, and is rung again once it qualifies.
+- Each visitor who has come has a place of their own in that line, which is left empty while they keep no tune. So a heart or a Let go moves no button, and a second click in the same place can't touch another visitor's tune.
 - What's kept is the notes. They get the bar lines, stresses, underlines, voice and tempo of the moment.
 - "Kept for Grandma." is said of a tune that was rung because she keeps it, or that's on show as her next, until it's let go.
 - The bell remembers the last 10,000 different tunes that it rang. Ringing one again, kept or not, counts as its latest hearing and pushes no other out.
@@ -93,6 +94,7 @@ The proofs stop at the edge of music/ and state/visitors.stet. They say nothing 
 
 - That the page draws and plays the tune that was composed, with its bar lines, stresses and legend, that its controls set the pins and the time that they name, and that it says when there's no tune, and why.
 - That each heart and each ring goes by the right visitor, what the page says of kept tunes, and that keeping one leaves the sound, the parade, Undo and other tabs alone. [visitors.tests](site/src/state/visitors.tests) also compares a mix of rings, hearts and times with a plain model.
+- That no heart or Let go moves when one is pressed, and that a second tap, even with a broad finger, loses nobody else's tune ([test/fingers.py](test/fingers.py)).
 - That the bell makes a sound. [test/listen.py](test/listen.py) records what the built page sends to Chromium's audio output. A ring has to match its WAV file sample for sample, and stopping the parade has to silence it.
 - That the keys which leave no tune are painted hollow, and no others ([test/hollow.py](test/hollow.py)).
 - That the notes, underlines, legend, pins and keys can be seen and told apart in light and dark high contrast, as Chromium emulates them ([test/contrast.py](test/contrast.py)).

@@ -29,28 +29,39 @@ pub view GuestBook() {
   </section>
 }
 
-// This has a hint while nothing is kept, so that the first heart doesn't move as it's pressed.
+// Each visitor who has come has a place here, with a tune or without. So keeping one or letting it
+// go moves nothing, and a second click can't land on somebody else's button.
 view KeptTunes() {
   live is_empty = Visitor.all.all(who => bell.regulars.tune_of(who) is none)
 
   <p class="regulars" tabindex="-1">
-    if @is_empty { "Press a heart to keep a visitor's tune." } else { "Tunes kept for" }
-    for who in Visitor.all {
-      tune = bell.regulars.tune_of(who) else continue
-      <span class="regular">
-        <span>
-          {who.title}
-          if not bell.can_ring(tune) { <small class="muted">" (tune doesn't qualify)"</small> }
+    <span>
+      if @is_empty { "Press a heart to keep a visitor's tune." } else { "Tunes kept for" }
+    </span>
+    for who in Visitor.all[..min(bell.ring_count, Visitor.all.size)] {
+      if bell.regulars.tune_of(who) is some(tune) {
+        <span class="regular">
+          <span>
+            {who.title}
+            if not bell.can_ring(tune) { <small class="muted">" (tune doesn't qualify)"</small> }
+          </span>
+          <IconButton
+            icon={icons.x}
+            verb="Let go"
+            object="of the tune for {who.title}"
+            on.click={bell.toggle_kept(who, tune)}
+          />
         </span>
-        <IconButton
-          icon={icons.x}
-          verb="Let go"
-          object="of the tune for {who.title}"
-          on.click={bell.toggle_kept(who, tune)}
-        />
-      </span>
+      } else {
+        // This can take the focus, or else a phone would give a tap on it to the nearest button.
+        <span class="vacant" tabindex="-1"><Portrait who={who}/></span>
+      }
     }
   </p>
+}
+
+view Portrait(who: Visitor) {
+  <svg class="portrait" viewBox="-36 -118 74 122" aria-hidden="true"><Figure who={who}/></svg>
 }
 
 view Entry(visit: Visit) {
@@ -58,7 +69,7 @@ view Entry(visit: Visit) {
   live name = "tune {visit.number + 1}"
 
   <li class="panel visit">
-    <svg viewBox="-36 -118 74 122" aria-hidden="true"><Figure who={@who}/></svg>
+    <Portrait who={@who}/>
     <header>
       <span class="who"><b>"#{visit.number + 1}"</b>" for {@who.title}"</span>
       <IconButton

@@ -152,10 +152,18 @@ test "on a phone, none of eight hearts moves as it's tapped" {
   expect named(tab) == Visitor.all[..8].map(who => Text(who.title))
 }
 
-// Where a control is on the page, however far that's scrolled.
-fn place_of(tab: BrowserTab, target: Str) -> BoundingBox {
-  box = tab.bounding_box(target)
-  BoundingBox { ..box, y: (box.y - tab.bounding_box(css("html")).y).round() }
+// Where each heart and each Let go is on the page, however far that's scrolled.
+fn places_of_buttons(tab: BrowserTab) -> Map<Text, BoundingBox> {
+  top = tab.bounding_box(css("html")).y
+  let_gos = named(tab).map(name => "Let go of the tune for {name.cut_text(" (").0}")
+  hearts = tab.texts(css(".who b")).map(number => "Keep tune {number.replace("#", "")}")
+  labels = let_gos + hearts
+  var places = Map<Text, BoundingBox>()
+  for at, box in tab.bounding_boxes(css(".regular button, .visit [aria-pressed]")) {
+    places[labels[at]] = BoundingBox { ..box, y: (box.y - top).round() }
+  }
+
+  places
 }
 
 // A change of limit puts the postie's kept tune on show, so letting it go changes the words under
@@ -170,9 +178,9 @@ test "between rings, each heart and each Let go has a place of its own, whatever
   }
 
   tab.type("Quote at most", "6")
-  hearts = List.filled_by(8, at => "Keep tune {at + 2}")
-  let_gos = Visitor.all.map(who => "Let go of the tune for {who.title}")
-  places = Map.of(hearts + let_gos, label => (label, place_of(tab, label)))
+  places = places_of_buttons(tab)
+  expect places.size == 9 + 8
+  var shown = places.keys()
   var rng = random.new(width)
   for press in 0..12 {
     if press == 6 {
@@ -180,14 +188,12 @@ test "between rings, each heart and each Let go has a place of its own, whatever
       expect named(tab).any(name => name.ends_with("qualify)"))
     }
 
-    shown = (hearts + let_gos).filter(label => tab.is_visible(label))
-    label = if press == 0 { let_gos[0] } else { shown[rng.below(shown.size)] }
-    tab.hover(label)
+    tab.hover(shown[if press == 0 { 0 } else { rng.below(shown.size) }])
     scroll = tab.bounding_box(css("html")).y
     press_where_the_pointer_is(tab)
     expect tab.bounding_box(css("html")).y == scroll
-    for other, place in places {
-      expect not tab.is_visible(other) or place_of(tab, other) == place
-    }
+    now = places_of_buttons(tab)
+    for label, place in now { expect places.get(label) == place }
+    shown = now.keys()
   }
 }
