@@ -2,6 +2,8 @@ import test_tabs { BrowserTab, css, open_tab, role, wait }
 import ../audio/speaker { Speaker }
 import ../fixtures { Ear, hill, letters, open_with, played, tune_shown }
 import ../music/notes { spelled }
+import ../music/setup { Ink }
+import ../music/songbooks { Songbook }
 
 with test_tabs, Speaker = Ear {}
 
@@ -85,6 +87,50 @@ test "a jingle that's switched off isn't shown as a place to cross to" {
   tab = open_with(hill())
   for label in ["Teach Down", "Edit Over"] { tab.click(label) }
   expect letters(tab, ".written:not(.then-coral)") == "G"
+}
+
+// Each note's second color, or a dash if it has just its own jingle's.
+fn second_colors(tab: BrowserTab, own: Ink) -> Text {
+  List
+    .filled_by(tab.count(css(".written")), at => {
+      note = ".manuscript :nth-child({at + 1} of .written)"
+      others = Ink.all.filter(ink => ink != own and tab.count(css("{note}.then-{ink.name}")) == 1)
+      Text(others.first()?.name else "-")
+    })
+    .join(" ")
+}
+
+test "Westminster's notes are two-colored just where the bell can cross, and not while it's off" {
+  tab = open_tab("/")
+  tab.click("Edit Westminster")
+  expect second_colors(tab, :amber) == "coral sky sky - mint sky coral -"
+  for label in ["Done", "Teach Westminster", "Edit Westminster"] { tab.click(label) }
+  expect second_colors(tab, :amber) == "- - - - - - - -"
+}
+
+test "a first note is two-colored if another jingle ends on it, but two last notes aren't" {
+  tab = open_with(Songbook.haunted_house.setup())
+  tab.click("Edit The Cellar")
+  expect second_colors(tab, :coral).starts_with("sky ")
+  for label in ["Done", "Edit Creaky Stair"] { tab.click(label) }
+  expect second_colors(tab, :lilac).ends_with(" -")
+}
+
+test "jingles that only begin alike and end alike have no crossing until one goes on" {
+  var pair = hill()
+  pair.jingles = [
+    Jingle { ink: :amber, name: "First", notes: spelled("C2 D2 E2") },
+    Jingle { ink: :coral, name: "Second", notes: spelled("C2 F2 E2") },
+  ]
+  tab = open_with(pair)
+  tab.click("Edit First")
+  expect second_colors(tab, :amber) == "- - -"
+  for label in ["Done", "Edit Second"] { tab.click(label) }
+  expect second_colors(tab, :coral) == "- - -"
+  tab.click("Write: G")
+  expect second_colors(tab, :coral) == "- - amber -"
+  for label in ["Done", "Edit First"] { tab.click(label) }
+  expect second_colors(tab, :amber) == "- - coral"
 }
 
 test "typing a name writes no notes, and is one step to undo" {
