@@ -1,7 +1,8 @@
 // The editor's piano roll, where notes are added by a click and moved by a drag. A finger has to be
 // near a note to drag it, and anywhere else it scrolls.
+import ../music/crossings { crossing_at }
 import ../music/notes { Note, Pitch, pitch_count, total_eighths }
-import ../music/setup { Ink, Jingle }
+import ../music/setup { Jingle }
 import ../state/desk
 import ../state/owner
 import ../state/player
@@ -114,11 +115,12 @@ pub view Manuscript(jingle: Jingle, is_scrolling: Bool) {
       }
     </div>
     for at, note in jingle.notes key at {
+      second_ink = crossing_at(owner.setup, jingle, at)?.ink else jingle.ink
       <Bar
         pitch={note.pitch}
         place={span(jingle.notes, at, 1, @room)}
         is_lit={player.position_in(:jingle(jingle.ink)) == at}
-        class="written then-{shared_with(jingle, note).name}"
+        class="written then-{second_ink.name}"
         class.lifted={@drag is not none and at == @cursor}
       />
     }
@@ -157,10 +159,4 @@ fn row_at(start: PointerEvent, now: PointerEvent) -> Int {
   y = start.y + (now.client_y - start.client_y)
   rows_up = (1.0 - y / start.height) * F64(pitch_count)
   rows_up.floor().to_int_clamped(-pitch_count, 2 * pitch_count)
-}
-
-// The color of another jingle that teaches the same note, or else this jingle's own.
-fn shared_with(jingle: Jingle, note: Note) -> Ink {
-  others = owner.setup.teachers().filter(other => other.ink != jingle.ink)
-  others.first_where(other => other.notes.has(note))?.ink else jingle.ink
 }
