@@ -52,6 +52,7 @@ The brief leaves some words open, and the page reads them like this.
 - **Scrolling the editor never changes a jingle.** A finger or a pen drags a note only if it comes down within 20 pixels of one. Anywhere else it scrolls, unless it moves no more than 10 pixels, which is a tap. A finger that stops the editor from gliding does nothing else, and the wheel doesn't move a note that the mouse is holding.
 - On any screen down to 568 by 320 or 320 by 568, the editor opens with the whole paper and Done in view. The other controls scroll under Done.
 - In high contrast (forced colors), light or dark, the notes, underlines and legend keep their jingles' colors, with an edge in the color of the text. The sounding note has a thick ring. An ordinary key is solid, a hollow one is only an edge, and a pinned one has a thick edge.
+- In the editor, a note is *two-colored* exactly when its jingle and another, both switched on, share it, one with a note before it and the other with a note after it. Each note goes by its own place, so a jingle that has a note twice may be crossed at only one. The second color is that of the first such jingle on the shelf. Pins and limits don't matter here.
 - Delete doesn't ask first.
 - A new jingle joins the bell when it's first written in or renamed, so opening one and leaving it untouched is nothing to undo. On its blank sheet, Undo just closes the editor. Dropping a jingle that was emptied, or only named, is a step, and Undo brings back its card.
 
@@ -80,6 +81,7 @@ These are proved of the functions behind the controls.
 - It finds exactly which notes begin a bar, for the stresses and bar lines.
 - It's always right about whether deleting the switched-off jingles would leave a tune.
 - Adding, changing or deleting a jingle loses none of the others.
+- A note of the editor gets a second jingle's color exactly when a pair of one leads to it and a pair of the other leads on, and both are switched on. That it's the first such jingle is only tested.
 - A heart keeps its tune in place of any other, or lets it go if it was kept, and never changes what another visitor has kept.
 - The bell is always right about whether a kept tune qualifies.
 

@@ -59,7 +59,7 @@ pub view Editor(jingle: Jingle) {
     />
     <p class="help muted">
       "Click the paper or a key to add a note, and drag a note up or down to change it. "
-      "A two-colored note is in another jingle too, so the bell can cross over there."
+      "A two-colored note is where the bell can cross between this jingle and another."
       <span class="wide-only">
         " You can also type A to G, 1 to 4 for durations, the arrows and Backspace."
       </span>
