@@ -13,8 +13,8 @@ Teach a doorbell a few jingles, and it rings a new one in their style for every 
 - The **underlines** say which jingle taught each fragment. Point at one to see its notes in that jingle, or click to hear them. A two-colored note is where the bell crossed from one jingle to another. A legend below them gives each color's jingle in full.
 - **Pin** an opening, a high point or a last note, and set the quotation limit and the tune's length. A hollow key would leave no tune. If none qualifies, the bell says so, and offers changes that would help. If one would qualify without the switched-off jingles, it says that they stand in the way.
 - Choose a **time** of two, three or four beats to a bar, with or without an upbeat, and from 2 to 8 bars or any number. The tune then has bar lines, and the first beat of each bar is struck harder. In Free time, Upbeat and Bars are disabled and have no effect, but keep their values.
-- **Write a jingle**, change one, switch one off, or open another songbook, which asks before it replaces anything of yours. The bell holds six jingles of up to 16 notes, and drops one that's left with none.
-- Jingles, pins and limits are kept in the browser. **Undo** takes back a change to them, until you reload or change them in another tab. In the editor, Undo and Redo stop at a change to anything but the open jingle.
+- **Write a jingle**, change one, switch one off, or open another songbook, which asks before it replaces anything of yours. The bell holds six jingles of up to 16 notes, and one that's been emptied is dropped when the editor closes.
+- Jingles, pins and limits are kept in the browser. **Undo** takes back a change to them, and goes back 1,000 steps, until you reload or change them in another tab. In the editor, Undo and Redo stop at a change to anything but the open jingle.
 - The **guest book** has the last eight tunes, as they were rung, with their bar lines and stresses. Any of them can be saved as a WAV file.
 - An entry's **heart** keeps that tune for its visitor, who gets it whenever they come round, so long as it qualifies. Press it again to let the tune go, or use the line above the entries, which names everyone who has one.
 

@@ -1,5 +1,7 @@
 # Reviews
 
+None of the questions below is open. The owner's ticket "Don't lose my notes, and don't repeat them" had five faults mended: scrolling the editor, repeated tunes, high contrast, a second click on Let go with the heart that moved, and two-colored notes. It settled the rest as the page works. README.md has today's rules.
+
 ## 2027-01-08, after kept tunes (3f54153)
 
 **No bug found.**
