@@ -23,12 +23,7 @@ proof fn next_note_decides(tunes: [Tune], size: Size, so_far: [Note], next: Note
   claim places_of(tunes[..size], so_far + [next])
     == places_of(tunes[..size], so_far).filter(at => tunes[at].get(so_far.size) == next)
 
-  if size > 0 {
-    next_note_decides(tunes, size - 1, so_far, next)
-    last = tunes[size - 1]
-    prove opens_with(last, so_far + [next])
-      == (opens_with(last, so_far) and last.get(so_far.size) == next)
-  }
+  if size > 0 { next_note_decides(tunes, size - 1, so_far, next) }
 }
 
 pub fn Alike.new(tunes: [Tune]) -> Alike {

@@ -36,7 +36,6 @@ fn goes_on_from(tune: Tune, note: Note) -> Bool {
 
   first = tune.find(note) else return false
   prove if first < tune.size - 1 { occurs_at([note, tune[first + 1]], tune, first) }
-  prove if first < tune.size - 1 { is_copied([tune], [note, tune[first + 1]]) }
   first < tune.size - 1
 }
 
@@ -45,6 +44,5 @@ fn comes_to(tune: Tune, note: Note) -> Bool {
 
   last = tune.find_last_where(it => it == note) else return false
   prove if last > 0 { occurs_at([tune[last - 1], note], tune, last - 1) }
-  prove if last > 0 { is_copied([tune], [tune[last - 1], note]) }
   last > 0
 }

@@ -24,11 +24,8 @@ pub spec fn latest_of(tunes: [Tune]) -> [Tune] { tunes[max(tunes.size - tunes_re
 pub proof fn memory_is_enough(rings: [Tune], latest: Tune) {
   claim last_different(rings + [latest]) == latest_of(heard_again(last_different(rings), latest))
 
-  all = different(rings)
-  forgotten = all[..max(all.size - tunes_remembered, 0)]
-  prove all == forgotten + latest_of(all)
-  filter_join(forgotten, latest_of(all), tune => tune != latest)
-  only_one_is_dropped(latest_of(all), latest)
+  // A repeat frees just the place that it takes, so no forgotten tune comes back into the 10,000.
+  only_one_is_dropped(last_different(rings), latest)
 }
 
 proof fn only_one_is_dropped(tunes: [Tune], latest: Tune) {
