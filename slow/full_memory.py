@@ -1,7 +1,7 @@
 #!/usr/bin/env python3
 """Fills the bell's memory from six full jingles, and times a ring and each kind of change.
 
-It takes about half an hour, and goes by the clock, so it needs a quiet machine:
+It takes about twenty minutes, and goes by the clock, so it needs a quiet machine:
 
     stet build && slow/full_memory.py site/tmp/site
 """
