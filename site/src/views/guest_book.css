@@ -30,3 +30,7 @@
 .regular small { font-size: 0.7rem; }
 .vacant { border: 1px dashed var(--edge); outline: none; }
 .vacant svg { height: 2rem; opacity: 0.3; }
+
+@media (forced-colors: active) {
+  .regular { outline: 1px solid CanvasText; }
+}
