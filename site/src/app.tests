@@ -1,7 +1,6 @@
-import json
 import random
-import test_tabs { BoundingBox, css, open_blank_tab, open_tab, wait }
-import ./fixtures { hill, in_meter, open_with, tune_shown }
+import test_tabs { BoundingBox, css, open_tab, wait }
+import ./fixtures { hill, in_meter, open_touch_screen, open_with, tune_shown }
 import ./music/meter { Meter }
 import ./music/notes { Note }
 import ./music/rules { Wishes }
@@ -60,10 +59,8 @@ fn is_inside(box: BoundingBox, frame: BoundingBox) -> Bool {
 
 test "on any screen, the editor opens with its paper and Done in view, and the rest in reach" {
   set_time_limit(120s)
-  tab = open_blank_tab()
-  if each(true, false) { tab.add_touch_screen() }
-  tab.store(:local, "doorbell", json.encode(each(largest(), hill())))
-  tab.visit("/")
+  bell = each(largest(), hill())
+  tab = if each(true, false) { open_touch_screen(1280, 800, saved: bell) } else { open_with(bell) }
   for (width, height) in [
     (568, 320), (740, 340), (844, 390), (1280, 450), (600, 520), (320, 568), (390, 844),
     (1280, 800),

@@ -1,8 +1,10 @@
-// A small setup whose answers can be worked out by hand, and ways to read the page.
+// What the tests share: small setups whose answers can be worked out by hand, and ways to open,
+// ring and read the page.
 import json
 import test_tabs { BrowserTab, css, open_blank_tab }
 import ./audio/speaker { Speaker }
 import ./audio/synth { Sound }
+import ./audio/wav
 import ./music/meter { Meter }
 import ./music/notes { Note, Tune, spelled }
 import ./music/rules { NoteCount, Pins, QuoteLimit, Repertoire, Wishes }
@@ -47,6 +49,9 @@ pub fn in_meter(take bell: Setup, meter: Meter) -> Setup {
   bell
 }
 
+// After C comes D or E, and after either of those comes C. That makes 32 tunes of eight notes.
+pub const seesaws: List<Tune> = [spelled("C2 D2 C2"), spelled("C2 E2 C2")]
+
 pub fn all_on(jingles: [Tune]) -> Repertoire { Repertoire { lessons: jingles, jingles } }
 
 pub data Ear {}
@@ -60,12 +65,41 @@ pub fn played() -> List<Tune> { Speaker.play.calls.map(call => call.args.tune) }
 
 pub fn stresses() -> List<List<Size>> { Speaker.play.calls.map(call => call.args.stressed) }
 
-// This saves where earlier releases did, since `:unsent` can't be written before the page is open.
+// The file that saving this tune should give.
+pub fn recording(tune: [Note], sound: Sound, stressed: [Size]) -> List<u8> {
+  wav.encode(synth.render(tune, sound, stressed: stressed), 32_000)
+}
+
 pub fn open_with(saved: Setup) -> BrowserTab {
   tab = open_blank_tab()
-  tab.store(:local, "doorbell", json.encode(saved))
-  tab.visit("/")
+  load(tab, saved)
   tab
+}
+
+pub fn open_touch_screen(width: Int, height: Int, saved: Setup? = none) -> BrowserTab {
+  tab = open_blank_tab()
+  tab.add_touch_screen()
+  tab.resize(width, height)
+  load(tab, saved)
+  tab
+}
+
+// This saves where earlier releases did, since `:unsent` can't be written before the page is open.
+fn load(tab: BrowserTab, saved: Setup?) {
+  if saved is some(bell) { tab.store(:local, "doorbell", json.encode(bell)) }
+  tab.visit("/")
+}
+
+// Rings until the guest book's newest tune has this number.
+pub fn ring_to(tab: BrowserTab, number: Size) {
+  while tab.texts(css(".who b")).first() != "#{number}" { tab.click("Ring the bell") }
+}
+
+// Rings for the first `count` visitors, and keeps each one's tune.
+pub fn ring_and_keep(tab: BrowserTab, count: Size) {
+  for number in 1..=count {
+    for label in ["Ring the bell", "Keep tune {number}"] { tab.click(label) }
+  }
 }
 
 pub fn saved_setup(tab: BrowserTab) -> Setup {
@@ -76,6 +110,14 @@ pub fn saved_setup(tab: BrowserTab) -> Setup {
 pub fn letters(tab: BrowserTab, selector: Str) -> Text { tab.texts(css(selector)).join("") }
 
 pub fn tune_shown(tab: BrowserTab) -> Text { letters(tab, ".score .bar") }
+
+pub fn tally(tab: BrowserTab) -> Text { letters(tab, ".tally") }
+
+// The names on the jingles' cards.
+pub fn cards(tab: BrowserTab) -> List<Text> { tab.texts(css(".jingle h3")) }
+
+// The visitors whom the guest book names as keeping a tune.
+pub fn named(tab: BrowserTab) -> List<Text> { tab.texts(css(".regular")) }
 
 // The letters of a tune, with a | wherever a bar line is drawn at a note's left edge.
 pub fn barred(tab: BrowserTab, within: Str) -> Text {

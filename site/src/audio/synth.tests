@@ -49,7 +49,7 @@ fn sound_alike(one: [Note], other: [Note], sound: Sound) -> Bool {
   true
 }
 
-// The first songbook allows this tune, at eight notes and a limit of seven.
+// Two tunes count as different even if only their last durations are, so that has to be heard.
 test "Westminster with a shorter last note doesn't sound just like Westminster" {
   tune = spelled("E2 C2 D2 G,4 G,2 D2 E2 C2")
   expect not sound_alike(tune, spelled("E2 C2 D2 G,4 G,2 D2 E2 C4"), Sound {})

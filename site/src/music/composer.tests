@@ -1,12 +1,10 @@
-import ../fixtures { all_on, in_meter, only_jingle, round_in }
+import ../fixtures { all_on, in_meter, only_jingle, round_in, seesaws }
 import ./meter { Meter }
 import ./model
 import ./notes { spelled }
 import ./rules { Pins }
 import ./setup { Ink, Jingle, Setup }
 
-// After C comes D or E, and after either of those comes C. That makes 32 tunes of eight notes.
-const seesaws: List<Tune> = [spelled("C2 D2 C2"), spelled("C2 E2 C2")]
 const plain = Wishes { note_count: 8, quote_limit: 3 }
 
 fn seesaw_tunes(wishes: Wishes) -> List<Tune> {

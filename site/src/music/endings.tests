@@ -1,12 +1,9 @@
-import ../fixtures { all_on, in_meter }
+import ../fixtures { all_on, in_meter, seesaws }
 import ./meter { Meter }
 import ./model
-import ./notes { Tune, spelled }
 import ./rules { Pins }
 import ./songbooks { Songbook }
 
-// After C comes D or E, and after either of those comes C.
-const seesaws: List<Tune> = [spelled("C2 D2 C2"), spelled("C2 E2 C2")]
 const c = 3
 const d = 4
 const e = 5

@@ -1,10 +1,10 @@
 import random
-import test_tabs { BrowserTab, becomes_true, css, open_blank_tab, open_tab, wait }
+import test_tabs { BrowserTab, becomes_true, css, open_tab, wait }
 import ../audio/speaker { Speaker }
 import ../audio/synth { Sound }
-import ../audio/wav
 import ../fixtures {
-  Ear, barred, hill, letters, open_with, played, round_beside, round_in, saved_setup, stresses,
+  Ear, barred, hill, named, open_touch_screen, open_with, played, recording, ring_and_keep, ring_to,
+  round_beside, round_in, saved_setup, stresses, tally,
 }
 import ../music/meter { Meter }
 import ../music/model
@@ -13,17 +13,9 @@ import ../music/rules { Pins }
 
 with test_tabs, Speaker = Ear {}
 
-fn ring_to(tab: BrowserTab, number: Size) {
-  while tab.texts(css(".who b")).first() != "#{number}" { tab.click("Ring the bell") }
-}
-
-fn named(tab: BrowserTab) -> List<Text> { tab.texts(css(".regular")) }
-
 fn hearted(tab: BrowserTab) -> List<Text> {
   tab.texts(css(".visit:has([aria-pressed=true]) .who b"))
 }
-
-fn tally(tab: BrowserTab) -> Text { letters(tab, ".tally") }
 
 // These go by the numbers in the guest book, so long as nothing but the bell has sounded.
 fn tune(number: Size) -> Tune { played()[number - 1] }
@@ -109,20 +101,20 @@ test "a kept tune is rung even if the last visitor had it, and isn't called a re
 
 test "a kept tune is rung and saved in the voice and tempo that are chosen now" {
   tab = open_tab("/")
-  for label in ["Ring the bell", "Keep tune 1"] { tab.click(label) }
+  ring_and_keep(tab, 1)
   tab.type("Voice", "Marimba")
   tab.type("Tempo", "100")
   ring_to(tab, 10)
   tab.click(each("Save tune 10", "Save sound"))
   sound = Sound { voice: :marimba, tempo: 100 }
   expect tune(10) == tune(1) and Speaker.play.calls[9].args.sound == sound
-  recording = wav.encode(synth.render(tune(1), sound, stressed: stresses()[0]), 32_000)
-  expect tab.downloads().map(file => file.body == recording) == [true]
+  expect tab.downloads().map(file => file.body == recording(tune(1), sound, stresses()[0]))
+    == [true]
 }
 
 test "a tune that's let go while it's on show stays there, and is no longer called kept" {
   tab = open_tab("/")
-  for label in ["Ring the bell", "Keep tune 1"] { tab.click(label) }
+  ring_and_keep(tab, 1)
   ring_to(tab, 10)
   shown = drawn(tab)
   tab.click("Keep tune 10")
@@ -146,7 +138,7 @@ test "after a change, the next visitor's kept tune is on show as theirs, in the 
 test "a kept tune that would break a rule waits, and is rung again once it qualifies" {
   set_time_limit(120s)
   tab = open_tab("/")
-  for label in ["Ring the bell", "Keep tune 1"] { tab.click(label) }
+  ring_and_keep(tab, 1)
   ring_to(tab, 9)
   match each("pin", "length", "time", "jingles") {
     "pin" => tab.click("Last note: E")
@@ -169,7 +161,7 @@ test "a kept tune that would break a rule waits, and is rung again once it quali
 
 test "a kept tune waits while it would quote too much, and while no tune qualifies" {
   tab = open_with(round_beside("C1 D1 E1 C1 D1 E1 C1", pins: Pins { opening: [3] }))
-  for label in ["Ring the bell", "Keep tune 1"] { tab.click(label) }
+  ring_and_keep(tab, 1)
   ring_to(tab, 9)
   for label in ["Edit Stale", "Write: D", "Done"] { tab.click(label) }
   expect tab.is_visible("No tune qualifies") and tab.is_disabled("Ring the bell")
@@ -178,7 +170,7 @@ test "a kept tune waits while it would quote too much, and while no tune qualifi
 
 test "a heart on a visitor's later tune takes the place of the one that they kept" {
   tab = open_tab("/")
-  for label in ["Ring the bell", "Keep tune 1"] { tab.click(label) }
+  ring_and_keep(tab, 1)
   tab.type("Tune length", "8")
   ring_to(tab, 10)
   for label in ["Keep tune 10", "Undo"] { tab.click(label) }
@@ -218,7 +210,7 @@ test "any mix of rings, hearts and times gives each visitor the tune that a plai
 
 test "letting go of the tune on show lets Listen finish, and lights no note of the next tune" {
   tab = open_tab("/")
-  for label in ["Ring the bell", "Keep tune 1"] { tab.click(label) }
+  ring_and_keep(tab, 1)
   ring_to(tab, 9)
   for label in ["Unpin: Last note", "Listen"] { tab.click(label) }
   expect played().last() == tune(1) and tab.count(css(".score .lit")) == 1
@@ -229,7 +221,7 @@ test "letting go of the tune on show lets Listen finish, and lights no note of t
 
 test "the only tune that qualifies can be kept" {
   tab = open_with(hill())
-  for label in ["Ring the bell", "Keep tune 1"] { tab.click(label) }
+  ring_and_keep(tab, 1)
   ring_to(tab, 10)
   expect tally(tab) == "Kept for the postie. This is the only tune that qualifies."
 }
@@ -252,7 +244,7 @@ test "a tune is kept and let go by keyboard, and the focus stays near" {
 
 test "a kept tune is nothing to undo, belongs to its tab, and is forgotten by a reload" {
   tab = open_tab("/")
-  for label in ["Ring the bell", "Keep tune 1"] { tab.click(label) }
+  ring_and_keep(tab, 1)
   expect tab.is_disabled("Undo")
   other = open_tab("/")
   ring_to(other, 1)
@@ -263,20 +255,20 @@ test "a kept tune is nothing to undo, belongs to its tab, and is forgotten by a 
   expect named(tab).is_empty() and hearted(tab).is_empty()
 }
 
-test "the hearts and all nine names fit a phone, and the first heart stays under the finger" {
-  set_time_limit(120s)
-  tab = open_blank_tab()
-  tab.add_touch_screen()
-  tab.visit("/")
-  tab.resize(320, 640)
+test "on a phone, the first heart stays under the finger, and the line of names keeps its height" {
+  tab = open_touch_screen(320, 640)
   ring_to(tab, 1)
-  hint = tab.bounding_box(css(".regulars"))
+  tab.hover("Keep tune 1")
+  (heart, hint) = (tab.bounding_box("Keep tune 1"), tab.bounding_box(css(".regulars")))
   tab.click("Keep tune 1")
+  expect tab.bounding_box("Keep tune 1") == heart
   expect tab.bounding_box(css(".regulars")).height == hint.height
-  for number in 2..=9 {
-    for label in ["Ring the bell", "Keep tune {number}"] { tab.click(label) }
-  }
+}
 
+test "the hearts and all nine names fit a phone" {
+  set_time_limit(120s)
+  tab = open_touch_screen(320, 640)
+  ring_and_keep(tab, 9)
   tab.type("Tune length", "8")
   expect named(tab).count(name => name.ends_with("(tune doesn't qualify)")) == 9
   for part in ["html", ".regulars", ".visit:first-child header", ".visit:first-child .who"] {

@@ -1,6 +1,6 @@
 import test_tabs { BrowserTab, css, open_tab, role, wait }
 import ../audio/speaker { Speaker }
-import ../fixtures { Ear, hill, letters, open_with, played, tune_shown }
+import ../fixtures { Ear, cards, hill, letters, open_with, played, tune_shown }
 import ../music/notes { spelled }
 import ../music/setup { Ink }
 import ../music/songbooks { Songbook }
@@ -145,7 +145,7 @@ test "typing a name writes no notes, and is one step to undo" {
   expect tab.texts(css(".underlines li"))[0] == "Untitled 5"
 }
 
-test "a jingle that's left with no notes is dropped" {
+test "a blank sheet that's left untouched adds no card" {
   tab = open_with(hill())
   tab.click("Write a jingle")
   tab.click("Done")
@@ -168,7 +168,7 @@ test "two tabs that open a new jingle at once each write their own" {
   for tab in [first, second] { tab.click("Write a jingle") }
   for (tab, key) in [(first, "c"), (second, "e"), (first, "d")] { tab.press(key) }
   expect letters(first, ".written") == "CD" and letters(second, ".written") == "E"
-  expect first.texts(css(".jingle h3"))[3..] == ["My sky jingle", "My lilac jingle"]
+  expect cards(first)[3..] == ["My sky jingle", "My lilac jingle"]
 }
 
 test "a blank sheet closes for good if another tab fills the bell" {

@@ -1,10 +1,13 @@
 import random
-import test_tabs { BoundingBox, BrowserTab, css, open_blank_tab, open_tab, wait }
+import test_tabs { BoundingBox, BrowserTab, css, open_tab, wait }
 import ../audio/speaker { Speaker }
 import ../audio/synth { Sound }
-import ../fixtures { Ear, barred, hill, letters, open_with, played, round_in, stresses, tune_shown }
+import ../fixtures {
+  Ear, barred, hill, letters, named, open_touch_screen, open_with, played, recording, ring_and_keep,
+  ring_to, round_in, stresses, tune_shown,
+}
 import ../music/meter { Meter }
-import ../music/notes { Note, spelled }
+import ../music/notes { spelled }
 
 with test_tabs, Speaker = Ear {}
 
@@ -41,10 +44,6 @@ test "a tune is saved as a sound file, at the tempo that's chosen" {
 
   // The tune takes ten seconds, and two more to die away.
   expect file.name == "doorbell.wav" and file.body.size == 44 + 12 * 32_000 * 2
-}
-
-fn recording(tune: [Note], sound: Sound, stressed: [Size]) -> List<u8> {
-  wav.encode(synth.render(tune, sound, stressed: stressed), 32_000)
 }
 
 test "each Save button saves the tune that it stands beside, in the voice that's chosen" {
@@ -102,24 +101,14 @@ test "a rung tune that's still on show takes the new time there, but not in the 
   expect stresses()[1..] == [[0, 1, 3, 4, 6, 7], [0, 3, 6]]
 }
 
-fn named(tab: BrowserTab) -> List<Text> { tab.texts(css(".regular")) }
-
 fn press_where_the_pointer_is(tab: BrowserTab) {
   tab.pointer_down()
   tab.pointer_up()
 }
 
-fn keep_three() -> BrowserTab {
-  tab = open_tab("/")
-  for number in 1..=3 {
-    for label in ["Ring the bell", "Keep tune {number}"] { tab.click(label) }
-  }
-
-  tab
-}
-
 test "more clicks where the postie's Let go was lose nobody else's tune" {
-  tab = keep_three()
+  tab = open_tab("/")
+  ring_and_keep(tab, 3)
   tab.hover("Let go of the tune for the postie")
   for pause in [0s, 600ms, 2s] {
     wait(pause)
@@ -129,18 +118,16 @@ test "more clicks where the postie's Let go was lose nobody else's tune" {
 }
 
 test "another visitor's Let go works at once" {
-  tab = keep_three()
+  tab = open_tab("/")
+  ring_and_keep(tab, 3)
   for who in ["the postie", "Grandma"] { tab.click("Let go of the tune for {who}") }
   expect named(tab) == ["a goose"]
 }
 
 test "on a phone, none of eight hearts moves as it's tapped" {
   set_time_limit(120s)
-  tab = open_blank_tab()
-  tab.add_touch_screen()
-  tab.resize(390, 844)
-  tab.visit("/")
-  for _ in 0..8 { tab.click("Ring the bell") }
+  tab = open_touch_screen(390, 844)
+  ring_to(tab, 8)
   for number in 1..=8 {
     heart = "Keep tune {number}"
     tab.hover(heart)
@@ -173,10 +160,7 @@ test "between rings, each heart and each Let go has a place of its own, whatever
   (width, height) = each((320, 568), (450, 800), (740, 340), (1000, 1600))
   tab = open_with(round_in(Meter {}))
   tab.resize(width, height)
-  for number in 1..=9 {
-    for label in ["Ring the bell", "Keep tune {number}"] { tab.click(label) }
-  }
-
+  ring_and_keep(tab, 9)
   tab.type("Quote at most", "6")
   places = places_of_buttons(tab)
   expect places.size == 9 + 8

@@ -1,7 +1,7 @@
 import random
-import test_tabs { BoundingBox, BrowserTab, css, open_blank_tab, wait }
+import test_tabs { BoundingBox, BrowserTab, css, wait }
 import ../audio/speaker { Speaker }
-import ../fixtures { Ear, hill, letters, open_with }
+import ../fixtures { Ear, hill, letters, open_touch_screen, open_with }
 
 with test_tabs, Speaker = Ear {}
 
@@ -74,10 +74,7 @@ test "erasing a note in the middle of its drag leaves its neighbor alone" {
 
 // This has E2 C2 D2 G,4 G,2 D2 E2 C4, on a roll that's 28 eighths wide.
 fn edit_westminster_by_touch(width: Int, height: Int) -> BrowserTab {
-  tab = open_blank_tab()
-  tab.add_touch_screen()
-  tab.resize(width, height)
-  tab.visit("/")
+  tab = open_touch_screen(width, height)
   tab.tap("Edit Westminster")
   wait(1s)
   tab

@@ -1,12 +1,12 @@
 import test_tabs { css, open_tab }
-import ../fixtures { barred, hill, letters, open_with, round_in, style_of, tune_shown }
+import ../fixtures { barred, cards, hill, letters, open_with, round_in, style_of, tune_shown }
 import ../music/meter { Meter }
 
 with test_tabs
 
 test "a first visit shows four jingles and a tune that ends on C" {
   tab = open_tab("/")
-  expect tab.texts(css(".jingle h3")) == ["Westminster", "Hopscotch", "Fanfare", "Lullaby"]
+  expect cards(tab) == ["Westminster", "Hopscotch", "Fanfare", "Lullaby"]
   expect letters(tab, ".jingle.ink-amber .bar") == "ECDGGDEC"
   expect tune_shown(tab).size == 12 and tune_shown(tab).ends_with("C")
 }

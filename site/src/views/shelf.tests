@@ -1,15 +1,13 @@
 import json
-import test_tabs { BrowserTab, css, open_blank_tab, open_tab }
-import ../fixtures { hill, open_with, tune_shown }
+import test_tabs { css, open_blank_tab, open_tab }
+import ../fixtures { cards, hill, open_with, tune_shown }
 
 with test_tabs
-
-fn names(tab: BrowserTab) -> List<Text> { tab.texts(css(".jingle h3")) }
 
 test "a jingle that's switched off stays on the shelf, but teaches nothing" {
   tab = open_with(hill())
   tab.click("Teach Over")
-  expect names(tab) == ["Up", "Over", "Down"] and tab.is_visible("No tune qualifies")
+  expect cards(tab) == ["Up", "Over", "Down"] and tab.is_visible("No tune qualifies")
   tab.click("Teach Over")
   expect tune_shown(tab) == "CDEFGCBEC"
 }
@@ -18,22 +16,22 @@ test "deleting a jingle can be undone and redone" {
   tab = open_with(hill())
   expect tab.is_disabled("Undo")
   tab.click("Delete Over")
-  expect names(tab) == ["Up", "Down"]
+  expect cards(tab) == ["Up", "Down"]
   tab.press("ctrl+z")
-  expect names(tab) == ["Up", "Over", "Down"]
+  expect cards(tab) == ["Up", "Over", "Down"]
   tab.click("Redo")
   tab.reload()
-  expect names(tab) == ["Up", "Down"]
+  expect cards(tab) == ["Up", "Down"]
 }
 
 test "a songbook asks before it replaces the owner's jingles, but not another songbook's" {
   tab = open_with(hill())
   for label in ["Songbooks", "Fairground", "Keep mine"] { tab.click(label) }
-  expect names(tab) == ["Up", "Over", "Down"]
+  expect cards(tab) == ["Up", "Over", "Down"]
   for label in ["Songbooks", "Fairground", "Replace"] { tab.click(label) }
-  expect names(tab) == ["Carousel", "Toffee Apple", "Helter-Skelter"]
+  expect cards(tab) == ["Carousel", "Toffee Apple", "Helter-Skelter"]
   for label in ["Songbooks", "Haunted house"] { tab.click(label) }
-  expect names(tab)[0] == "Creaky Stair" and tune_shown(tab).ends_with("A")
+  expect cards(tab)[0] == "Creaky Stair" and tune_shown(tab).ends_with("A")
 }
 
 test "a songbook asks before it replaces the pins that the owner put on another's jingles" {
@@ -45,9 +43,9 @@ test "a songbook asks before it replaces the pins that the owner put on another'
 
 test "a songbook fills a shelf that has been emptied, without asking" {
   tab = open_tab("/")
-  for name in names(tab) { tab.click("Delete {name}") }
+  for name in cards(tab) { tab.click("Delete {name}") }
   for label in ["Songbooks", "Fairground"] { tab.click(label) }
-  expect names(tab) == ["Carousel", "Toffee Apple", "Helter-Skelter"]
+  expect cards(tab) == ["Carousel", "Toffee Apple", "Helter-Skelter"]
 }
 
 test "sliding a slider is one step to undo" {
@@ -81,7 +79,7 @@ test "two tabs keep each other's changes, and neither can undo the other's" {
   second = open_tab("/")
   first.click("Delete Up")
   second.click("Delete Down")
-  expect names(first) == ["Over"] and names(second) == ["Over"] and first.is_disabled("Undo")
+  expect cards(first) == ["Over"] and cards(second) == ["Over"] and first.is_disabled("Undo")
 }
 
 test "a saved setup that breaks the limits is set aside" {
@@ -90,7 +88,7 @@ test "a saved setup that breaks the limits is set aside" {
   tab = open_tab("/")
   tab.store(each(:unsent, :local), "doorbell", json.encode(hill()).replace(good, bad))
   tab.reload()
-  expect names(tab)[0] == "Westminster" and tab.has_text(css(".alert"), "couldn't be read")
+  expect cards(tab)[0] == "Westminster" and tab.has_text(css(".alert"), "couldn't be read")
   tab.click("Delete Fanfare")
   expect tab.count(css(".alert")) == 0
 }
@@ -103,7 +101,7 @@ test "what an earlier release saved is carried on, and left as it was for a roll
   tab.type("Tune length", "8")
   tab.type("Tempo", "100")
   tab.reload()
-  expect names(tab) == ["Up", "Over", "Down"] and tab.value("Tune length") == "8"
+  expect cards(tab) == ["Up", "Over", "Down"] and tab.value("Tune length") == "8"
   expect tab.value("Voice") == "marimba" and tab.value("Tempo") == "100"
   expect tab.stored(:local, "doorbell") == json.encode(hill())
 }

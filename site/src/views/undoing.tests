@@ -1,6 +1,6 @@
 import test_tabs { BrowserTab, css, open_tab }
 import ../audio/speaker { Speaker }
-import ../fixtures { Ear, hill, letters, open_with, saved_setup }
+import ../fixtures { Ear, cards, hill, letters, open_with, saved_setup }
 import ../music/songbooks { Songbook }
 
 with test_tabs, Speaker = Ear {}
@@ -41,7 +41,7 @@ test "a name that's typed over comes back by Undo, though naming it was the chan
 test "Undo brings back a deleted jingle, though a new one was opened and left since" {
   tab = open_tab("/")
   for label in ["Delete Lullaby", "Write a jingle", "Done", "Undo"] { tab.click(label) }
-  expect tab.texts(css(".jingle h3")) == ["Westminster", "Hopscotch", "Fanfare", "Lullaby"]
+  expect cards(tab) == ["Westminster", "Hopscotch", "Fanfare", "Lullaby"]
 }
 
 test "a new jingle's first note can be undone and redone, and undoing it leaves no card" {
