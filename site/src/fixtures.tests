@@ -111,7 +111,7 @@ pub fn letters(tab: BrowserTab, selector: Str) -> Text { tab.texts(css(selector)
 
 pub fn tune_shown(tab: BrowserTab) -> Text { letters(tab, ".score .bar") }
 
-pub fn tally(tab: BrowserTab) -> Text { letters(tab, ".tally") }
+pub fn tally_shown(tab: BrowserTab) -> Text { letters(tab, ".tally") }
 
 // The names on the jingles' cards.
 pub fn cards(tab: BrowserTab) -> List<Text> { tab.texts(css(".jingle h3")) }

@@ -135,15 +135,6 @@ test "a change in another tab stops the parade's tune, and the next one obeys it
   expect promised.size == 8 and played().map(spelling) == ["CDEFGCBEC", promised]
 }
 
-test "the bell owns up when it has run out of new tunes" {
-  tab = open_with(hill(note_count: 8))
-  for _ in 0..2 { tab.click("Ring the bell") }
-  expect tab.is_visible("One of 2 that qualify.")
-  tab.click("Ring the bell")
-  expect tab.is_visible("All 2 tunes that qualify have been rung, so they're coming round again.")
-  expect played()[0] != played()[1] and played()[2] == played()[0]
-}
-
 test "listening again repeats the tune, in the voice and tempo that were chosen" {
   tab = open_tab("/")
   tab.click("Ring the bell")

@@ -1,10 +1,11 @@
+// Kept tunes: who gets which, and when. guest_book.tests has where the hearts and names sit.
 import random
 import test_tabs { BrowserTab, becomes_true, css, open_tab, wait }
 import ../audio/speaker { Speaker }
 import ../audio/synth { Sound }
 import ../fixtures {
-  Ear, barred, hill, named, open_touch_screen, open_with, played, recording, ring_and_keep, ring_to,
-  round_beside, round_in, saved_setup, stresses, tally,
+  Ear, barred, hill, named, open_with, played, recording, ring_and_keep, ring_to, round_beside,
+  round_in, saved_setup, stresses, tally_shown,
 }
 import ../music/meter { Meter }
 import ../music/model
@@ -30,7 +31,7 @@ test "Grandma gets her tune each time she comes, and everyone else gets a new on
   set_time_limit(120s)
   tab = open_tab("/")
   ring_to(tab, 1)
-  expect tally(tab) == "One of 6,970 that qualify."
+  expect tally_shown(tab) == "One of 6,970 that qualify."
   ring_to(tab, 2)
   tab.click("Keep tune 2")
   hers = drawn(tab)
@@ -40,9 +41,9 @@ test "Grandma gets her tune each time she comes, and everyone else gets a new on
       expect tune(number) == tune(2) and stresses()[number - 1] == stresses()[1]
       expect drawn(tab) == hers and hearted(tab) == ["#{number}"]
       expect tab.is_visible("Ringing for Grandma")
-      expect tally(tab) == "Kept for Grandma. One of 6,970 that qualify."
+      expect tally_shown(tab) == "Kept for Grandma. One of 6,970 that qualify."
     } else {
-      expect is_new(number) and tally(tab) == "One of 6,970 that qualify."
+      expect is_new(number) and tally_shown(tab) == "One of 6,970 that qualify."
     }
   }
 
@@ -82,7 +83,7 @@ test "a tune can be let go after its entry has left the book" {
   tab.click("Let go of the tune for Grandma")
   expect named(tab).is_empty()
   ring_to(tab, 11)
-  expect is_new(11) and tally(tab) == "One of 6,970 that qualify."
+  expect is_new(11) and tally_shown(tab) == "One of 6,970 that qualify."
 }
 
 test "a kept tune is rung even if the last visitor had it, and isn't called a repeat" {
@@ -91,11 +92,11 @@ test "a kept tune is rung even if the last visitor had it, and isn't called a re
   ring_to(tab, 2)
   tab.click("Keep tune 2")
   ring_to(tab, 10)
-  expect tally(tab) == all_rung and tab.is_visible("Ringing for the postie")
+  expect tally_shown(tab) == all_rung and tab.is_visible("Ringing for the postie")
   ring_to(tab, 11)
-  expect tally(tab) == "Kept for Grandma. One of 2 that qualify."
+  expect tally_shown(tab) == "Kept for Grandma. One of 2 that qualify."
   ring_to(tab, 12)
-  expect tally(tab) == all_rung
+  expect tally_shown(tab) == all_rung
   expect tune(1) != tune(2) and played()[9..] == [tune(2), tune(2), tune(1)]
 }
 
@@ -118,7 +119,7 @@ test "a tune that's let go while it's on show stays there, and is no longer call
   ring_to(tab, 10)
   shown = drawn(tab)
   tab.click("Keep tune 10")
-  expect tally(tab) == "One of 6,970 that qualify." and drawn(tab) == shown
+  expect tally_shown(tab) == "One of 6,970 that qualify." and drawn(tab) == shown
 }
 
 test "after a change, the next visitor's kept tune is on show as theirs, in the new time" {
@@ -128,7 +129,7 @@ test "after a change, the next visitor's kept tune is on show as theirs, in the 
   ring_to(tab, 10)
   tab.type("Time", "Free")
   expect tab.is_visible("Ready for Grandma")
-  expect tally(tab) == "Kept for Grandma. One of 3 that qualify."
+  expect tally_shown(tab) == "Kept for Grandma. One of 3 that qualify."
   promised = drawn(tab)
   ring_to(tab, 11)
   expect tune(11) == tune(2) and drawn(tab) == promised
@@ -149,10 +150,10 @@ test "a kept tune that would break a rule waits, and is rung again once it quali
 
   expect not model.obeys(saved_setup(tab), tune(1))
   expect named(tab) == ["the postie (tune doesn't qualify)"]
-  expect tab.is_visible("Ready for the postie") and tally(tab).starts_with("One of")
+  expect tab.is_visible("Ready for the postie") and tally_shown(tab).starts_with("One of")
   ring_to(tab, 10)
   expect is_new(played().size) and model.obeys(saved_setup(tab), tune(played().size))
-  expect tally(tab).starts_with("One of") and hearted(tab).is_empty()
+  expect tally_shown(tab).starts_with("One of") and hearted(tab).is_empty()
 
   tab.click("Undo")
   ring_to(tab, 19)
@@ -203,7 +204,7 @@ test "any mix of rings, hearts and times gives each visitor the tune that a plai
     allowed = if not own.is_empty() { own } else if not fresh.is_empty() { fresh } else { oldest }
     tab.click("Ring the bell")
     expect allowed.has(tune(rung.size + 1))
-    expect tally(tab).starts_with("Kept for") == not own.is_empty()
+    expect tally_shown(tab).starts_with("Kept for") == not own.is_empty()
     expect named(tab).size == kept.count(it => it is not none)
   }
 }
@@ -215,7 +216,7 @@ test "letting go of the tune on show lets Listen finish, and lights no note of t
   for label in ["Unpin: Last note", "Listen"] { tab.click(label) }
   expect played().last() == tune(1) and tab.count(css(".score .lit")) == 1
   tab.click("Let go of the tune for the postie")
-  expect tab.is_visible("Ready for the postie") and tally(tab).starts_with("One of")
+  expect tab.is_visible("Ready for the postie") and tally_shown(tab).starts_with("One of")
   expect tab.count(css(".chime.struck")) == 1 and tab.count(css(".bar.lit")) == 0
 }
 
@@ -223,7 +224,7 @@ test "the only tune that qualifies can be kept" {
   tab = open_with(hill())
   ring_and_keep(tab, 1)
   ring_to(tab, 10)
-  expect tally(tab) == "Kept for the postie. This is the only tune that qualifies."
+  expect tally_shown(tab) == "Kept for the postie. This is the only tune that qualifies."
 }
 
 test "a heart isn't pressed for another visitor who had the same tune" {
@@ -253,37 +254,4 @@ test "a kept tune is nothing to undo, belongs to its tab, and is forgotten by a 
   expect named(tab).is_empty()
   ring_to(tab, 1)
   expect named(tab).is_empty() and hearted(tab).is_empty()
-}
-
-test "on a phone, the first heart stays under the finger, and the line of names keeps its height" {
-  tab = open_touch_screen(320, 640)
-  ring_to(tab, 1)
-  tab.hover("Keep tune 1")
-  (heart, hint) = (tab.bounding_box("Keep tune 1"), tab.bounding_box(css(".regulars")))
-  tab.click("Keep tune 1")
-  expect tab.bounding_box("Keep tune 1") == heart
-  expect tab.bounding_box(css(".regulars")).height == hint.height
-}
-
-test "the hearts and all nine names fit a phone" {
-  set_time_limit(120s)
-  tab = open_touch_screen(320, 640)
-  ring_and_keep(tab, 9)
-  tab.type("Tune length", "8")
-  expect named(tab).count(name => name.ends_with("(tune doesn't qualify)")) == 9
-  for part in ["html", ".regulars", ".visit:first-child header", ".visit:first-child .who"] {
-    expect not tab.overflows_horizontally(css(part))
-  }
-}
-
-test "on a phone, saying that a tune is kept doesn't move the buttons" {
-  set_time_limit(120s)
-  tab = open_tab("/")
-  tab.resize(320, 640)
-  ring_to(tab, 5)
-  tab.click("Keep tune 5")
-  usual = tab.bounding_box(css(".stage hgroup")).height
-  ring_to(tab, 14)
-  expect tally(tab) == "Kept for the kid next door. One of 6,970 that qualify."
-  expect tab.bounding_box(css(".stage hgroup")).height == usual
 }

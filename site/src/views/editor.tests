@@ -133,33 +133,11 @@ test "jingles that only begin alike and end alike have no crossing until one goe
   expect second_colors(tab, :amber) == "- - coral"
 }
 
-test "typing a name writes no notes, and is one step to undo" {
-  tab = open_with(hill())
-  tab.click("Edit Up")
-  tab.type("Name", "cabbage 12")
-  expect letters(tab, ".written") == "CDEFG"
-  tab.press_in("Notes", "ctrl+z")
-  expect tab.value("Name") == "Up"
-  tab.type("Name", " ")
-  tab.click("Done")
-  expect tab.texts(css(".underlines li"))[0] == "Untitled 5"
-}
-
 test "a blank sheet that's left untouched adds no card" {
   tab = open_with(hill())
   tab.click("Write a jingle")
   tab.click("Done")
   expect tab.count(css(".jingle")) == 3
-}
-
-test "undoing a new jingle closes its editor for good" {
-  tab = open_with(hill())
-  tab.click("Write a jingle")
-  for key in ["c", "ctrl+z"] { tab.press(key) }
-  expect tab.is_visible(role(:dialog)) and letters(tab, ".written") == ""
-  tab.press("ctrl+z")
-  tab.click("Redo")
-  expect not tab.is_visible(role(:dialog)) and letters(tab, ".jingle.ink-sky .bar") == "C"
 }
 
 test "two tabs that open a new jingle at once each write their own" {

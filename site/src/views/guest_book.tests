@@ -124,6 +124,27 @@ test "another visitor's Let go works at once" {
   expect named(tab) == ["a goose"]
 }
 
+test "the hearts and all nine names fit a phone" {
+  set_time_limit(120s)
+  tab = open_touch_screen(320, 640)
+  ring_and_keep(tab, 9)
+  tab.type("Tune length", "8")
+  expect named(tab).count(name => name.ends_with("(tune doesn't qualify)")) == 9
+  for part in ["html", ".regulars", ".visit:first-child header", ".visit:first-child .who"] {
+    expect not tab.overflows_horizontally(css(part))
+  }
+}
+
+test "on a phone, the first heart stays under the finger, and the line of names keeps its height" {
+  tab = open_touch_screen(320, 640)
+  ring_to(tab, 1)
+  tab.hover("Keep tune 1")
+  (heart, hint) = (tab.bounding_box("Keep tune 1"), tab.bounding_box(css(".regulars")))
+  tab.click("Keep tune 1")
+  expect tab.bounding_box("Keep tune 1") == heart
+  expect tab.bounding_box(css(".regulars")).height == hint.height
+}
+
 test "on a phone, none of eight hearts moves as it's tapped" {
   set_time_limit(120s)
   tab = open_touch_screen(390, 844)

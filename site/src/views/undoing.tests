@@ -1,9 +1,28 @@
-import test_tabs { BrowserTab, css, open_tab }
+import test_tabs { BrowserTab, css, open_tab, role }
 import ../audio/speaker { Speaker }
-import ../fixtures { Ear, cards, hill, letters, open_with, saved_setup }
+import ../fixtures { Ear, cards, hill, letters, open_with, round_in, saved_setup }
+import ../music/meter { Meter }
 import ../music/songbooks { Songbook }
 
 with test_tabs, Speaker = Ear {}
+
+test "deleting a jingle can be undone and redone" {
+  tab = open_with(hill())
+  expect tab.is_disabled("Undo")
+  tab.click("Delete Over")
+  expect cards(tab) == ["Up", "Down"]
+  tab.press("ctrl+z")
+  expect cards(tab) == ["Up", "Over", "Down"]
+  tab.click("Redo")
+  tab.reload()
+  expect cards(tab) == ["Up", "Down"]
+}
+
+test "looking through a jingle leaves nothing to undo" {
+  tab = open_with(hill())
+  for label in ["Edit Up", "Previous note", "Done"] { tab.click(label) }
+  expect tab.is_disabled("Undo")
+}
 
 test "undoing too far in one jingle's editor doesn't erase the jingle that was written before" {
   tab = open_with(hill())
@@ -24,6 +43,18 @@ test "the editor undoes and redoes its own jingle's changes, even from before it
   expect letters(tab, ".written") == "CDEFG"
   tab.click(css("dialog [data-tip=Redo]"))
   expect letters(tab, ".written") == "CDEF"
+}
+
+test "typing a name writes no notes, and is one step to undo" {
+  tab = open_with(hill())
+  tab.click("Edit Up")
+  tab.type("Name", "cabbage 12")
+  expect letters(tab, ".written") == "CDEFG"
+  tab.press_in("Notes", "ctrl+z")
+  expect tab.value("Name") == "Up"
+  tab.type("Name", " ")
+  tab.click("Done")
+  expect tab.texts(css(".underlines li"))[0] == "Untitled 5"
 }
 
 test "a name that's typed over comes back by Undo, though naming it was the change before" {
@@ -53,6 +84,16 @@ test "a new jingle's first note can be undone and redone, and undoing it leaves 
   expect saved_setup(tab) == hill() and tab.is_disabled("Undo")
 }
 
+test "undoing a new jingle closes its editor for good" {
+  tab = open_with(hill())
+  tab.click("Write a jingle")
+  for key in ["c", "ctrl+z"] { tab.press(key) }
+  expect tab.is_visible(role(:dialog)) and letters(tab, ".written") == ""
+  tab.press("ctrl+z")
+  tab.click("Redo")
+  expect not tab.is_visible(role(:dialog)) and letters(tab, ".jingle.ink-sky .bar") == "C"
+}
+
 test "a blank sheet doesn't undo or redo its way into another jingle of its color" {
   tab = open_with(hill())
   for label in ["Delete Down", "Write a jingle", "Write: C", "Done", "Undo", "Write a jingle"] {
@@ -66,6 +107,26 @@ test "a blank sheet doesn't undo or redo its way into another jingle of its colo
 
   tab.click("Undo")
   expect saved_setup(tab) == hill()
+}
+
+test "sliding a slider is one step to undo" {
+  tab = open_tab("/")
+  for length in ["13", "14", "15"] { tab.type("Tune length", length) }
+  tab.click("Undo")
+  expect tab.value("Tune length") == "12" and tab.is_disabled("Undo")
+}
+
+test "each slider has its own step to undo, and so does a slide that follows an undo" {
+  tab = open_tab("/")
+  tab.type("Tune length", "13")
+  tab.type("Quote at most", "5")
+  tab.click("Undo")
+  expect tab.texts(css(".limits .set")) == ["4 notes", "13 notes"]
+  tab.type("Quote at most", "6")
+  tab.click("Undo")
+  expect tab.texts(css(".limits .set")) == ["4 notes", "13 notes"]
+  tab.press("ctrl+shift+z")
+  expect tab.texts(css(".limits .set")) == ["6 notes", "13 notes"]
 }
 
 test "each drag of a slider is one step to undo" {
@@ -84,6 +145,24 @@ test "each drag of a slider is one step to undo" {
   for length in ["16", "9"] {
     tab.click("Undo")
     expect tab.value("Tune length") == length
+  }
+}
+
+test "each change of time, upbeat or bars is a step to undo" {
+  tab = open_with(round_in(Meter {}))
+  for time in ["Two", "Four"] { tab.type("Time", time) }
+  tab.click("Upbeat")
+  tab.type("Bars", "3")
+  for earlier in [
+    Meter { time: :four, has_upbeat: true },
+    Meter { time: :four },
+    Meter { time: :two },
+    Meter {},
+  ] {
+    tab.click("Undo")
+    expect saved_setup(tab) == round_in(earlier)
+    expect tab.value("Time") == earlier.time.name and tab.value("Bars") == ""
+    expect tab.is_checked("Upbeat") == earlier.has_upbeat
   }
 }
 

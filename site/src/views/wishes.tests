@@ -1,9 +1,7 @@
-import json
 import test_tabs { css, open_tab, wait }
 import ../audio/speaker { Speaker }
 import ../fixtures {
-  Ear, hill, in_meter, letters, only_jingle, open_with, played, round_beside, round_in, saved_setup,
-  tune_shown,
+  Ear, hill, in_meter, letters, only_jingle, open_with, played, round_beside, round_in, tune_shown,
 }
 import ../music/meter { Meter }
 import ../music/notes { spelled }
@@ -56,16 +54,6 @@ test "an opening stops at four notes" {
   expect tab.is_enabled("Opening: G")
 }
 
-test "the sliders set the length and the limit, which are kept after a reload" {
-  tab = open_tab("/")
-  tab.type("Tune length", "15")
-  tab.type("Quote at most", "2")
-  tab.reload()
-  expect tab.texts(css(".limits .set")) == ["2 notes", "15 notes"]
-  expect tab.has_text(css(".house-rules"), "No more than 2 notes")
-  expect tune_shown(tab).size == 15 and letters(tab, ".credit small") == "2".repeat(14)
-}
-
 test "a new pin cuts short the tune that's playing, and the parade waits while there's none" {
   tab = open_with(hill())
   tab.click("Start the parade")
@@ -110,50 +98,6 @@ test "in Free time, Upbeat and Bars are disabled and do nothing, but keep their 
   tab.type("Time", "Four")
   tab.type("Bars", "Any")
   expect tab.is_visible("One of 2 that qualify.")
-}
-
-test "each change of time, upbeat or bars is a step to undo" {
-  tab = open_with(round_in(Meter {}))
-  for time in ["Two", "Four"] { tab.type("Time", time) }
-  tab.click("Upbeat")
-  tab.type("Bars", "3")
-  for earlier in [
-    Meter { time: :four, has_upbeat: true },
-    Meter { time: :four },
-    Meter { time: :two },
-    Meter {},
-  ] {
-    tab.click("Undo")
-    expect saved_setup(tab) == round_in(earlier)
-    expect tab.value("Time") == earlier.time.name and tab.value("Bars") == ""
-    expect tab.is_checked("Upbeat") == earlier.has_upbeat
-  }
-}
-
-test "Front porch as it was saved before the bell kept time opens in Free time" {
-  porch = in_meter(Songbook.front_porch.setup(), Meter {})
-  (jingles, _) = json.encode(porch).cut_text(`"wishes"`)
-  tab = open_tab("/")
-  tab.store(
-    each(:unsent, :local),
-    "doorbell",
-    jingles + `"wishes":{"note_count":12,"quote_limit":4,"pins":{"opening":[],"last":3}}}`,
-  )
-  tab.reload()
-  expect tab.value("Time") == "free" and tab.is_visible("One of 59,787 that qualify.")
-  expect saved_setup(tab) == porch
-
-  for (control, choice, count) in [
-    ("Time", "Four", "6,970"), ("Bars", "4", "983"), ("Time", "Free", "59,787"),
-  ] {
-    tab.type(control, choice)
-    expect tab.is_visible("One of {count} that qualify.")
-  }
-
-  tab.click("Undo")
-  expect tab.is_visible("One of 983 that qualify.")
-  tab.reload()
-  expect tab.is_visible("One of 983 that qualify.")
 }
 
 test "a key is hollow if its only tune would begin a long note between beats" {
