@@ -102,6 +102,11 @@ pub fn ring_and_keep(tab: BrowserTab, count: Size) {
   }
 }
 
+pub fn press_where_the_pointer_is(tab: BrowserTab) {
+  tab.pointer_down()
+  tab.pointer_up()
+}
+
 pub fn saved_setup(tab: BrowserTab) -> Setup {
   text = tab.stored(:unsent, "doorbell") else tab.stored(:local, "doorbell") else ""
   json.try_decode<Setup>(text) else panic("a setup is saved")

@@ -116,6 +116,19 @@ test "a first note is two-colored if another jingle ends on it, but two last not
   expect second_colors(tab, :lilac).ends_with(" -")
 }
 
+test "a note's second color is that of the first jingle on the shelf that it can cross with" {
+  var three = hill()
+  for at, shorthand in ["C2 D2 C2", "E2 C2", "F2 C2"] {
+    three.jingles[at].notes = spelled(shorthand)
+  }
+
+  tab = open_with(three)
+  tab.click("Edit Up")
+  expect second_colors(tab, :amber) == "coral - -"
+  for label in ["Done", "Teach Over", "Edit Up"] { tab.click(label) }
+  expect second_colors(tab, :amber) == "mint - -"
+}
+
 test "jingles that only begin alike and end alike have no crossing until one goes on" {
   var pair = hill()
   pair.jingles = [

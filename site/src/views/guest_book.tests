@@ -3,8 +3,8 @@ import test_tabs { BoundingBox, BrowserTab, css, open_tab, wait }
 import ../audio/speaker { Speaker }
 import ../audio/synth { Sound }
 import ../fixtures {
-  Ear, barred, hill, letters, named, open_touch_screen, open_with, played, recording, ring_and_keep,
-  ring_to, round_in, stresses, tune_shown,
+  Ear, barred, hill, letters, named, open_touch_screen, open_with, played,
+  press_where_the_pointer_is, recording, ring_and_keep, ring_to, round_in, stresses, tune_shown,
 }
 import ../music/meter { Meter }
 import ../music/notes { spelled }
@@ -101,9 +101,17 @@ test "a rung tune that's still on show takes the new time there, but not in the 
   expect stresses()[1..] == [[0, 1, 3, 4, 6, 7], [0, 3, 6]]
 }
 
-fn press_where_the_pointer_is(tab: BrowserTab) {
-  tab.pointer_down()
-  tab.pointer_up()
+test "each visitor who has come has a place in the line of names, with a tune or without" {
+  tab = open_tab("/")
+  ring_to(tab, 3)
+  line = css(".regulars > span")
+  expect tab.texts(line)[0] == "Press a heart to keep a visitor's tune."
+  expect tab.count(line) == 1 + 3 and tab.count(css(".vacant")) == 3
+  tab.click("Keep tune 2")
+  expect tab.texts(line) == ["Tunes kept for", "", "Grandma", ""]
+  ring_to(tab, 12)
+  expect tab.texts(line)[2] == "Grandma"
+  expect tab.count(line) == 1 + 9 and tab.count(css(".vacant")) == 8
 }
 
 test "more clicks where the postie's Let go was lose nobody else's tune" {

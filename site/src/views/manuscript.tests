@@ -1,7 +1,10 @@
 import random
 import test_tabs { BoundingBox, BrowserTab, css, wait }
 import ../audio/speaker { Speaker }
-import ../fixtures { Ear, hill, letters, open_touch_screen, open_with }
+import ../fixtures {
+  Ear, hill, letters, only_jingle, open_touch_screen, open_with, press_where_the_pointer_is,
+}
+import ../music/meter { Meter }
 
 with test_tabs, Speaker = Ear {}
 
@@ -36,6 +39,24 @@ test "a click past the end adds a note, and a click above a note only selects it
   }
 
   expect letters(tab, ".written") == "CDEFGA" and tab.is_visible("Note 3: E, ½ beat")
+}
+
+test "a click past the end of a full jingle adds nothing, until a note is deleted" {
+  tab = open_with(only_jingle("C4 D4 ".repeat(8), 8, Meter {}))
+  tab.click("Edit Round")
+  paper = tab.bounding_box("Notes")
+
+  // The notes last 64 eighths, on a roll that's 68 wide.
+  tab.point_at("Notes", paper.width * 66.0 / 68.0, paper.height * 7.5 / 12.0)
+  press_where_the_pointer_is(tab)
+  expect tab.is_visible("Full, at 16 notes") and tab.is_disabled("Undo")
+  expect tab.count(css(".keyboard-editor :disabled")) == 12
+
+  tab.point_at("Notes", paper.width * 62.0 / 68.0, paper.height * 7.5 / 12.0)
+  press_where_the_pointer_is(tab)
+  expect tab.is_visible("Note 16: D, 2 beats")
+  tab.press("delete")
+  expect tab.count(css(".written")) == 15 and tab.is_visible("Add note 16")
 }
 
 test "a right click writes nothing" {

@@ -1,5 +1,7 @@
 import test_tabs { css }
-import ../fixtures { hill, in_meter, open_with, round_beside, round_in, saved_setup, tune_shown }
+import ../fixtures {
+  hill, in_meter, only_jingle, open_with, round_beside, round_in, saved_setup, tune_shown,
+}
 import ../music/meter { Meter }
 import ../music/notes { spelled }
 import ../music/rules { Pins }
@@ -19,6 +21,17 @@ test "the bell offers each single change that would give it a tune" {
 test "the length that's offered is the nearest that works" {
   expect open_with(hill(note_count: 12)).texts(css(".offers button"))
     == ["Make it 9 notes long 1 tune"]
+}
+
+test "of two lengths that are as near, the shorter is offered, after the pins" {
+  var bell = only_jingle("C2 D2 C2", 10, Meter {})
+  bell.wishes.pins = Pins { opening: [3], last: 3 }
+  tab = open_with(bell)
+  expect tab.is_visible("No tune qualifies")
+  expect tab.texts(css(".offers button"))
+    == ["Unpin the opening 1 tune", "Unpin the last note 1 tune", "Make it 9 notes long 1 tune"]
+  tab.type("Tune length", "11")
+  expect tune_shown(tab) == "CDCDCDCDCDC"
 }
 
 test "only the pin that's in the way is blamed" {

@@ -75,6 +75,31 @@ test "Undo brings back a deleted jingle, though a new one was opened and left si
   expect cards(tab) == ["Westminster", "Hopscotch", "Fanfare", "Lullaby"]
 }
 
+test "an emptied jingle is dropped, and Undo brings back its card and then each note" {
+  tab = open_tab("/")
+  tab.click("Edit Fanfare")
+  for _ in 0..9 { tab.click("Erase") }
+  tab.click("Done")
+  expect cards(tab) == ["Westminster", "Hopscotch", "Lullaby"]
+  tab.click("Undo")
+  expect cards(tab) == ["Westminster", "Hopscotch", "Fanfare", "Lullaby"]
+  expect letters(tab, ".jingle.ink-mint .bar") == "" and tab.is_disabled("Play Fanfare")
+  for _ in 0..9 { tab.click("Undo") }
+  expect saved_setup(tab) == Songbook.front_porch.setup() and tab.is_disabled("Undo")
+}
+
+test "a jingle that's only named is dropped, and naming and dropping it are a step each" {
+  tab = open_tab("/")
+  tab.click("Write a jingle")
+  tab.type("Name", "Knock")
+  tab.click("Done")
+  expect cards(tab).size == 4
+  tab.click("Undo")
+  expect cards(tab)[4..] == ["Knock"] and saved_setup(tab).jingles[4].notes.is_empty()
+  tab.click("Undo")
+  expect cards(tab).size == 4 and tab.is_disabled("Undo")
+}
+
 test "a new jingle's first note can be undone and redone, and undoing it leaves no card" {
   tab = open_with(hill())
   tab.click("Write a jingle")
