@@ -15,14 +15,6 @@ sys.path.insert(0, str(Path(__file__).parent.parent / "test"))
 from support.chromium import serve
 from support.ringing import FULL_JINGLES, load, ring
 
-
-def milliseconds_until_drawn(tab, label):
-    began = tab.run("performance.now()")
-    tab.click(label)
-    tab.run("new Promise(done => requestAnimationFrame(() => setTimeout(done)))")
-    return tab.run("performance.now()") - began
-
-
 with serve(sys.argv[1]) as open_site, open_site() as tab:
     load(tab, FULL_JINGLES, note_count=16, quote_limit=7, meter={"time": "four", "bars": 5})
     tunes = [tune for _ in range(101) for tune in ring(tab, 100)]
@@ -35,7 +27,7 @@ with serve(sys.argv[1]) as open_site, open_site() as tab:
         ["Delete lime", "Undo"],
         ["Edit lime", "Erase", "Write: low A", "Done", "Undo", "Undo"],
     ]:
-        rounds = [[milliseconds_until_drawn(tab, label) for label in labels] for _ in range(5)]
+        rounds = [[tab.time_clicks(it, until_drawn=True) for it in labels] for _ in range(5)]
         for label, times in zip(labels, zip(*rounds)):
             print(f"{label}: {statistics.median(times):.0f} ms, and at worst {max(times):.0f}.")
             assert statistics.median(times) < 500

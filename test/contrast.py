@@ -18,14 +18,6 @@ JINGLES = {
 }
 
 
-def set_contrast(tab, scheme):
-    features = {"prefers-reduced-motion": "reduce"}
-    if scheme:
-        features |= {"forced-colors": "active", "prefers-color-scheme": scheme}
-    listed = [{"name": name, "value": value} for name, value in features.items()]
-    tab.send("Emulation.setEmulatedMedia", features=listed)
-
-
 def key(tab, label):
     return paints(tab, f'[aria-label="{label}"]')[0]
 
@@ -105,19 +97,14 @@ def look_at_everything(tab):
     tab.click("Done")
 
 
-def open_wide(tab):
-    window = {"width": 1280, "height": 1300, "deviceScaleFactor": 1, "mobile": False}
-    tab.send("Emulation.setDeviceMetricsOverride", **window)
-
-
 def ring_twice_and_hush(tab):
     for label in ["Start the parade", "Stop the parade"] * 2:
         tab.click(label)
 
 
 with serve(os.environ["SITE"]) as open_site, open_site() as tab:
-    open_wide(tab)
-    set_contrast(tab, None)
+    tab.resize(1280, 1300)
+    tab.hold_still()
     ring_twice_and_hush(tab)
 
     print("With high contrast off, the keys have the page's own colors.")
@@ -125,15 +112,15 @@ with serve(os.environ["SITE"]) as open_site, open_site() as tab:
 
     for scheme in ["dark", "light"]:
         print(f"In {scheme} high contrast, Front porch has its notes, its pin and three kinds of key.")
-        set_contrast(tab, scheme)
+        tab.hold_still(high_contrast=scheme)
         look_at_front_porch(tab)
 
 with serve(os.environ["SITE"]) as open_site, open_site() as tab:
-    open_wide(tab)
+    tab.resize(1280, 1300)
     load(tab, JINGLES, note_count=9, quote_limit=5, pins={"opening": [3], "last": 3})
     tab.run("document.querySelector('.ink-lime input').click()")
     ring_twice_and_hush(tab)
     for scheme in ["dark", "light"]:
         print(f"In {scheme} high contrast, all the music of six jingles shows, wherever it's drawn.")
-        set_contrast(tab, scheme)
+        tab.hold_still(high_contrast=scheme)
         look_at_everything(tab)

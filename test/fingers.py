@@ -8,6 +8,7 @@ import os
 import time
 
 from support.chromium import serve, wait_until
+from support.ringing import keep_nine_tunes
 
 LET_GO = """document.querySelector('[aria-label="Let go of the tune for a goose"]')"""
 
@@ -24,12 +25,8 @@ def count_kept(tab):
 
 
 with serve(os.environ["SITE"]) as open_site, open_site() as tab:
-    phone = {"width": 390, "height": 700, "deviceScaleFactor": 1, "mobile": True}
-    tab.send("Emulation.setDeviceMetricsOverride", **phone)
-    tab.send("Emulation.setTouchEmulationEnabled", enabled=True)
-    for number in range(1, 10):
-        for label in ["Ring the bell", f"Keep tune {number}"]:
-            tab.click(label)
+    tab.resize(390, 700, is_phone=True)
+    keep_nine_tunes(tab)
 
     # At the window's edges, the line of names is partly out of view when it takes the focus.
     for block, depth in [("center", 0.05), ("center", 0.95), ("start", 0.5), ("end", 0.5)]:

@@ -32,9 +32,7 @@ def try_every_key(tab):
 
 
 with serve(os.environ["SITE"]) as open_site, open_site() as tab:
-    # This stops the keys from fading between colors.
-    no_motion = {"name": "prefers-reduced-motion", "value": "reduce"}
-    tab.send("Emulation.setEmulatedMedia", features=[no_motion])
+    tab.hold_still()
 
     print("No jingle has two Cs in a row, so after an opening of C, that key is hollow.")
     tab.click("Opening: C")

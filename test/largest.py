@@ -8,7 +8,7 @@ import collections
 import os
 
 from support.chromium import serve
-from support.ringing import FULL_JINGLES, load, tally
+from support.ringing import FULL_JINGLES, keep_nine_tunes, load, tally
 
 NOTE_COUNT, LIMIT = 16, 7
 MOST_TIMES_SLOWER = 5  # It's under 2. With a table of counts for each key, it was over 10.
@@ -52,10 +52,7 @@ def load_largest(tab, meter):
 def milliseconds_for_a_pin_and_a_ring(tab):
     times = []
     for _ in range(5):
-        began = tab.run("performance.now()")
-        for label in ["Last note: low G", "Ring the bell"]:
-            tab.click(label)
-        times.append(tab.run("performance.now()") - began)
+        times.append(tab.time_clicks("Last note: low G", "Ring the bell"))
         tab.click("Undo")
     return min(times)
 
@@ -80,9 +77,7 @@ for time, beats, has_upbeat, bars in [
 
 with serve(os.environ["SITE"]) as open_site, open_site() as tab:
     load_largest(tab, {"time": "free"})
-    for number in range(1, 10):
-        for label in ["Ring the bell", f"Keep tune {number}"]:
-            tab.click(label)
+    keep_nine_tunes(tab)
     tab.click("Ring the bell")
     assert tally(tab).startswith("Kept for the postie. One of "), tally(tab)
     taken = milliseconds_for_a_pin_and_a_ring(tab)

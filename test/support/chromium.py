@@ -65,6 +65,28 @@ class Tab:
         name = "(it.ariaLabel ?? it.textContent.trim())"
         self.run(f"{buttons}.find(it => {name} === {json.dumps(label)}).click()")
 
+    def resize(self, width, height, is_phone=False):
+        size = {"width": width, "height": height, "deviceScaleFactor": 1}
+        self.send("Emulation.setDeviceMetricsOverride", mobile=is_phone, **size)
+        self.send("Emulation.setTouchEmulationEnabled", enabled=is_phone)
+
+    def hold_still(self, high_contrast=None):
+        """Stops colors from fading, so that they can be read. High contrast is "dark" or "light"."""
+        features = {"prefers-reduced-motion": "reduce"}
+        if high_contrast:
+            features |= {"forced-colors": "active", "prefers-color-scheme": high_contrast}
+        listed = [{"name": name, "value": value} for name, value in features.items()]
+        self.send("Emulation.setEmulatedMedia", features=listed)
+
+    def time_clicks(self, *labels, until_drawn=False):
+        """The milliseconds that the page takes over these clicks."""
+        began = self.run("performance.now()")
+        for label in labels:
+            self.click(label)
+        if until_drawn:
+            self.run("new Promise(done => requestAnimationFrame(() => setTimeout(done)))")
+        return self.run("performance.now()") - began
+
     def download(self, label, name):
         self.click(label)
         file = self.downloads / name

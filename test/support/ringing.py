@@ -48,3 +48,10 @@ def ring(tab, times):
         }}
         return tunes;
     }})()""")
+
+
+def keep_nine_tunes(tab):
+    """Rings for each visitor, and keeps their tune."""
+    for number in range(1, 10):
+        for label in ["Ring the bell", f"Keep tune {number}"]:
+            tab.click(label)
