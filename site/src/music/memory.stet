@@ -1,4 +1,4 @@
-// What the bell remembers from one ring to the next, and so which tune it has on show.
+// What the bell remembers from one ring to the next, and so which tune it has on show, and why.
 import ./composer
 import ./hearings { last_different, tunes_remembered }
 import ./notes { Tune }
@@ -6,9 +6,14 @@ import ./piece { Piece, is_right_for }
 import ./rules { Repertoire, Wishes, is_new_if_possible, qualifies }
 import ./setup { Setup }
 import ./style { Style }
+import ./visitors { Regulars, Visitor, visitor }
 
 // A `repeat` is rung because no new tune is left, and a `kept` tune because it's the visitor's own.
-type Reason = new_tune | repeat | kept
+// One that was rung as theirs is `let_go` while they no longer keep it.
+pub type Reason = new_tune | repeat | kept | let_go
+
+// Why a tune is on show: whose it is, whether it has been rung for them yet, and why they get it.
+pub data Occasion { who: Visitor, is_rung: Bool, reason: Reason }
 
 // A tune that was rung, and what it was written for.
 type Ring { tune: Tune, known: Repertoire, wishes: Wishes, reason: Reason }
@@ -41,7 +46,38 @@ pub fn Memory.on_show(self, setup: Setup, style: Style, kept: Tune?) -> Piece? {
   @next_piece(setup, style, kept)
 }
 
-pub fn Memory.shows_latest(self, known: Repertoire, wishes: Wishes) -> Bool {
+// `shown` is the tune on show. This is apart from `on_show` so that a heart, which can change the
+// occasion, doesn't make the bell compose again.
+pub fn Memory.occasion(
+  self,
+  shown: Tune,
+  setup: Setup,
+  regulars: Regulars,
+  ring_count: Size,
+) -> Occasion {
+  claim result.who == visitor(if result.is_rung { ring_count - 1 } else { ring_count })
+  claim if result.is_rung { @heard.last() == shown }
+  claim if not result.is_rung { @heard.last() != shown or result.reason is :kept }
+  claim if result.reason is :kept { regulars.tune_of(result.who) == shown }
+
+  // The next visitor's kept tune is shown as theirs, even if the last visitor happened to have it.
+  next = visitor(ring_count)
+  if regulars.tune_of(next) == shown and not @shows_latest(setup.repertoire(), setup.wishes) {
+    return Occasion { who: next, is_rung: false, reason: :kept }
+  }
+
+  if @latest is some(ring) and ring.tune == shown {
+    last = visitor(ring_count - 1)
+    is_let_go = ring.reason is :kept and regulars.tune_of(last) != shown
+    reason: Reason = if is_let_go { :let_go } else { ring.reason }
+    return Occasion { who: last, is_rung: true, reason }
+  }
+
+  reason: Reason = if @heard.has(shown) { :repeat } else { :new_tune }
+  Occasion { who: next, is_rung: false, reason }
+}
+
+fn Memory.shows_latest(self, known: Repertoire, wishes: Wishes) -> Bool {
   @latest is some(ring) and ring.known == known and ring.wishes == wishes
 }
 
@@ -61,22 +97,6 @@ fn Memory.next_piece(self, setup: Setup, style: Style, kept: Tune?) -> Piece? {
   piece.compose(setup, style, @heard, @seed)
 }
 
-pub fn Memory.has_just_rung(self, tune: Tune) -> Bool {
-  claim result == (@heard.last() == tune)
-
-  @latest?.tune == tune
-}
-
-pub fn Memory.is_repeat(self, tune: Tune) -> Bool {
-  if @latest is some(ring) and ring.tune == tune {
-    ring.reason is :repeat
-  } else {
-    @heard.has(tune)
-  }
-}
-
-pub fn Memory.has_just_rung_kept(self) -> Bool { @latest?.reason == Reason.kept }
-
 // Returns the piece for the next visitor.
 pub fn Memory.ring(edit self, setup: Setup, style: Style, kept: Tune?, next_seed: Int) -> Piece? {
   require style.known == setup.repertoire() and style.limit == setup.wishes.quote_limit
@@ -86,7 +106,7 @@ pub fn Memory.ring(edit self, setup: Setup, style: Style, kept: Tune?, next_seed
 
   // The visitor gets the piece that was on show, unless the last visitor had it.
   claim if (old self).on_show(setup, style, kept) is some(shown) {
-    result == shown or (old self).has_just_rung(shown.notes)
+    result == shown or (old @heard).last() == shown.notes
   }
 
   // A visitor gets their own tune whenever it qualifies, and otherwise a new one if there is one.
@@ -100,7 +120,7 @@ pub fn Memory.ring(edit self, setup: Setup, style: Style, kept: Tune?, next_seed
   claim match result {
     some(rung) => (every next: Tune? { @on_show(setup, style, next)?.notes == rung.notes })
       and @heard == hearings.latest_of(hearings.heard_again(old @heard, rung.notes))
-      and @has_just_rung_kept() == is_due
+      and (@latest?.reason == Reason.kept) == is_due
     none => identical(self, old self)
   }
 

@@ -21,6 +21,11 @@ fn ring_for(
   rung
 }
 
+// Whether the page would call this tune a repeat, if it were on show.
+fn is_repeat(memory: Memory, tune: Tune) -> Bool {
+  memory.occasion(tune, hill(), Regulars(), 1).reason is :repeat
+}
+
 // Different tunes, as if from other jingles, which are too short to qualify.
 fn strays(count: Int) -> List<Tune> {
   List.filled_by(count, number => {
@@ -33,9 +38,9 @@ test "the bell remembers its last 10,000 different tunes, and no more" {
   _ = ring_for(edit memory, hill(), 1)
   memory.heard = strays(9999) + memory.heard
   _ = ring_for(edit memory, hill(), 3)
-  expect memory.is_repeat(strays(1)[0])
+  expect is_repeat(memory, strays(1)[0])
   _ = ring_for(edit memory, hill(note_count: 8), 1)
-  expect strays(2).map(tune => memory.is_repeat(tune)) == [false, true]
+  expect strays(2).map(tune => is_repeat(memory, tune)) == [false, true]
 }
 
 // The three tunes of eight notes are the oldest, and are forgotten unless they're rung in time.
@@ -62,7 +67,7 @@ test "with a full memory, any mix of rings gives the tunes that a plain model do
       expect rung == kept
     } else {
       expect if fresh.is_empty() { rung == oldest } else { fresh.has(rung) }
-      expect memory.is_repeat(rung) == fresh.is_empty()
+      expect is_repeat(memory, rung) == fresh.is_empty()
     }
 
     rings.push(rung)
@@ -74,14 +79,14 @@ test "Front porch rings all its 1,447 tunes of ten notes, and then the first aga
   var bell = Songbook.front_porch.setup(), memory = Memory(0)
   bell.wishes.note_count = 10
   rung = ring_for(edit memory, bell, 1448)
-  expect Set.of(rung[..1447]).size == 1447 and rung[1447] == rung[0] and memory.is_repeat(rung[0])
+  expect Set.of(rung[..1447]).size == 1447 and rung[1447] == rung[0] and is_repeat(memory, rung[0])
 }
 
 test "a thousand rings of three tunes don't make the bell forget three others" {
   var memory = Memory(0)
   first = ring_for(edit memory, round_in(Meter {}), 3)
   _ = ring_for(edit memory, only_jingle("C4 D2 E2 C4", 9, Meter {}), 1000)
-  expect first.all(tune => memory.is_repeat(tune))
+  expect first.all(tune => is_repeat(memory, tune))
   expect ring_for(edit memory, round_in(Meter {}), 3) == first
 }
 

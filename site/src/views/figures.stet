@@ -1,5 +1,5 @@
 // The visitors' portraits. Each stands at the origin, faces right, and is about 100 units tall.
-import ../state/visitors { Visitor }
+import ../music/visitors { Visitor }
 
 const dark: Literal = "#221f3d"
 const white: Literal = "#f6f3ff"

@@ -4,11 +4,11 @@ import icons
 import ../audio/synth
 import ../audio/wav
 import ../music/piece { Piece }
+import ../music/visitors { Visitor, visitor }
 import ../state/bell
 import ../state/door { Visit }
 import ../state/owner
 import ../state/player
-import ../state/visitors { Visitor, visitor }
 import ./figures { Figure }
 import ./icon_button { IconButton }
 import ./score { ColoredNotes }

@@ -1,11 +1,11 @@
 // The panel that shows the bell's tune, or says that there is none.
 import icons { Icon }
 import ../audio/synth { Sound, Voice }
+import ../music/memory { Occasion }
 import ../state/bell
 import ../state/door
 import ../state/owner
 import ../state/player
-import ../state/visitors { visitor }
 import ./guest_book { save_sound }
 import ./score { Legend, Score }
 import ./stumped { Stumped }
@@ -13,10 +13,10 @@ import ./stumped { Stumped }
 pub view Stage() {
   <section class="panel stage" aria-label="The bell's tune" tabindex="-1">
     <header>
-      if bell.current is none {
-        <h2 role="alert">"No tune qualifies"</h2>
+      if bell.occasion is some(occasion) {
+        <hgroup><h2>{heading(occasion)}</h2><p class="tally">{tally(occasion)}</p></hgroup>
       } else {
-        <hgroup><h2>{heading()}</h2><p class="tally">{tally()}</p></hgroup>
+        <h2 role="alert">"No tune qualifies"</h2>
       }
       <RingButtons/>
     </header>
@@ -39,21 +39,27 @@ pub view Stage() {
   </section>
 }
 
-fn heading() -> Text {
-  if not bell.has_rung_current { return "Ready for {visitor(bell.ring_count).title}" }
-  who = visitor(bell.ring_count - 1).title
+fn heading(occasion: Occasion) -> Text {
+  who = occasion.who.title
+  if not occasion.is_rung { return "Ready for {who}" }
   if door.is_ringing { "Ringing for {who}" } else { "Rung for {who}" }
 }
 
-fn tally() -> Text {
+fn tally(occasion: Occasion) -> Text {
   count = bell.tune_count.with_commas()
-  kept = if bell.kept_for is some(who) { "Kept for {who.title}. " } else { "" }
-  if bell.tune_count == 1 { return "{kept}This is the only tune that qualifies." }
-  if bell.is_repeating and bell.kept_for is none {
-    return "All {count} tunes that qualify have been rung, so they're coming round again."
+  is_the_only = bell.tune_count == 1
+  among = if is_the_only {
+    "This is the only tune that qualifies."
+  } else {
+    "One of {count} that qualify."
   }
 
-  "{kept}One of {count} that qualify."
+  match occasion.reason {
+    :kept => "Kept for {occasion.who.title}. {among}"
+    :repeat if not is_the_only =>
+      "All {count} tunes that qualify have been rung, so they're coming round again."
+    else => among
+  }
 }
 
 view RingButtons() {

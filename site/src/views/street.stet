@@ -1,6 +1,6 @@
 // The street at dusk, with the queue of visitors and the house that they're calling at.
+import ../music/visitors { visitor }
 import ../state/door
-import ../state/visitors { visitor }
 import ./figures { Figure }
 import ./house { House }
 

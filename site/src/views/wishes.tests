@@ -1,6 +1,8 @@
 import test_tabs { css, open_tab, wait }
 import ../audio/speaker { Speaker }
-import ../fixtures { Ear, hill, in_meter, letters, only_jingle, open_with, played, round_beside, round_in, tune_shown }
+import ../fixtures {
+  Ear, hill, in_meter, letters, only_jingle, open_with, played, round_beside, round_in, tune_shown,
+}
 import ../music/meter { Meter }
 import ../music/notes { spelled }
 import ../music/songbooks { Songbook }

@@ -1,5 +1,5 @@
 // Who comes to the door, in the order that they loop round, and the tunes that they keep.
-import ../music/notes { Tune }
+import ./notes { Tune }
 
 pub table Visitor | title: Str {
   postie          | "the postie"

@@ -3,7 +3,10 @@ import random
 import test_tabs { BrowserTab, becomes_true, css, open_tab, wait }
 import ../audio/speaker { Speaker }
 import ../audio/synth { Sound }
-import ../fixtures { Ear, barred, hill, named, open_with, played, recording, ring_and_keep, ring_to, round_beside, round_in, saved_setup, stresses, tally_shown }
+import ../fixtures {
+  Ear, barred, hill, named, open_with, played, recording, ring_and_keep, ring_to, round_beside,
+  round_in, saved_setup, stresses, tally_shown,
+}
 import ../music/meter { Meter }
 import ../music/model
 import ../music/notes { Tune }
