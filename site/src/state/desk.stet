@@ -6,22 +6,30 @@ import ../music/writing { Sheet, Stroke }
 import ./owner { Step }
 import ./player
 
-var open_ink: Ink? = none
+// A new jingle stays out of the setup until it's first changed, so opening one is nothing to undo.
+// Until then its sheet is `blank`. It's `undone` when Undo has taken it out of the setup again, and
+// Redo can bring it back.
+type State = closed | blank | undone(Ink) | editing(Ink)
+
+var state = State.closed
 var next_eighths: Eighths = 2
 
 // This is none while the cursor is past the last note, so that it stays there through an undo.
 var selected: Size? = none
 
-// A new jingle stays out of the setup until it's first changed, so opening one is nothing to undo.
-var is_blank = false
-
 pub live jingle = find_jingle()
 pub live sheet = make_sheet()
 
 fn find_jingle() -> Jingle? {
-  if not @is_blank { return owner.setup.jingle(try @open_ink) }
+  match @state {
+    :closed => none
+    :editing(ink) => owner.setup.jingle(ink)
+    :blank | :undone(_) => new_jingle()
+  }
+}
 
-  // Its ink isn't settled yet, since another tab may take the one that's free now.
+// Its ink isn't settled yet, since another tab may take the one that's free now.
+fn new_jingle() -> Jingle? {
   ink = try owner.setup.free_ink()
   Jingle { ink, name: "My {ink.name} jingle" }
 }
@@ -35,24 +43,22 @@ fn make_sheet() -> Sheet {
   }
 }
 
-pub fn open(ink: Ink) { lay_out(ink) }
+pub fn open(ink: Ink) { lay_out(:editing(ink)) }
 
-pub fn open_new() { lay_out(none) }
+pub fn open_new() { lay_out(:blank) }
 
-fn lay_out(ink: Ink?) {
+fn lay_out(opened: State) {
   player.stop()
-  @open_ink = ink
-  @is_blank = ink is none
+  @state = opened
   @selected = none
 }
 
 pub fn close() {
-  if not @is_blank and @jingle is some(written) and written.notes.is_empty() {
-    owner.remove_jingle(written.ink)
+  if @state is :editing(ink) and @jingle is some(written) and written.notes.is_empty() {
+    owner.remove_jingle(ink)
   }
 
-  @open_ink = none
-  @is_blank = false
+  @state = :closed
 }
 
 pub fn write(stroke: Stroke) {
@@ -75,30 +81,35 @@ pub fn rename(name: Str) {
 fn save(changed: Jingle, burst: owner.Burst? = none) {
   if changed == @jingle { return }
   owner.put_jingle(changed, burst)
-  @open_ink = changed.ink
-  @is_blank = false
+  @state = :editing(changed.ink)
 }
 
-// The latest step may have deleted another jingle of the same ink. So from a blank sheet, Undo only
-// closes the editor, and Redo only brings back what was undone on that sheet.
+// The latest step may have deleted another jingle of the same ink. So from a sheet with no jingle,
+// Undo only closes the editor, and Redo only brings back what was undone on that sheet.
 pub fn can_take(step: Step) -> Bool {
-  if @is_blank and step is :back { return true }
-  if @is_blank and @open_ink is none { return false }
-  owner.can_take(step, @open_ink)
+  match (@state, step) {
+    (:closed, _) => owner.can_take(step, none)
+    (:blank | :undone(_), :back) => true
+    (:blank, :forward) => false
+    (:undone(ink), :forward) | (:editing(ink), _) => owner.can_take(step, ink)
+  }
 }
 
 pub fn take_step(step: Step) {
-  if @is_blank and step is :back {
-    close()
-  } else if can_take(step) {
-    owner.take_step(step, @open_ink)
-    @is_blank = @open_ink is some(ink) and owner.setup.jingle(ink) is none
+  if not can_take(step) { return }
+  match (@state, step) {
+    (:closed, _) => owner.take_step(step, none)
+    (:blank, _) | (:undone(_), :back) => close()
+    (:undone(ink), :forward) | (:editing(ink), _) => {
+      owner.take_step(step, ink)
+      @state = if owner.setup.jingle(ink) is none { :undone(ink) } else { :editing(ink) }
+    }
   }
 }
 
 // Another tab may take the jingle away, and the editor shouldn't come back with it.
 task close_when_the_jingle_goes {
-  run while (@is_blank or @open_ink is not none) and @jingle is none
+  run while @state is not :closed and @jingle is none
 
   close()
 }
