@@ -40,7 +40,7 @@ pub fn Memory.on_show(self, setup: Setup, style: Style, kept: Tune?) -> Piece? {
   claim terminates
 
   if @latest is some(ring) and @shows_latest(style.known, setup.wishes) {
-    return piece.with_credits(setup, ring.tune)
+    return piece.with_fragments(setup, ring.tune)
   }
 
   @next_piece(setup, style, kept)
@@ -92,7 +92,9 @@ pub fn can_ring(setup: Setup, style: Style, tune: Tune) -> Bool {
 fn Memory.next_piece(self, setup: Setup, style: Style, kept: Tune?) -> Piece? {
   proved require style.known == setup.repertoire() and style.limit == setup.wishes.quote_limit
 
-  if kept is some(tune) and can_ring(setup, style, tune) { return piece.with_credits(setup, tune) }
+  if kept is some(tune) and can_ring(setup, style, tune) {
+    return piece.with_fragments(setup, tune)
+  }
 
   piece.compose(setup, style, @heard, @seed)
 }

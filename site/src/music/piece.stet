@@ -1,16 +1,13 @@
-// A piece is a new tune as the page shows it, with the credit for each of its fragments.
+// A piece is a new tune as the page shows it, with its fragments and its time.
 import ./composer
+import ./fragments { Fragment, trace_fragments }
 import ./meter { Meter }
 import ./notes { Tune }
-import ./quotes
 import ./rules { is_new_if_possible, melody_of, occurs_at, qualifies, quotes_at_most }
-import ./setup { Ink, Jingle, Setup }
+import ./setup { Setup }
 import ./style { Style }
 
-// The piece's `size` notes from `start` are the jingle's notes from `source_start`.
-pub data Quote { start: Size, size: Size, jingle: Jingle, source_start: Size }
-
-pub data Piece { notes: Tune, quotes: List<Quote>, meter: Meter }
+pub data Piece { notes: Tune, fragments: List<Fragment>, meter: Meter }
 
 // These notes are stressed, and each has a bar line before it unless it opens the tune.
 pub fn Piece.downbeats(self) -> List<Size> { @meter.downbeats(@notes) }
@@ -22,7 +19,7 @@ pub spec fn is_right_for(setup: Setup, answer: Piece?) -> Bool {
       qualifies(setup.repertoire(), setup.wishes, piece.notes)
         and piece.meter == setup.wishes.meter
         and brings_no_jingle_back(piece, setup)
-        and is_fully_credited(piece, setup)
+        and is_fully_traced(piece, setup)
     }
     none => every tune: Tune { not qualifies(setup.repertoire(), setup.wishes, tune) }
   }
@@ -46,46 +43,43 @@ pub fn compose(setup: Setup, style: Style, heard: [Tune], seed: Int) -> Piece? {
   claim never panics
   claim terminates
 
-  with_credits(setup, try composer.compose(style, setup.wishes, heard, seed))
+  with_fragments(setup, try composer.compose(style, setup.wishes, heard, seed))
 }
 
-pub fn with_credits(setup: Setup, tune: Tune) -> Piece {
+pub fn with_fragments(setup: Setup, tune: Tune) -> Piece {
   proved require qualifies(setup.repertoire(), setup.wishes, tune)
   claim result.notes == tune
     and result.meter == setup.wishes.meter
-    and is_fully_credited(result, setup)
+    and is_fully_traced(result, setup)
 
-  teachers = setup.teachers()
-  credits = quotes.trace_fragments(setup.repertoire().lessons, tune).map(fragment => Quote {
-    start: fragment.start,
-    size: fragment.end - fragment.start,
-    jingle: teachers[fragment.source.lesson],
-    source_start: fragment.source.start,
-  })
-
-  Piece { notes: tune, quotes: credits, meter: setup.wishes.meter }
+  Piece {
+    notes: tune,
+    fragments: trace_fragments(setup.teachers(), tune),
+    meter: setup.wishes.meter,
+  }
 }
 
-// The quotes are true, and run from the first note to the last, each sharing a note with the next.
-spec fn is_fully_credited(piece: Piece, setup: Setup) -> Bool {
-  all = piece.quotes
+// The fragments are true, and run from the first note to the last, each sharing a note with the
+// next.
+spec fn is_fully_traced(piece: Piece, setup: Setup) -> Bool {
+  all = piece.fragments
   all.first() is some(first)
     and first.start == 0
     and all.last() is some(last)
     and last.start + last.size == piece.notes.size
     and (every at in 1..all.size { all[at].start == all[at - 1].start + all[at - 1].size - 1 })
-    and every quote in all { is_true(quote, piece, setup) }
+    and every fragment in all { is_true(fragment, piece, setup) }
 }
 
-spec fn is_true(quote: Quote, piece: Piece, setup: Setup) -> Bool {
-  end = quote.start + quote.size
-  setup.jingles.has(quote.jingle)
-    and quote.jingle.is_taught
+spec fn is_true(fragment: Fragment, piece: Piece, setup: Setup) -> Bool {
+  end = fragment.start + fragment.size
+  setup.jingles.has(fragment.jingle)
+    and fragment.jingle.is_taught
     and end <= piece.notes.size
-    and occurs_at(piece.notes[quote.start..end], quote.jingle.notes, quote.source_start)
+    and occurs_at(piece.notes[fragment.start..end], fragment.jingle.notes, fragment.source_start)
 }
 
-// The quotes that a note is in. There are two where the bell crosses from one to the next.
-pub fn Piece.quotes_at(self, position: Int) -> List<Quote> {
-  @quotes.filter(quote => quote.start <= position < quote.start + quote.size)
+// The fragments that a note is in. There are two where the bell crosses from one to the next.
+pub fn Piece.fragments_at(self, position: Int) -> List<Fragment> {
+  @fragments.filter(fragment => fragment.start <= position < fragment.start + fragment.size)
 }

@@ -10,10 +10,10 @@ test "each songbook has plenty of tunes, which obey the slow model" (seed: u8) {
   expect model.obeys(book, piece.notes)
 }
 
-test "a jingle that's switched off teaches nothing, and gets no credit" (seed: u8) {
+test "a jingle that's switched off teaches nothing, and gets no underline" (seed: u8) {
   var book = Songbook.front_porch.setup()
   book.jingles[0].is_taught = false
   piece = compose(book, Style.learn(book.repertoire(), 4), [], seed) else panic("a tune qualifies")
   expect model.obeys(book, piece.notes)
-  expect piece.quotes.all(quote => quote.jingle.name != "Westminster")
+  expect piece.fragments.all(fragment => fragment.jingle.name != "Westminster")
 }

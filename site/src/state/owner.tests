@@ -14,7 +14,7 @@ test "the sliders set the length and the limit, which are kept after a reload" {
   tab.reload()
   expect tab.texts(css(".limits .set")) == ["2 notes", "15 notes"]
   expect tab.has_text(css(".house-rules"), "No more than 2 notes")
-  expect tune_shown(tab).size == 15 and letters(tab, ".credit small") == "2".repeat(14)
+  expect tune_shown(tab).size == 15 and letters(tab, ".underline small") == "2".repeat(14)
 }
 
 test "two tabs keep each other's changes, and neither can undo the other's" {

@@ -7,7 +7,7 @@
 .underlines li:nth-child(even) { top: 1.8rem; }
 .underlines li::before { content: ""; display: block; height: 5px; border-radius: 3px; background: var(--ink); }
 
-.credit {
+.underline {
   display: flex;
   justify-content: center;
   align-items: baseline;
@@ -20,8 +20,8 @@
   white-space: nowrap;
 }
 
-.credit span { overflow: hidden; text-overflow: ellipsis; }
-.credit small { color: var(--muted-foreground); font-size: 0.7rem; }
+.underline span { overflow: hidden; text-overflow: ellipsis; }
+.underline small { color: var(--muted-foreground); font-size: 0.7rem; }
 
 .legend { display: flex; flex-wrap: wrap; gap: 0.1rem 1rem; margin: 0.4rem 0 0.4rem 1.1rem; padding: 0; list-style: none; }
 .legend li { display: flex; align-items: center; gap: 0.4rem; margin: 0; color: var(--ink); font-size: 0.8rem; overflow-wrap: anywhere; }

@@ -1,6 +1,7 @@
 // The bell's tune, with an underline for each fragment in the color of the jingle that taught it.
+import ../music/fragments { Fragment }
 import ../music/notes { total_eighths }
-import ../music/piece { Piece, Quote }
+import ../music/piece { Piece }
 import ../music/pinning
 import ../music/rules { Pins }
 import ../state/owner
@@ -16,14 +17,14 @@ pub view Score(shown: Piece) {
       <ColoredNotes shown={shown} pins={owner.wishes.pins} lit={spotlight.position_in_tune}/>
     </Paper>
     <ol class="underlines" aria-label="Where each fragment was learned">
-      for at, quote in shown.quotes key at {
-        place = span(shown.notes, quote.start, quote.size, @room)
+      for at, fragment in shown.fragments key at {
+        place = span(shown.notes, fragment.start, fragment.size, @room)
         <li
-          class="ink-{quote.jingle.ink.name}"
+          class="ink-{fragment.jingle.ink.name}"
           style.left="{place.left}%"
           style.width="{place.width}%"
         >
-          <Credit quote={quote} underline={at}/>
+          <Underline fragment={fragment} at={at}/>
         </li>
       }
     </ol>
@@ -54,7 +55,7 @@ pub view ColoredNotes(shown: Piece, pins: Pins = Pins {}, lit: Size?) {
     ></span>
   }
   for at, note in shown.notes key at {
-    inks = shown.quotes_at(at).map(quote => quote.jingle.ink)
+    inks = shown.fragments_at(at).map(fragment => fragment.jingle.ink)
     <Bar
       pitch={note.pitch}
       place={span(shown.notes, at, 1, total_eighths(shown.notes))}
@@ -65,21 +66,22 @@ pub view ColoredNotes(shown: Piece, pins: Pins = Pins {}, lit: Size?) {
   }
 }
 
-view Credit(quote: Quote, underline: Size) {
+// `at` is its place among the tune's underlines.
+view Underline(fragment: Fragment, at: Size) {
   fn play() {
-    from = quote.source_start
-    player.play(:jingle(quote.jingle.ink), quote.jingle.notes[from..from + quote.size], first: from)
+    (jingle, from) = (fragment.jingle, fragment.source_start)
+    player.play(:jingle(jingle.ink), jingle.notes[from..from + fragment.size], first: from)
   }
 
   <button
-    class="plain credit"
-    aria-label="Hear {quote.size} notes from {quote.jingle.title()}"
+    class="plain underline"
+    aria-label="Hear {fragment.size} notes from {fragment.jingle.title()}"
     on.click={play()}
-    on.pointerenter={spotlight.point_at(underline)}
-    on.focus={spotlight.point_at(underline)}
+    on.pointerenter={spotlight.point_at(at)}
+    on.focus={spotlight.point_at(at)}
     on.pointerleave={spotlight.point_at(none)}
     on.blur={spotlight.point_at(none)}
   >
-    <span>{quote.jingle.title()}</span>" "<small>{quote.size}</small>
+    <span>{fragment.jingle.title()}</span>" "<small>{fragment.size}</small>
   </button>
 }
