@@ -9,17 +9,17 @@ import ./style { Move, Style }
 
 data Counts { before_peak: Int, after_peak: Int }
 
-// A row has the counts for each state of the style, and a sheet has a row for each time on the
+// A row has the counts for each state of the style, and a layer has a row for each time on the
 // clock. If the bars are counted, most times are too early or too late to finish, and their rows
 // are left empty.
 type Row = List<Counts>
-type Sheet = List<Row>
+type Layer = List<Row>
 
-// Sheet n is for when n notes are left to write.
-pub type Endings { sheets: List<Sheet> }
+// Layer n is for when n notes are left to write.
+pub type Endings { layers: List<Layer> }
 
-fn look_up(sheet: [Row], progress: Progress) -> Int {
-  row = sheet[progress.clock]
+fn look_up(layer: [Row], progress: Progress) -> Int {
+  row = layer[progress.clock]
   if row.is_empty() { return 0 }
   counts = row[progress.state]
   if progress.has_peaked { counts.after_peak } else { counts.before_peak }
@@ -47,14 +47,14 @@ spec fn is_row(row: [Counts], style: Style, wishes: Wishes, written: Size, clock
   }
 }
 
-spec fn is_sheet(sheet: [Row], style: Style, wishes: Wishes, written: Size) -> Bool {
-  sheet.size == clock_count(wishes, written)
-    and every clock in 0..sheet.size { is_row(sheet[clock], style, wishes, written, clock) }
+spec fn is_layer(layer: [Row], style: Style, wishes: Wishes, written: Size) -> Bool {
+  layer.size == clock_count(wishes, written)
+    and every clock in 0..layer.size { is_row(layer[clock], style, wishes, written, clock) }
 }
 
 pub spec fn Endings.are_for(self, style: Style, wishes: Wishes) -> Bool {
-  @sheets.size == wishes.note_count + 1 and every left in 0..@sheets.size {
-    is_sheet(@sheets[left], style, wishes, wishes.note_count - left)
+  @layers.size == wishes.note_count + 1 and every left in 0..@layers.size {
+    is_layer(@layers[left], style, wishes, wishes.note_count - left)
   }
 }
 
@@ -62,17 +62,17 @@ pub fn Endings.new(style: Style, wishes: Wishes) -> Endings {
   claim result.are_for(style, wishes)
 
   finished = List.filled(style.moves.size, Counts { before_peak: 0, after_peak: 1 })
-  var sheets: List<Sheet> = [List.filled(clock_count(wishes, wishes.note_count), finished)]
+  var layers: List<Layer> = [List.filled(clock_count(wishes, wishes.note_count), finished)]
   for left in 1..=wishes.note_count {
-    sheets.push(sheet_before(sheets[left - 1], style, wishes, wishes.note_count - left))
+    layers.push(layer_before(layers[left - 1], style, wishes, wishes.note_count - left))
   }
 
-  Endings { sheets }
+  Endings { layers }
 }
 
-fn sheet_before(next: [Row], style: Style, wishes: Wishes, written: Size) -> Sheet {
-  proved require written < wishes.note_count and is_sheet(next, style, wishes, written + 1)
-  claim is_sheet(result, style, wishes, written)
+fn layer_before(next: [Row], style: Style, wishes: Wishes, written: Size) -> Layer {
+  proved require written < wishes.note_count and is_layer(next, style, wishes, written + 1)
+  claim is_layer(result, style, wishes, written)
 
   List.filled_by(
     clock_count(wishes, written),
@@ -81,7 +81,7 @@ fn sheet_before(next: [Row], style: Style, wishes: Wishes, written: Size) -> She
 }
 
 fn row_before(next: [Row], style: Style, wishes: Wishes, written: Size, clock: Size) -> Row {
-  proved require written < wishes.note_count and is_sheet(next, style, wishes, written + 1)
+  proved require written < wishes.note_count and is_layer(next, style, wishes, written + 1)
   proved require clock < clock_count(wishes, written)
   claim is_row(result, style, wishes, written, clock)
 
@@ -115,7 +115,7 @@ fn add_up(
   fitting: [Bool],
   ends: [Size?],
 ) -> Counts {
-  proved require written < wishes.note_count and is_sheet(next, style, wishes, written + 1)
+  proved require written < wishes.note_count and is_layer(next, style, wishes, written + 1)
   proved require clock < clock_count(wishes, written) and state < style.moves.size
   proved require every pitch: Pitch { fitting.get(pitch) == fits(wishes, written, pitch) }
   proved require every eighths: Eighths {
@@ -157,7 +157,7 @@ pub fn Endings.from(self, style: Style, wishes: Wishes, progress: Progress) -> I
   claim result == ways_to_finish(style, wishes, progress)
   claim never panics
 
-  look_up(@sheets[@sheets.size - 1 - progress.written], progress)
+  look_up(@layers[@layers.size - 1 - progress.written], progress)
 }
 
 // How many of those begin with this move.

@@ -5,7 +5,7 @@ import ./desk
 import ./player
 
 const pause_between_visitors = 2s
-pub const visits_kept = 8
+pub const guest_book_size = 8
 
 pub data Visit { key number: Size, piece: Piece }
 
@@ -20,7 +20,7 @@ pub live at_the_bell: Size = if @is_ringing { bell.ring_count - 1 } else { bell.
 pub fn ring() {
   rung = bell.next_piece() else return
   @visits.insert(0, Visit { number: bell.ring_count - 1, piece: rung })
-  @visits.truncate(visits_kept)
+  @visits.truncate(guest_book_size)
   player.perform(:ring, rung)
 }
 

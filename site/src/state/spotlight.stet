@@ -9,7 +9,7 @@ pub var pointed_at: Size? = none
 pub fn point_at(underline: Size?) { @pointed_at = underline }
 
 // An underline that's removed never hears the pointer leave.
-task let_go {
+task stop_pointing_when_the_tune_changes {
   restart on bell.current
 
   @pointed_at = none

@@ -1,9 +1,6 @@
 // The latest visitors' tunes, to hear again or to keep.
-import browser
 import icons
-import ../audio/synth
-import ../audio/wav
-import ../music/piece { Piece }
+import ../audio/download { save_sound }
 import ../music/visitors { Visitor, visitor }
 import ../state/bell
 import ../state/door { Visit }
@@ -18,7 +15,7 @@ pub view GuestBook() {
     <header><h2 id="guest-book-title">"Guest book"</h2></header>
     if door.visits.is_empty() {
       <p class="panel muted">
-        "Nobody has rung yet. The last {door.visits_kept} tunes will be here, to hear again or save."
+        "Nobody has rung yet. The last {door.guest_book_size} tunes will be here, to hear again or save."
       </p>
     } else {
       <KeptTunes/>
@@ -89,19 +86,11 @@ view Entry(visit: Visit) {
         icon={icons.download}
         verb="Save"
         object={@name}
-        on.click={save_sound(visit.piece)}
+        on.click={save_sound(visit.piece, owner.sound)}
       />
     </header>
     <div class="miniature" aria-hidden="true">
       <ColoredNotes shown={visit.piece} lit={player.position_in(:visit(visit.number))}/>
     </div>
   </li>
-}
-
-pub fn save_sound(piece: Piece) {
-  bytes = wav.encode(
-    synth.render(piece.notes, owner.sound, stressed: piece.downbeats()),
-    synth.sample_rate,
-  )
-  Files.download(File([Uint8Array(bytes)], "doorbell.wav", type: "audio/wav"))
 }

@@ -1,12 +1,12 @@
 // The panel that shows the bell's tune, or says that there is none.
 import icons { Icon }
+import ../audio/download { save_sound }
 import ../audio/synth { Sound, Voice }
 import ../music/memory { Occasion }
 import ../state/bell
 import ../state/door
 import ../state/owner
 import ../state/player
-import ./guest_book { save_sound }
 import ./score { Legend, Score }
 import ./stumped { Stumped }
 
@@ -27,7 +27,7 @@ pub view Stage() {
         <button class="ghost small" on.click={player.perform(:replay(shown.notes), shown)}>
           <Icon name={icons.play}/>"Listen"
         </button>
-        <button class="ghost small" on.click={save_sound(shown)}>
+        <button class="ghost small" on.click={save_sound(shown, owner.sound)}>
           <Icon name={icons.download}/>"Save sound"
         </button>
         <SoundControls/>
