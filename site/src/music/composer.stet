@@ -1,9 +1,9 @@
 // Writes a new tune.
 import random { Rng }
-import ./alike { Alike }
 import ./counting { are_different_and_qualify, count_starting, no_tune_is_missed, ways_to_finish }
+import ./draft { Draft }
 import ./endings { Endings }
-import ./notes { Note, Tune }
+import ./notes { Note, Tune, longest_note }
 import ./progress { Progress, beginning, has_reached, move_breaks_no_rule }
 import ./rules { Wishes, is_new_if_possible, qualifies }
 import ./style { Move, Style }
@@ -41,9 +41,9 @@ pub fn compose(style: Style, wishes: Wishes, heard: [Tune], seed: Int) -> Tune? 
 
   avoided = tunes_to_avoid(style, wishes, tune_count, heard)
   var rng = random.new(seed)
-  var best = draft(style, wishes, ways, avoided, edit rng)
+  var best = write_draft(style, wishes, ways, avoided, edit rng)
   for _ in 1..draft_count {
-    rival = draft(style, wishes, ways, avoided, edit rng)
+    rival = write_draft(style, wishes, ways, avoided, edit rng)
     if awkwardness(rival) < awkwardness(best) { best = rival }
   }
 
@@ -52,66 +52,59 @@ pub fn compose(style: Style, wishes: Wishes, heard: [Tune], seed: Int) -> Tune? 
   best
 }
 
-fn draft(style: Style, wishes: Wishes, ways: Endings, avoided: [Tune], edit rng: Rng) -> Tune {
+fn write_draft(
+  style: Style,
+  wishes: Wishes,
+  ways: Endings,
+  avoided: [Tune],
+  edit rng: Rng,
+) -> Tune {
   proved require style.limit == wishes.quote_limit and ways.are_for(style, wishes)
   proved require avoided.size < ways_to_finish(style, wishes, beginning(wishes))
   claim qualifies(style.known, wishes, result) and not avoided.has(result)
   claim never panics
   claim terminates
 
-  var tune = List<Note>(), at = beginning(wishes), alike = Alike(avoided)
-  while tune.size < wishes.note_count {
-    invariant has_reached(style, wishes, tune, at) and alike.are_for(avoided, tune)
+  var draft = Draft(avoided), at = beginning(wishes)
+  while draft.notes.size < wishes.note_count {
+    invariant has_reached(style, wishes, draft.notes, at) and draft.avoided == avoided
 
     // Some way to finish is always left that isn't an avoided tune.
-    invariant count_starting(avoided, tune) < ways_to_finish(style, wishes, at)
+    invariant count_starting(avoided, draft.notes) < ways_to_finish(style, wishes, at)
 
-    proof counting.some_move_is_open(style, wishes, avoided, tune, at)
-    chosen = choose(open_moves(style, wishes, ways, avoided, alike, tune, at), edit rng)
-    proof move_breaks_no_rule(style, wishes, tune, at, chosen)
-    alike = alike.after(avoided, tune, chosen.note)
-    tune.push(chosen.note)
+    proof counting.some_move_is_open(style, wishes, avoided, draft.notes, at)
+    chosen = choose(open_moves(style, wishes, ways, draft, at), edit rng)
+    proof move_breaks_no_rule(style, wishes, draft.notes, at, chosen)
+    draft.add(chosen.note)
     at = at.after(wishes, chosen)
   }
 
-  tune
+  draft.notes
 }
 
+// The moves that lead to some tune that isn't avoided.
 fn open_moves(
   style: Style,
   wishes: Wishes,
   ways: Endings,
-  avoided: [Tune],
-  alike: Alike,
-  so_far: [Note],
+  draft: Draft,
   at: Progress,
 ) -> List<Move> {
-  proved require alike.are_for(avoided, so_far)
   proved require ways.are_for(style, wishes) and at.state < style.moves.size
-  proved require so_far.size == at.written < wishes.note_count
-    and at.clock <= at.written * notes.longest_note
+  proved require draft.notes.size == at.written < wishes.note_count
+    and at.clock <= at.written * longest_note
   claim every move: Move {
     result.has(move)
       == (style.moves[at.state].has(move)
-        and count_starting(avoided, so_far + [move.note])
+        and count_starting(draft.avoided, draft.notes + [move.note])
           < counting.ways_through(style, wishes, at, move))
   }
 
   claim never panics
 
   style.moves[at.state].filter(
-    move => is_open(so_far, move, ways.through(style, wishes, at, move), avoided, alike)
+    move => draft.is_open_to(move.note, ways.through(style, wishes, at, move))
   )
-}
-
-// Whether a move leads to any tune that isn't avoided.
-fn is_open(so_far: [Note], move: Move, ending_count: Int, avoided: [Tune], alike: Alike) -> Bool {
-  proved require so_far.size < rules.most_notes and alike.are_for(avoided, so_far)
-  claim result == (count_starting(avoided, so_far + [move.note]) < ending_count)
-  claim never panics
-
-  if ending_count == 0 { return false }
-  alike.size() < ending_count or alike.after(avoided, so_far, move.note).size() < ending_count
 }
 
 // A move is as likely as the lessons make it.

@@ -108,7 +108,7 @@ test "a pair that was taught three times as often is drafted about three times a
   ways = Endings(learned, plain)
   var ds = 0, rng = random.new(1)
   for _ in 0..100 {
-    tune = draft(learned, plain, ways, [], edit rng)
+    tune = write_draft(learned, plain, ways, [], edit rng)
     ds += tune.count(note => note.pitch == 4)
   }
 
@@ -120,7 +120,7 @@ test "a note that opens no lesson opens a fifth as many drafts as one that does"
   ways = Endings(learned, plain)
   var ds = 0, rng = random.new(1)
   for _ in 0..600 {
-    if draft(learned, plain, ways, [], edit rng)[0].pitch == 4 { ds += 1 }
+    if write_draft(learned, plain, ways, [], edit rng)[0].pitch == 4 { ds += 1 }
   }
 
   expect 70 <= ds <= 130
