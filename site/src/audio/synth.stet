@@ -1,7 +1,7 @@
 // Makes the bell's sound, sample by sample. A struck chime is a few sine waves that die away.
 import json { Json }
 import math { tau }
-import ../music/notes { Eighths, Note, Pitch, total_eighths }
+import ../music/notes { Eighths, Note, Pitch, longest_note, total_eighths }
 
 pub const sample_rate = 32_000
 
@@ -84,7 +84,7 @@ fn stress(edit from_onset: [F64], plain: [F64]) {
 // ring on. After two beats they ring freely, and after one they die away twice as fast.
 fn damp(edit ending: [F64], eighths: Eighths, voice: Voice) {
   free_samples = voice.partials()[0].seconds * F64(sample_rate)
-  fade = ((1.0 - 4.0 / F64(eighths)) / free_samples).exp()
+  fade = ((1.0 - F64(longest_note) / F64(eighths)) / free_samples).exp()
   var level = 1.0
   for edit sample in ending {
     sample *= level

@@ -3,7 +3,7 @@ import random { Rng }
 import ./counting { are_different_and_qualify, count_starting, no_tune_is_missed, ways_to_finish }
 import ./draft { Draft }
 import ./endings { Endings }
-import ./notes { Note, Tune, longest_note }
+import ./notes { Note, Tune, beat, longest_note }
 import ./progress { Progress, beginning, has_reached, move_breaks_no_rule }
 import ./rules { Wishes, is_new_if_possible, qualifies }
 import ./style { Move, Style }
@@ -182,11 +182,11 @@ fn awkwardness(tune: [Note]) -> Int {
 
   var elapsed = 0, limps = 0, pairs = Set<(Note, Note)>()
   for at, note in tune {
-    if note.eighths > 1 and elapsed % 2 == 1 { limps += 1 }
+    if note.eighths >= beat and elapsed % beat != 0 { limps += 1 }
     if at > 0 { pairs.add((tune[at - 1], note)) }
     elapsed += note.eighths
   }
 
   dithers = tune.size - 1 - pairs.size
-  limps + dithers + 2 * (4 - tune[tune.size - 1].eighths)
+  limps + dithers + 2 * (longest_note - tune[tune.size - 1].eighths)
 }

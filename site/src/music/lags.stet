@@ -8,8 +8,9 @@ pub const most_lag_per_note = longest_note - 1
 // A browser is quickest with numbers of up to 30 bits, so a set is kept in two halves.
 const half = most_notes * most_lag_per_note / 2 + 1
 const low_bits: u32 = (1 << half) - 1
+const lag_count = 2 * half
 
-pub type Lag = Int where 0 <= it < 2 * half
+pub type Lag = Int where 0 <= it < lag_count
 
 pub type Lags { low: u32, high: u32 }
   claim @low <= low_bits and @high <= low_bits
@@ -17,7 +18,7 @@ pub type Lags { low: u32, high: u32 }
 pub spec fn Lags.has(self, lag: Int) -> Bool {
   opaque
 
-  claim if result { 0 <= lag < 2 * half }
+  claim if result { 0 <= lag < lag_count }
 
   if lag < half { has_bit32(@low, lag) } else { has_bit32(@high, lag - half) }
 }
@@ -25,7 +26,7 @@ pub spec fn Lags.has(self, lag: Int) -> Bool {
 pub const no_lags = Lags { low: 0, high: 0 }
 
 pub fn Lags.is_empty(self) -> Bool {
-  claim result == every lag in 0..50 { not @has(lag) }
+  claim result == every lag in 0..lag_count { not @has(lag) }
 
   @low == 0 and @high == 0
 }

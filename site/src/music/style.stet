@@ -2,7 +2,7 @@
 // move for each note that may follow. The walks from the first state are just the tunes that keep
 // the rules about pairs and quotations.
 import ./echo { echo_after, echo_of }
-import ./notes { Note, Pitch, Tune }
+import ./notes { Note, Pitch, Tune, longest_note, pitch_count }
 import ./rules { QuoteLimit, Repertoire, is_copied, is_quotation, occurs_at }
 import ./setup { can_hold, fit_in_the_bell, longest_jingle, most_jingles }
 
@@ -93,9 +93,12 @@ spec fn are_different_states(jingles: [Tune], states: [State]) -> Bool {
     and every state in states { state.echo.is_empty() or is_quotation(jingles, state.echo) }
 }
 
+// Each pitch comes in every duration up to the longest.
+const different_notes = pitch_count * longest_note
+
 // An echo is known by its jingle, and by its start and its size, which each have this many values.
 const places = longest_jingle + 1
-const last_notes = notes.pitch_count * 4 + 1
+const last_notes = different_notes + 1
 const most_states = most_jingles * places * places * last_notes
 
 spec fn echo_number(jingles: [Tune], run: [Pitch]) -> Int {
@@ -105,7 +108,7 @@ spec fn echo_number(jingles: [Tune], run: [Pitch]) -> Int {
 }
 
 spec fn state_number(jingles: [Tune], state: State) -> Int {
-  note_number = if state.last is some(note) { note.pitch * 4 + note.eighths } else { 0 }
+  note_number = if state.last is some(note) { note.pitch * longest_note + note.eighths } else { 0 }
   echo_number(jingles, state.echo) * last_notes + note_number
 }
 
@@ -208,7 +211,10 @@ fn every_note() -> List<Note> {
   claim every note: Note { result.has(note) }
   claim result.all_distinct(note => note)
 
-  List.filled_by(notes.pitch_count * 4, at => Note { pitch: at / 4, eighths: at % 4 + 1 })
+  List.filled_by(different_notes, at => Note {
+    pitch: at / longest_note,
+    eighths: at % longest_note + 1,
+  })
 }
 
 // With no note before it, this counts the lessons that open with the note.

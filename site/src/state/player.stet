@@ -1,6 +1,6 @@
 // Plays one tune at a time, and keeps track of the note that's sounding so that views can light it.
 import ../audio/speaker { Speaker }
-import ../music/notes { Note, Pitch, Tune }
+import ../music/notes { Note, Pitch, Tune, longest_note }
 import ../music/piece { Piece }
 import ../music/setup { Ink }
 import ./owner
@@ -40,7 +40,7 @@ pub action play(part: Part, tune: Tune, first: Size = 0, stressed: List<Size> = 
 // Strikes one chime and lets it ring, as when a key is pressed. Earlier taps go on ringing.
 pub fn tap(pitch: Pitch) {
   stop()
-  Speaker.play([Note { pitch, eighths: 4 }], owner.sound, [])
+  Speaker.play([Note { pitch, eighths: longest_note }], owner.sound, [])
 }
 
 pub fn stop() {

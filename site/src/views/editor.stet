@@ -2,7 +2,7 @@
 import icons { Icon }
 import widgets/dialog
 import widgets/shortcuts { Command }
-import ../music/notes { duration_name }
+import ../music/notes { all_durations, duration_name }
 import ../music/setup { Jingle, longest_jingle }
 import ../music/writing { Stroke }
 import ../state/bell
@@ -88,7 +88,7 @@ view NoteTools() {
     <IconButton icon={icons.chevron_right} verb="Next note" on.click={desk.write(:right)}/>
     <p class="cursor-status" role="status">{describe_cursor()}</p>
     <div class="segmented" role="group" aria-label="Duration">
-      for eighths in 1..=4 {
+      for eighths in all_durations {
         <button
           aria-pressed={@sheet.eighths() == eighths}
           on.click={desk.write(:duration(eighths))}
@@ -133,7 +133,7 @@ fn list_commands() -> List<Command<Stroke>> {
     }
   }
 
-  for eighths in 1..=4 {
+  for eighths in all_durations {
     all.push(Command { id: :duration(eighths), label: duration_name(eighths), keys: "{eighths}" })
   }
 
