@@ -1,12 +1,26 @@
 import random
 import test_tabs { BoundingBox, css, open_tab, wait }
-import ./fixtures { hill, in_meter, open_touch_screen, open_with, tune_shown }
+import ./fixtures { barred, hill, in_meter, open_touch_screen, open_with, tune_shown }
 import ./music/meter { Meter }
 import ./music/notes { Note }
 import ./music/rules { Wishes }
 import ./music/setup { Ink, Jingle, Setup }
 
 with test_tabs
+
+test "the example in README.md rings the tune that it shows" {
+  tab = open_tab("/")
+  tab.click("Write a jingle")
+  tab.type("Name", "Knock")
+  for key in ["high D", "A", "G"] { tab.click("Write: {key}") }
+  tab.click("Done")
+  for key in ["high D", "A", "G", "F"] { tab.click("Opening: {key}") }
+  tab.click("Ring the bell")
+  expect tab.is_visible("Ringing for the postie")
+  expect tab.is_visible("This is the only tune that qualifies.")
+  expect barred(tab, ".score") == "DAGFE|GFEGFE|C"
+  expect tab.texts(css(".underlines li"))[0] == "Knock 3"
+}
 
 // Six full jingles with long names, and so many notes in common that the tunes run into billions.
 fn largest() -> Setup {
